@@ -1,0 +1,78 @@
+// A piece of a document, which is written without knowing where it will be put.
+
+import ./prose { Prose }
+
+// 1 for a heading at the top of its piece, 2 for one below that, and so on.
+pub type Depth = Int where it >= 1
+
+pub type Block = heading(depth: Depth, title: Prose) | paragraph(Prose)
+
+pub type Piece {
+  pub readonly blocks: List<Block> = [],
+  // The levels, as the author wrote them, of the headings that the next one could go under.
+  open_levels: List<Int> = [],
+}
+  claim skips_no_depth(@blocks)
+  claim @open_levels.size <= last_depth(@blocks)
+
+pub fn Piece.new() -> Piece { Piece {} }
+
+// Starts a section, under the nearest earlier heading that has a smaller level. Only the order of
+// the levels matters, so a piece can start at any level and leave gaps.
+pub fn Piece.heading(edit self, level: Int, take title: Prose) {
+  depth = open_level(edit @open_levels, level)
+  @blocks.push(:heading(depth, title))
+}
+
+pub fn Piece.paragraph(edit self, take text: Prose) { @blocks.push(:paragraph(text)) }
+
+// Adds a piece under this one's latest heading, or at the top if there's none. With a `level`, the
+// piece's top headings go where headings of that level would.
+pub fn Piece.include(edit self, piece: Piece, level: Int? = none) {
+  var shift = @open_levels.size
+  if level is some(top) and piece.blocks.any(block => block is :heading(_, _)) {
+    shift = open_level(edit @open_levels, top) - 1
+  }
+
+  append_shifted(edit @blocks, piece.blocks, shift)
+}
+
+fn append_shifted(edit blocks: List<Block>, more: [Block], shift: Size) {
+  proved require skips_no_depth(blocks) and skips_no_depth(more) and shift <= last_depth(blocks)
+  claim skips_no_depth(blocks) and last_depth(blocks) >= last_depth(more) + shift
+
+  for at, block in more {
+    invariant skips_no_depth(blocks) and last_depth(blocks) >= last_depth(more[..at]) + shift
+
+    blocks.push(shifted(block, shift))
+  }
+}
+
+// Ends the sections that a heading of this level can't go under, and returns its depth.
+fn open_level(edit open_levels: List<Int>, level: Int) -> Depth {
+  claim result == open_levels.size and 1 <= result <= old open_levels.size + 1
+
+  open_levels.truncate(open_levels.find_where(open => open >= level) else open_levels.size)
+  open_levels.push(level)
+  open_levels.size
+}
+
+fn shifted(block: Block, shift: Size) -> Block {
+  if block is :heading(depth, title) { :heading(depth + shift, title) } else { block }
+}
+
+// The depth of the last heading, or 0 if there's none.
+pub spec fn last_depth(blocks: [Block]) -> Int {
+  claim result >= 0
+  claim if blocks.any(block => block is :heading(_, _)) { result >= 1 }
+
+  last = blocks.last() else return 0
+  if last is :heading(depth, _) { depth } else { last_depth(blocks[..blocks.size - 1]) }
+}
+
+// No heading is more than one deeper than the one before it, and the first is at the top.
+pub spec fn skips_no_depth(blocks: [Block]) -> Bool {
+  every at, block in blocks {
+    if block is :heading(depth, _) { depth <= last_depth(blocks[..at]) + 1 }
+  }
+}

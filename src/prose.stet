@@ -1,0 +1,50 @@
+// Running text.
+
+import type_parts { Nothing }
+
+// One stretch of prose. A `text` is shown as it is, and is never searched for markup.
+pub type Span = text(Text)
+
+// Write a string literal where a Prose is expected. It can interpolate text, an Int, a Span or
+// another Prose.
+pub type Prose { pub readonly spans: List<Span> }
+
+// For prose whose shape is only known at run time, such as what a parser has read.
+pub fn Prose.of(take spans: List<Span>) -> Prose { Prose { spans } }
+
+// What a Prose literal can interpolate.
+pub trait InProse { to_spans(self) -> List<Span> }
+
+pub Prose is InProse {
+  fn to_spans(self) -> List<Span> { @spans }
+}
+
+pub Span is InProse {
+  fn to_spans(self) -> List<Span> { [self] }
+}
+
+pub Str is InProse {
+  fn to_spans(self) -> List<Span> { [:text(self)] }
+}
+
+pub Text is InProse {
+  fn to_spans(self) -> List<Span> { [:text(self)] }
+}
+
+pub Int is InProse {
+  fn to_spans(self) -> List<Span> { [:text("{self}")] }
+}
+
+pub Prose is FromLiteral<any record of InProse> {
+  fn plan(pieces: [Str], _known: [Nothing?]) -> [Str] { pieces }
+
+  fn fill(plan: [Str], ..holes: Holes) -> Prose {
+    var spans: List<Span> = [:text(plan[0])]
+    for part in Holes {
+      spans.append(holes[part].to_spans())
+      spans.push(:text(plan[part.index + 1]))
+    }
+
+    Prose { spans }
+  }
+}

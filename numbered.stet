@@ -2,11 +2,27 @@
 
 pub module
 
+import ./src/content
+import ./src/document
 import ./src/piece
+import ./src/plain
 import ./src/prose
 
+// What an author writes.
 pub type Piece = piece.Piece
 pub type Block = piece.Block
-pub type Depth = piece.Depth
+pub type Content<Words: Owned> = content.Content<Words>
+pub type Depth = content.Depth
 pub type Prose = prose.Prose
 pub type Span = prose.Span
+
+// What it's assembled into.
+pub type Document = document.Document
+pub type Element = document.Element
+pub type Line = document.Line
+pub type Run = document.Run
+
+// Works out every number in the piece, taking it as a whole document.
+pub fn assemble(whole: Piece) -> Document { document.assemble(whole) }
+
+pub fn to_text(assembled: Document) -> Text { plain.render(assembled) }

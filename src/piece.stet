@@ -1,11 +1,9 @@
 // A piece of a document, which is written without knowing where it will be put.
 
+import ./content { Content, Depth }
 import ./prose { Prose }
 
-// 1 for a heading at the top of its piece, 2 for one below that, and so on.
-pub type Depth = Int where it >= 1
-
-pub type Block = heading(depth: Depth, title: Prose) | paragraph(Prose)
+pub data Block { content: Content<Prose> }
 
 pub type Piece {
   pub readonly blocks: List<Block> = [],
@@ -21,16 +19,18 @@ pub fn Piece.new() -> Piece { Piece {} }
 // the levels matters, so a piece can start at any level and leave gaps.
 pub fn Piece.heading(edit self, level: Int, take title: Prose) {
   depth = open_level(edit @open_levels, level)
-  @blocks.push(:heading(depth, title))
+  @blocks.push(Block { content: :heading(depth, title) })
 }
 
-pub fn Piece.paragraph(edit self, take text: Prose) { @blocks.push(:paragraph(text)) }
+pub fn Piece.paragraph(edit self, take text: Prose) {
+  @blocks.push(Block { content: :paragraph(text) })
+}
 
 // Adds a piece under this one's latest heading, or at the top if there's none. With a `level`, the
 // piece's top headings go where headings of that level would.
 pub fn Piece.include(edit self, piece: Piece, level: Int? = none) {
   var shift = @open_levels.size
-  if level is some(top) and piece.blocks.any(block => block is :heading(_, _)) {
+  if level is some(top) and piece.blocks.any(block => block.content is :heading(_, _)) {
     shift = open_level(edit @open_levels, top) - 1
   }
 
@@ -58,21 +58,22 @@ fn open_level(edit open_levels: List<Int>, level: Int) -> Depth {
 }
 
 fn shifted(block: Block, shift: Size) -> Block {
-  if block is :heading(depth, title) { :heading(depth + shift, title) } else { block }
+  :heading(depth, title) = block.content else return block
+  Block { content: :heading(depth + shift, title) }
 }
 
 // The depth of the last heading, or 0 if there's none.
 pub spec fn last_depth(blocks: [Block]) -> Int {
   claim result >= 0
-  claim if blocks.any(block => block is :heading(_, _)) { result >= 1 }
+  claim if blocks.any(block => block.content is :heading(_, _)) { result >= 1 }
 
   last = blocks.last() else return 0
-  if last is :heading(depth, _) { depth } else { last_depth(blocks[..blocks.size - 1]) }
+  if last.content is :heading(depth, _) { depth } else { last_depth(blocks[..blocks.size - 1]) }
 }
 
 // No heading is more than one deeper than the one before it, and the first is at the top.
 pub spec fn skips_no_depth(blocks: [Block]) -> Bool {
   every at, block in blocks {
-    if block is :heading(depth, _) { depth <= last_depth(blocks[..at]) + 1 }
+    if block.content is :heading(depth, _) { depth <= last_depth(blocks[..at]) + 1 }
   }
 }

@@ -9,7 +9,11 @@ fn with_levels(levels: [Int]) -> Piece {
 }
 
 fn Piece.depths(self) -> List<Int> {
-  @blocks.filter_map(block => if block is :heading(depth, _) { some(Int(depth)) } else { none })
+  @blocks.filter_map(block => if block.content is :heading(depth, _) {
+    some(Int(depth))
+  } else {
+    none
+  })
 }
 
 test "only the order of a piece's levels matters" {

@@ -1,0 +1,18 @@
+// What a block of a document holds. `Words` is Prose as an author writes it, and a Line once the
+// document has been assembled.
+
+// 1 for a heading at the top of its piece, 2 for one below that, and so on.
+pub type Depth = Int where it >= 1
+
+pub type Content<Words: Owned> = heading(depth: Depth, title: Words) | paragraph(Words)
+
+// Returns the same content, with each stretch of words converted.
+internal fn Content.convert<Words: Owned, Other: Owned, E>(
+  self,
+  change: fn(Words) -> Other fails E,
+) -> Content<Other> fails E {
+  match self {
+    :heading(depth, title) => :heading(depth, change(title))
+    :paragraph(text) => :paragraph(change(text))
+  }
+}

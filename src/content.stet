@@ -16,3 +16,10 @@ internal fn Content.convert<Words: Owned, Other: Owned, E>(
     :paragraph(text) => :paragraph(change(text))
   }
 }
+
+// Each stretch of words, in the order that they're read.
+internal fn Content.words<Words: Owned + Copy>(self) -> List<Words> {
+  match self {
+    :heading(_, text) | :paragraph(text) => [text]
+  }
+}

@@ -9,15 +9,18 @@ pub data Scope { parent: Size? }
 // `text` is the whole number as a reader sees it, such as "2.1", and `count` is its last part.
 pub data Number { scope: Scope, count: Int, text: Text }
 
-// Returns each block's number, or none for a block that isn't counted.
+// Returns each block's number. A paragraph isn't counted, and has the number of the section that
+// it's in, if any.
 pub fn number_blocks(blocks: [Block]) -> List<Number?> {
   proved require skips_no_depth(blocks)
 
   scopes = find_scopes(blocks)
   counts = count_off(scopes)
-  var numbers = List<Number?>()
-  for at, scope in scopes {
-    numbers.push(scope.map(found => written(found, counts[at], numbers)))
+  var numbers = List<Number?>(), section: Number? = none
+  for at, block in blocks {
+    number = if scopes[at] is some(scope) { written(scope, counts[at], numbers) } else { section }
+    if block.content is :heading(_, _) { section = number }
+    numbers.push(number)
   }
 
   numbers

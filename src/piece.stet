@@ -3,7 +3,12 @@
 import ./content { Content, Depth }
 import ./prose { Prose }
 
-pub data Block { content: Content<Prose> }
+pub data Block { label: Text?, content: Content<Prose> }
+
+// The labels that it mentions, in the order that they're read.
+internal fn Block.mentions(self) -> List<Text> {
+  @content.words().flat_map(prose => prose.spans.flat_map(span => span.mentions()))
+}
 
 pub type Piece {
   pub readonly blocks: List<Block> = [],
@@ -17,13 +22,14 @@ pub fn Piece.new() -> Piece { Piece {} }
 
 // Starts a section, under the nearest earlier heading that has a smaller level. Only the order of
 // the levels matters, so a piece can start at any level and leave gaps.
-pub fn Piece.heading(edit self, level: Int, take title: Prose) {
+pub fn Piece.heading(edit self, level: Int, take title: Prose, label: Str? = none) {
   depth = open_level(edit @open_levels, level)
-  @blocks.push(Block { content: :heading(depth, title) })
+  @blocks.push(Block { label, content: :heading(depth, title) })
 }
 
-pub fn Piece.paragraph(edit self, take text: Prose) {
-  @blocks.push(Block { content: :paragraph(text) })
+// A reference to a paragraph's label shows the number of the section that it ends up in.
+pub fn Piece.paragraph(edit self, take text: Prose, label: Str? = none) {
+  @blocks.push(Block { label, content: :paragraph(text) })
 }
 
 // Adds a piece under this one's latest heading, or at the top if there's none. With a `level`, the
@@ -59,7 +65,7 @@ fn open_level(edit open_levels: List<Int>, level: Int) -> Depth {
 
 fn shifted(block: Block, shift: Size) -> Block {
   :heading(depth, title) = block.content else return block
-  Block { content: :heading(depth + shift, title) }
+  Block { label: block.label, content: :heading(depth + shift, title) }
 }
 
 // The depth of the last heading, or 0 if there's none.

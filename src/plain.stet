@@ -5,24 +5,29 @@ import ./document { Document, Element, Line }
 
 // Blocks have a blank line between them, and paragraphs aren't wrapped.
 pub fn render(document: Document) -> Text {
-  document.elements.map(element => element_text(element) + "\n").join("\n")
+  document.elements.map(element => element_text(document, element) + "\n").join("\n")
 }
 
-fn element_text(element: Element) -> Text {
+fn element_text(document: Document, element: Element) -> Text {
   match element.content {
     :heading(depth, title) => {
-      underlined("{element.number} {line_text(title)}", if depth == 1 { "=" } else { "-" })
+      rule = if depth == 1 { "=" } else { "-" }
+      underlined("{element.number} {line_text(document, title)}", rule)
     }
-    :paragraph(text) => line_text(text)
+    :paragraph(text) => line_text(document, text)
   }
 }
 
-fn line_text(line: Line) -> Text {
-  line
-    .map(run => match run {
-      :words(text) => copy text
-    })
-    .join("")
+fn line_text(document: Document, line: Line) -> Text {
+  var text = ""
+  for run in line {
+    match run {
+      :words(words) => text.add(words)
+      :link(at) => text.add(document.elements[at].number)
+    }
+  }
+
+  text
 }
 
 fn underlined(title: Str, rule: Str) -> Text {

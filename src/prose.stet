@@ -1,9 +1,20 @@
-// Running text.
+// Running text, with the references in it.
 
 import type_parts { Nothing }
 
 // One stretch of prose. A `text` is shown as it is, and is never searched for markup.
-pub type Span = text(Text)
+pub type Span = text(Text) | reference(label: Text, form: Form)
+
+// Whether a reference reads "section 2.1", "Section 2.1" or "2.1".
+pub type Form = lower | capital | number_only
+
+// The labels that it mentions, in the order that they're written.
+internal fn Span.mentions(self) -> List<Text> {
+  match self {
+    :text(_) => []
+    :reference(label, _) => [label]
+  }
+}
 
 // Write a string literal where a Prose is expected. It can interpolate text, an Int, a Span or
 // another Prose.

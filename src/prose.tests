@@ -3,10 +3,6 @@ test "a literal takes text, numbers and other prose" {
   count = 3
   inner: Prose = "birds"
   prose: Prose = "{name} saw {count} {inner}."
-  expect prose.spans
-      .map(span => match span {
-        :text(text) => copy text
-      })
-      .join("")
-    == "Ann saw 3 birds."
+  texts = prose.spans.filter_map(span => if span is :text(text) { some(copy text) } else { none })
+  expect texts.join("") == "Ann saw 3 birds."
 }

@@ -1,0 +1,58 @@
+// Finds the block that each label stands for.
+
+import ./piece { Block }
+import ./problem { Problem }
+
+// Returns the position of each label's block.
+pub fn locate(blocks: [Block]) -> Map<Text, Size> fails Problem {
+  claim succeeds == (are_distinct(blocks) and are_all_declared(blocks))
+  claim if succeeds { is_index_of(result, blocks) }
+
+  positions = index(blocks)
+  for block in blocks {
+    for label in block.mentions() {
+      if not positions.has(label) { fail :unknown_label(label) }
+    }
+  }
+
+  positions
+}
+
+fn index(blocks: [Block]) -> Map<Text, Size> fails Problem {
+  claim succeeds == are_distinct(blocks)
+  claim if succeeds { is_index_of(result, blocks) }
+
+  var positions = Map<Text, Size>()
+  for at, block in blocks {
+    invariant are_distinct(blocks[..at]) and is_index_of(positions, blocks[..at])
+
+    label = block.label else continue
+    if positions.has(label) { fail :duplicate_label(label) }
+    positions[label] = at
+  }
+
+  positions
+}
+
+// No two blocks have the same label.
+pub spec fn are_distinct(blocks: [Block]) -> Bool {
+  every at, block in blocks {
+    block.label is none or every before in 0..at { blocks[before].label != block.label }
+  }
+}
+
+// Some block has each label that's mentioned.
+pub spec fn are_all_declared(blocks: [Block]) -> Bool {
+  every block in blocks {
+    every label in block.mentions() {
+      any target in blocks { target.label == label }
+    }
+  }
+}
+
+// Each label leads to the block that has it, and nothing else leads anywhere.
+pub spec fn is_index_of(positions: Map<Text, Size>, blocks: [Block]) -> Bool {
+  (every at, block in blocks {
+    if block.label is some(label) { positions.get(label) == at }
+  }) and every label, at in positions { at < blocks.size and blocks[at].label == label }
+}

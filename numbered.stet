@@ -5,10 +5,12 @@ pub module
 import ./src/content
 import ./src/document
 import ./src/labels
+import ./src/options as choices
 import ./src/piece
 import ./src/plain
 import ./src/problem
 import ./src/prose
+import ./src/wording
 
 // What an author writes.
 pub type Piece = piece.Piece
@@ -19,23 +21,29 @@ pub type Prose = prose.Prose
 pub type Span = prose.Span
 pub type Form = prose.Form
 
+// What the assembling program chooses.
+pub type Options = choices.Options
+pub type Counter = choices.Counter
+pub type Parent = choices.Parent
+pub type Noun = choices.Noun
+
 // What it's assembled into.
 pub type Document = document.Document
 pub type Element = document.Element
-pub type Line = document.Line
-pub type Run = document.Run
+pub type Line = wording.Line
+pub type Run = wording.Run
 pub type Problem = problem.Problem
 
 // Refers to a label in any piece, before or after this one, as in "section 2.1".
 pub fn ref(label: Str, form: Form = :lower) -> Span { :reference(label, form) }
 
 // Works out every number in the piece, taking it as a whole document.
-pub fn assemble(whole: Piece) -> Document fails Problem {
+pub fn assemble(whole: Piece, options: Options = Options {}) -> Document fails Problem {
   claim if succeeds {
     labels.are_distinct(whole.blocks) and labels.are_all_declared(whole.blocks)
   }
 
-  document.assemble(whole)
+  document.assemble(whole, options)
 }
 
 pub fn to_text(assembled: Document) -> Text { plain.render(assembled) }

@@ -1,20 +1,24 @@
 // Works out the number of each block: first the scope that it's counted in, and then its count.
 
+import ./options { Counter, Options }
 import ./piece { Block, skips_no_depth, last_depth }
+import ./problem { Problem }
+
+pub type Series = section | item(kind: Text)
 
 // Counting starts from 1 in each scope. `parent` is the position of the block that it restarts
 // under, or none if it runs through the whole document.
-pub data Scope { parent: Size? }
+pub data Scope { series: Series, parent: Size? }
 
 // `text` is the whole number as a reader sees it, such as "2.1", and `count` is its last part.
 pub data Number { scope: Scope, count: Int, text: Text }
 
 // Returns each block's number. A paragraph isn't counted, and has the number of the section that
 // it's in, if any.
-pub fn number_blocks(blocks: [Block]) -> List<Number?> {
+pub fn number_blocks(blocks: [Block], options: Options) -> List<Number?> fails Problem {
   proved require skips_no_depth(blocks)
 
-  scopes = find_scopes(blocks)
+  scopes = find_scopes(blocks, options)
   counts = count_off(scopes)
   var numbers = List<Number?>(), section: Number? = none
   for at, block in blocks {
@@ -48,39 +52,89 @@ fn count_off(scopes: [Scope?]) -> List<Int> {
   counts
 }
 
-fn find_scopes(blocks: [Block]) -> List<Scope?> {
+fn find_scopes(blocks: [Block], options: Options) -> List<Scope?> fails Problem {
   proved require skips_no_depth(blocks)
-  claim result.size == blocks.size
-  claim every at, block in blocks {
-    if block.content is :heading(depth, _) {
-      result[at] is some(scope) and scope.parent == latest_heading(blocks[..at], depth - 1)
-    }
+  claim if succeeds {
+    result.size == blocks.size
+      and every at, block in blocks { is_scope_of(result[at], block, blocks[..at], options) }
   }
 
-  var scopes = List<Scope?>(), open = List<Size>()
+  var scopes = List<Scope?>(), open = List<Size>(), open_items = Map<Text, Size>()
   for at, block in blocks {
     invariant open.size == last_depth(blocks[..at])
-    invariant every depth: Size {
+    invariant every depth: Int {
       section_at(open, depth) == latest_heading(blocks[..at], depth)
     }
 
     match block.content {
       :heading(depth, _) => {
-        scopes.push(Scope { parent: section_at(open, depth - 1) })
+        scopes.push(Scope { series: :section, parent: section_at(open, depth - 1) })
         open.truncate(depth - 1)
         open.push(at)
       }
+      :item(kind, _) => {
+        counter = options.counter(kind) else fail :unknown_kind(kind)
+        scopes.push(Scope { series: :item(kind), parent: parent_for(counter, open, open_items) })
+        open_items[kind] = at
+      }
       :paragraph(_) => scopes.push(none)
     }
+
+    end_items(edit open_items, block, options.counters)
   }
 
   scopes
 }
 
+// `open_items` has the latest item of each kind whose counter hasn't restarted since.
+fn parent_for(counter: Counter, open: [Size], open_items: Map<Text, Size>) -> Size? fails Problem {
+  match counter.within {
+    :document => none
+    :section(depth) => section_at(open, depth)
+    :item(kind) => open_items.get(kind) else fail :no_parent_item(counter.kind, kind)
+  }
+}
+
+// Forgets the items whose counters restart at this block. Parents are listed first, so one pass
+// reaches their children's children too.
+fn end_items(edit open_items: Map<Text, Size>, block: Block, counters: [Counter]) {
+  for counter in counters {
+    restarts = match counter.within {
+      :document => false
+      :section(deepest) => block.content is :heading(depth, _) and depth <= deepest
+      :item(parent) => {
+        not open_items.has(parent) or (block.content is :item(kind, _) and kind == parent)
+      }
+    }
+
+    if restarts { _ = open_items.swap_remove(counter.kind) }
+  }
+}
+
 // `open` has the headings of the sections that haven't ended, outermost first. This returns the
 // innermost one that's no deeper than `depth`.
-fn section_at(open: [Size], depth: Size) -> Size? {
-  if depth == 0 or open.is_empty() { none } else { open[min(depth, open.size) - 1] }
+fn section_at(open: [Size], depth: Int) -> Size? {
+  if depth <= 0 or open.is_empty() { none } else { open[min(depth, open.size) - 1] }
+}
+
+// Whether a block that follows `before` is counted in this scope. For an item that's counted under
+// another item, this doesn't say which.
+spec fn is_scope_of(found: Scope?, block: Block, before: [Block], options: Options) -> Bool {
+  scope = found else return block.content is :paragraph(_)
+  match block.content {
+    :paragraph(_) => false
+    :heading(depth, _) => {
+      scope.series is :section and scope.parent == latest_heading(before, depth - 1)
+    }
+    :item(kind, _) => {
+      counter = options.counter(kind) else return false
+      scope.series == :item(kind) and match counter.within {
+        :document => scope.parent is none
+        :section(depth) => scope.parent == latest_heading(before, depth)
+        :item(_) => scope.parent is not none
+      }
+    }
+  }
 }
 
 // The position of the last heading that's no deeper than `depth`.

@@ -32,6 +32,11 @@ pub fn Piece.paragraph(edit self, take text: Prose, label: Str? = none) {
   @blocks.push(Block { label, content: :paragraph(text) })
 }
 
+// Adds a captioned item, such as a "figure". The options need a counter for its kind.
+pub fn Piece.item(edit self, kind: Str, take caption: Prose, label: Str? = none) {
+  @blocks.push(Block { label, content: :item(kind, caption) })
+}
+
 // Adds a piece under this one's latest heading, or at the top if there's none. With a `level`, the
 // piece's top headings go where headings of that level would.
 pub fn Piece.include(edit self, piece: Piece, level: Int? = none) {

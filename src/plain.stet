@@ -1,7 +1,8 @@
 // Renders a document as plain text.
 
 import unicode
-import ./document { Document, Element, Line }
+import ./document { Document, Element }
+import ./wording { Line }
 
 // Blocks have a blank line between them, and paragraphs aren't wrapped.
 pub fn render(document: Document) -> Text {
@@ -15,7 +16,14 @@ fn element_text(document: Document, element: Element) -> Text {
       underlined("{element.number} {line_text(document, title)}", rule)
     }
     :paragraph(text) => line_text(document, text)
+    :item(_, caption) => caption_text(document, element, caption)
   }
+}
+
+fn caption_text(document: Document, element: Element, caption: Line) -> Text {
+  text = line_text(document, caption)
+  name = "{element.noun} {element.number}"
+  if text.is_empty() { name } else { "{name}: {text}" }
 }
 
 fn line_text(document: Document, line: Line) -> Text {

@@ -1,6 +1,13 @@
 // Why a document can't be assembled.
 
-pub type Problem = duplicate_label(Text) | unknown_label(Text) | outside_any_section(label: Text)
+pub type Problem =
+  | duplicate_label(Text)
+  | unknown_label(Text)
+  | outside_any_section(label: Text)
+  | unknown_kind(Text)
+  | no_parent_item(kind: Text, parent: Text)
+  | duplicate_counter(kind: Text)
+  | parent_not_listed_first(kind: Text, parent: Text)
 
 Problem is Shown {
   fn text(self) -> Text {
@@ -9,6 +16,14 @@ Problem is Shown {
       :unknown_label(label) => "the label \"{label}\" is mentioned, but never declared"
       :outside_any_section(label) => {
         "the paragraph \"{label}\" comes before the first heading, so it has no number to refer to"
+      }
+      :unknown_kind(kind) => "the options have no counter for items of the kind \"{kind}\""
+      :no_parent_item(kind, parent) => {
+        "an item of the kind \"{kind}\" has no \"{parent}\" before it to be counted under"
+      }
+      :duplicate_counter(kind) => "the options have more than one counter for \"{kind}\""
+      :parent_not_listed_first(kind, parent) => {
+        "the counter for \"{kind}\" restarts under \"{parent}\", which isn't listed before it"
       }
     }
   }

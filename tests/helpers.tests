@@ -1,9 +1,9 @@
-import numbered { Piece, Prose }
+import numbered { Options, Piece, Prose }
 
 // Returns how `text` reads in a paragraph at the end of the piece.
-pub fn reading_of(take piece: Piece, text: Prose) -> Text {
+pub fn reading_of(take piece: Piece, text: Prose, options: Options = Options {}) -> Text {
   piece.paragraph("<<{text}>>")
-  whole = numbered.to_text(numbered.assemble(piece))
+  whole = numbered.to_text(numbered.assemble(piece, options))
   (_, rest) = whole.cut_text("<<")
   (rest else panic("the paragraph is shown")).cut_text(">>").0
 }

@@ -1,0 +1,50 @@
+// What the program that assembles a document chooses, and its pieces don't have to know.
+
+import unicode
+import ./content { Depth }
+import ./problem { Problem }
+
+pub data Options {
+  // A counter has to come after the one that it restarts under.
+  counters: List<Counter> = [
+    Counter("figure", "figures", within: :section(1)),
+    Counter("table", "tables", within: :section(1)),
+  ],
+  section_noun: Noun = Noun { one: "section", many: "sections" },
+}
+
+// What something is called in the middle of a sentence.
+pub data Noun { one: Text, many: Text }
+
+// Numbers the items of one kind.
+pub data Counter { kind: Text, noun: Noun, within: Parent }
+
+// Where a counter starts again: never, at each heading that's no deeper than this, or at each item
+// of this kind. An item's number begins with its parent's.
+pub type Parent = document | section(Depth) | item(Text)
+
+// Makes a counter whose kind is also what one of its items is called.
+pub fn Counter.new(kind: Str, plural: Str, take within: Parent = :document) -> Counter {
+  Counter { kind, noun: Noun { one: kind, many: plural }, within }
+}
+
+internal fn Options.counter(self, kind: Str) -> read Counter? {
+  @counters.first_where(counter => counter.kind == kind)
+}
+
+// Since each parent has to come first, no counter can restart under itself, however indirectly.
+internal fn Options.check(self) fails Problem {
+  var kinds = Set<Text>()
+  for counter in @counters {
+    if counter.within is :item(parent) and not kinds.has(parent) {
+      fail :parent_not_listed_first(counter.kind, parent)
+    }
+
+    if not kinds.add(counter.kind) { fail :duplicate_counter(counter.kind) }
+  }
+}
+
+internal fn capitalized(word: Str) -> Text {
+  (first, size) = word.bytes.decode_char(0) else return ""
+  "{unicode.title_char(first)}{word[size..]}"
+}

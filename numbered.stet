@@ -5,6 +5,7 @@ pub module
 import ./src/content
 import ./src/document
 import ./src/labels
+import ./src/numerals
 import ./src/options as choices
 import ./src/piece
 import ./src/plain
@@ -25,6 +26,7 @@ pub type Form = prose.Form
 pub type Options = choices.Options
 pub type Counter = choices.Counter
 pub type Parent = choices.Parent
+pub type Numerals = numerals.Numerals
 pub type Noun = choices.Noun
 
 // What it's assembled into.

@@ -1,5 +1,6 @@
 // Works out the number of each block: first the scope that it's counted in, and then its count.
 
+import ./numerals { Numerals }
 import ./options { Counter, Options }
 import ./piece { Block, skips_no_depth, last_depth }
 import ./problem { Problem }
@@ -22,7 +23,12 @@ pub fn number_blocks(blocks: [Block], options: Options) -> List<Number?> fails P
   counts = count_off(scopes)
   var numbers = List<Number?>(), section: Number? = none
   for at, block in blocks {
-    number = if scopes[at] is some(scope) { written(scope, counts[at], numbers) } else { section }
+    number = if scopes[at] is some(scope) {
+      written(scope, counts[at], numbers, options)
+    } else {
+      section
+    }
+
     if block.content is :heading(_, _) { section = number }
     numbers.push(number)
   }
@@ -30,10 +36,14 @@ pub fn number_blocks(blocks: [Block], options: Options) -> List<Number?> fails P
   numbers
 }
 
-fn written(scope: Scope, count: Int, earlier: [Number?]) -> Number {
-  parent = scope.parent else return Number { scope, count, text: "{count}" }
-  prefix = earlier[parent] else panic("a parent has a number")
-  Number { scope, count, text: "{prefix.text}.{count}" }
+fn written(scope: Scope, count: Int, earlier: [Number?], options: Options) -> Number {
+  style = match scope.series {
+    :section => Numerals.digits
+    :item(kind) => options.counter(kind)?.numerals else panic("a counted item has a counter")
+  }
+
+  prefix = scope.parent.map(parent => earlier[parent]?.text else panic("a parent has a number"))
+  Number { scope, count, text: numerals.write(prefix else "", count, style) }
 }
 
 fn count_off(scopes: [Scope?]) -> List<Int> {

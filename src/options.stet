@@ -2,6 +2,7 @@
 
 import unicode
 import ./content { Depth }
+import ./numerals { Numerals }
 import ./problem { Problem }
 
 pub data Options {
@@ -17,15 +18,25 @@ pub data Options {
 pub data Noun { one: Text, many: Text }
 
 // Numbers the items of one kind.
-pub data Counter { kind: Text, noun: Noun, within: Parent }
+pub data Counter {
+  kind: Text,
+  noun: Noun,
+  within: Parent = :document,
+  numerals: Numerals = :digits,
+}
 
 // Where a counter starts again: never, at each heading that's no deeper than this, or at each item
 // of this kind. An item's number begins with its parent's.
 pub type Parent = document | section(Depth) | item(Text)
 
 // Makes a counter whose kind is also what one of its items is called.
-pub fn Counter.new(kind: Str, plural: Str, take within: Parent = :document) -> Counter {
-  Counter { kind, noun: Noun { one: kind, many: plural }, within }
+pub fn Counter.new(
+  kind: Str,
+  plural: Str,
+  take within: Parent = :document,
+  numerals: Numerals = :digits,
+) -> Counter {
+  Counter { kind, noun: Noun { one: kind, many: plural }, within, numerals }
 }
 
 internal fn Options.counter(self, kind: Str) -> read Counter? {

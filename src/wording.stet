@@ -34,7 +34,7 @@ internal fn Targets.resolve(self, prose: Prose) -> Line fails Problem {
 internal fn Targets.noun(self, series: Series) -> Noun {
   match series {
     :section => @options.section_noun
-    :item(kind) => @options.counter(kind)?.noun else panic("an item that's counted has a counter")
+    :item(kind) => @options.counter(kind)?.noun else panic("a counted item has a counter")
   }
 }
 

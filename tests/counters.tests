@@ -63,3 +63,14 @@ test "a caption and a reference use the counter's noun" {
   expect text.ends_with("Épure 1.1: Une sterne\n\nÉpure 1.2\n")
   expect reading_of(piece, "{ref("tern")}", options) == "épure 1.1"
 }
+
+test "each counter has its own numerals" {
+  counters: List<Counter> = [
+    Counter("plate", "plates", numerals: :roman),
+    Counter("figure", "figures", within: :section(1)),
+    Counter("panel", "panels", within: :item("figure"), numerals: :letters),
+  ]
+
+  expect item_numbers("1 plate figure panel panel plate figure panel", counters)
+    == "I 1.1 1.1a 1.1b II 1.2 1.2a"
+}

@@ -27,6 +27,7 @@ pub type Options = choices.Options
 pub type Counter = choices.Counter
 pub type Parent = choices.Parent
 pub type Numerals = numerals.Numerals
+pub type Wording = choices.Wording
 pub type Noun = choices.Noun
 
 // What it's assembled into.
@@ -37,7 +38,13 @@ pub type Run = wording.Run
 pub type Problem = problem.Problem
 
 // Refers to a label in any piece, before or after this one, as in "section 2.1".
-pub fn ref(label: Str, form: Form = :lower) -> Span { :reference(label, form) }
+pub fn ref(label: Str, form: Form = :lower) -> Span { :reference([label], form) }
+
+// Refers to several labels, in any order, as in "sections 1 and 2.1 to 2.3, and figure 4".
+pub fn refs(take names: List<Text>, form: Form = :lower) -> Span { :reference(names, form) }
+
+// Refers to two labels of one kind and all that's between them, as in "sections 2.1 to 3.4".
+pub fn ref_range(from: Str, to: Str, form: Form = :lower) -> Span { :range(from, to, form) }
 
 // Works out every number in the piece, taking it as a whole document.
 pub fn assemble(whole: Piece, options: Options = Options {}) -> Document fails Problem {

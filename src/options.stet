@@ -11,7 +11,14 @@ pub data Options {
     Counter("figure", "figures", within: :section(1)),
     Counter("table", "tables", within: :section(1)),
   ],
-  section_noun: Noun = Noun { one: "section", many: "sections" },
+  wording: Wording = Wording {},
+}
+
+// The words that the package adds to a document, apart from the counters' nouns.
+pub data Wording {
+  section: Noun = Noun { one: "section", many: "sections" },
+  and_word: Text = "and",
+  to_word: Text = "to",
 }
 
 // What something is called in the middle of a sentence.

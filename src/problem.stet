@@ -4,6 +4,8 @@ pub type Problem =
   | duplicate_label(Text)
   | unknown_label(Text)
   | outside_any_section(label: Text)
+  | empty_reference
+  | mixed_range(from: Text, to: Text)
   | unknown_kind(Text)
   | no_parent_item(kind: Text, parent: Text)
   | duplicate_counter(kind: Text)
@@ -17,6 +19,9 @@ Problem is Shown {
       :outside_any_section(label) => {
         "the paragraph \"{label}\" comes before the first heading, so it has no number to refer to"
       }
+      :empty_reference => "a reference has no labels"
+      :mixed_range(from, to) =>
+        "the range from \"{from}\" to \"{to}\" joins different kinds of thing"
       :unknown_kind(kind) => "the options have no counter for items of the kind \"{kind}\""
       :no_parent_item(kind, parent) => {
         "an item of the kind \"{kind}\" has no \"{parent}\" before it to be counted under"

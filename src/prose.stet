@@ -3,7 +3,10 @@
 import type_parts { Nothing }
 
 // One stretch of prose. A `text` is shown as it is, and is never searched for markup.
-pub type Span = text(Text) | reference(label: Text, form: Form)
+pub type Span =
+  | text(Text)
+  | reference(labels: List<Text>, form: Form)
+  | range(from: Text, to: Text, form: Form)
 
 // Whether a reference reads "section 2.1", "Section 2.1" or "2.1".
 pub type Form = lower | capital | number_only
@@ -12,7 +15,8 @@ pub type Form = lower | capital | number_only
 internal fn Span.mentions(self) -> List<Text> {
   match self {
     :text(_) => []
-    :reference(label, _) => [label]
+    :reference(labels, _) => labels
+    :range(from, to, _) => [from, to]
   }
 }
 

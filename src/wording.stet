@@ -13,19 +13,138 @@ pub type Line = List<Run>
 // Each label's position, and the number of the block at each position.
 internal data Targets { positions: read Map<Text, Size>, numbers: [Number?], options: read Options }
 
+data Target { at: Size, number: Number }
+
 // All the labels in the prose have to be declared.
 internal fn Targets.resolve(self, prose: Prose) -> Line fails Problem {
   var line = Line()
   for span in prose.spans {
     match span {
       :text(text) => line.push(:words(text))
-      :reference(label, form) => {
-        at = @positions[label]
-        number = @numbers[at] else fail :outside_any_section(label)
-        line.push(:words(lead_in(@noun(number.scope.series).one, form)))
-        line.push(:link(at))
-      }
+      :reference(labels, form) => line.append(@list(labels, form))
+      :range(from, to, form) => line.append(@range(from, to, form))
     }
+  }
+
+  line
+}
+
+// Each series is named once, in the order that the labels first mention it, as in "sections 1 and
+// 3, and figure 2".
+fn Targets.list(self, labels: [Text], form: Form) -> Line fails Problem {
+  if labels.is_empty() { fail :empty_reference }
+
+  var groups = Map<Series, List<Target>>()
+  for label in labels {
+    target = @find(label)
+    groups.get_or_insert(target.number.scope.series, []).push(target)
+  }
+
+  var phrases = List<Line>(), has_inner_list = false
+  for series, group in groups {
+    targets = in_order(group)
+    parts = @parts(targets)
+    has_inner_list = has_inner_list or parts.size > 1
+    phrase_form = if form is :capital and not phrases.is_empty() { :lower } else { form }
+    noun = @noun(series)
+    lead = lead_in(if targets.size == 1 { noun.one } else { noun.many }, phrase_form)
+    phrases.push([Run.words(lead)] + listed(parts, " {@options.wording.and_word} "))
+  }
+
+  listed(phrases, "{if has_inner_list { "," } else { "" }} {@options.wording.and_word} ")
+}
+
+// A piece can't know which end will come first, so the ends are put in order.
+fn Targets.range(self, from: Str, to: Str, form: Form) -> Line fails Problem {
+  start = @find(from)
+  end = @find(to)
+  if start.number.scope.series != end.number.scope.series { fail :mixed_range(from, to) }
+
+  noun = @noun(start.number.scope.series)
+  [first, last] =
+    in_order([start, end]) else return [:words(lead_in(noun.one, form)), :link(start.at)]
+
+  [Run.words(lead_in(noun.many, form))] + @from_to(first, last)
+}
+
+fn Targets.find(self, label: Str) -> Target fails Problem {
+  at = @positions[label]
+  Target { at, number: @numbers[at] else fail :outside_any_section(label) }
+}
+
+// Three or more numbers in a row become a range.
+fn Targets.parts(self, targets: [Target]) -> List<Line> {
+  var parts = List<Line>()
+  for (start, end) in stretches(targets) {
+    if end - start >= 3 {
+      parts.push(@from_to(targets[start], targets[end - 1]))
+    } else {
+      for target in targets[start..end] { parts.push([:link(target.at)]) }
+    }
+  }
+
+  parts
+}
+
+fn Targets.from_to(self, first: Target, last: Target) -> Line {
+  [:link(first.at), :words(" {@options.wording.to_word} "), :link(last.at)]
+}
+
+// Sorts targets of one series as the document has them, and keeps one for each number.
+fn in_order(targets: [Target]) -> List<Target> {
+  var sorted = targets.sorted_by(target => target.at)
+  sorted.dedup_by(target => (target.number.scope, target.number.count))
+  sorted
+}
+
+// Cuts the targets wherever one's number isn't the next after the one before. Each stretch is the
+// position of its first target, and the position after its last.
+fn stretches(targets: [Target]) -> List<(Size, Size)> {
+  // Every target is in exactly one stretch.
+  claim if targets.is_empty() {
+    result.is_empty()
+  } else {
+    result.size > 0 and result[0].0 == 0 and result[result.size - 1].1 == targets.size
+  }
+
+  claim every at in 1..result.size { result[at].0 == result[at - 1].1 }
+
+  // A range never takes in a number that wasn't asked for.
+  claim every stretch in result { counts_up(targets, stretch.0, stretch.1) }
+
+  var found = List<(Size, Size)>(), start = 0
+  for at, target in targets {
+    invariant start == (found.last()?.1 else 0) and (at < targets.size or start == at)
+
+    if not (targets.get(at + 1) is some(next) and follows(next.number, target.number)) {
+      found.push((start, at + 1))
+      start = at + 1
+    }
+  }
+
+  found
+}
+
+fn follows(next: Number, previous: Number) -> Bool {
+  next.scope == previous.scope and next.count == previous.count + 1
+}
+
+spec fn counts_up(targets: [Target], start: Int, end: Int) -> Bool {
+  0 <= start < end <= targets.size and every at in start..end {
+    targets[at].number.scope == targets[start].number.scope
+      and targets[at].number.count == targets[start].number.count + (at - start)
+  }
+}
+
+// Puts commas between the parts, and `before_last` between the last two.
+fn listed(parts: [Line], before_last: Str) -> Line {
+  var line = Line()
+  for at, part in parts {
+    if at > 0 {
+      line.push(:words(if at == parts.size - 1 { before_last } else { ", " }))
+    }
+
+    line.extend(part)
   }
 
   line
@@ -33,7 +152,7 @@ internal fn Targets.resolve(self, prose: Prose) -> Line fails Problem {
 
 internal fn Targets.noun(self, series: Series) -> Noun {
   match series {
-    :section => @options.section_noun
+    :section => @options.wording.section
     :item(kind) => @options.counter(kind)?.noun else panic("a counted item has a counter")
   }
 }

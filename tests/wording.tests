@@ -1,0 +1,67 @@
+import numbered { Form, Noun, Options, Piece, Wording, ref_range, refs }
+import ./helpers { reading_of }
+
+// Each label is an initial and then the number that it should get.
+fn report() -> Piece {
+  var piece = Piece.new()
+  for chapter in 1..=3 {
+    piece.heading(1, "", label: "s{chapter}")
+    for count in 1..=10 {
+      piece.heading(2, "", label: "s{chapter}.{count}")
+      piece.paragraph("", label: "p{chapter}.{count}")
+      piece.item("figure", "", label: "f{chapter}.{count}")
+      piece.item("table", "", label: "t{chapter}.{count}")
+    }
+  }
+
+  piece
+}
+
+fn worded(labels: Str, form: Form = :lower) -> Text {
+  reading_of(report(), "{refs(labels.words().map(label => copy label), form)}")
+}
+
+test worded {
+  "s2.1"                          => "section 2.1"
+  "s2.1 s2.2"                     => "sections 2.1 and 2.2"
+  "s2.1 s2.2 s2.3"                => "sections 2.1 to 2.3"
+  "s2.10 s2.8 s2.9 s2.8"          => "sections 2.8 to 2.10"
+  "s2.1 s2.2 s2.4"                => "sections 2.1, 2.2 and 2.4"
+  "s1 s2.1 s2.2 s2.3 s3"          => "sections 1, 2.1 to 2.3 and 3"
+  "s1 s2 s3"                      => "sections 1 to 3"
+  "s1 s2 s2.4 s3"                 => "sections 1, 2, 2.4 and 3"
+  "s1.1 s2.2 s3.3"                => "sections 1.1, 2.2 and 3.3"
+  "f1.9 f1.10 f2.1"               => "figures 1.9, 1.10 and 2.1"
+  "s2.1 p2.1"                     => "section 2.1"
+  "p2.1 s2.2 p2.3"                => "sections 2.1 to 2.3"
+  "f1.1 t1.2 s1.3"                => "figure 1.1, table 1.2 and section 1.3"
+  "s3 f1.1 s1"                    => "sections 1 and 3, and figure 1.1"
+  "t1.1 t1.2 t1.3 f2.1 f2.2 f2.3" => "tables 1.1 to 1.3 and figures 2.1 to 2.3"
+}
+
+test "only the first word of a list gets a capital" {
+  expect worded("f1.1 f1.2 t1.1", :capital) == "Figures 1.1 and 1.2, and table 1.1"
+  expect worded("s1 s2 s3", :number_only) == "1 to 3"
+}
+
+test "a list needs labels, and all of them have to be declared" {
+  expect worded("") fails :empty_reference
+  expect worded("s1 s4 s2") fails :unknown_label("s4")
+}
+
+fn range(from: Str, to: Str) -> Text { reading_of(report(), "{ref_range(from, to)}") }
+
+test "a range runs between two things of one kind" {
+  expect range("s2.1", "s3.4") == "sections 2.1 to 3.4"
+  expect range("f3.1", "f1.2") == "figures 1.2 to 3.1"
+  expect range("s2.1", "p2.1") == "section 2.1"
+  expect range("s1", "f1.1") fails :mixed_range("s1", "f1.1")
+  expect range("s1", "s4") fails :unknown_label("s4")
+}
+
+test "the words can be in another language" {
+  section = Noun { one: "Abschnitt", many: "Abschnitte" }
+  options = Options { wording: Wording { section, and_word: "und", to_word: "bis" } }
+  expect reading_of(report(), "{refs(["s1.1", "s1.2", "s1.3", "s3"])}", options)
+    == "Abschnitte 1.1 bis 1.3 und 3"
+}

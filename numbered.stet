@@ -46,6 +46,9 @@ pub fn refs(take names: List<Text>, form: Form = :lower) -> Span { :reference(na
 // Refers to two labels of one kind and all that's between them, as in "sections 2.1 to 3.4".
 pub fn ref_range(from: Str, to: Str, form: Form = :lower) -> Span { :range(from, to, form) }
 
+// Puts a footnote's mark here.
+pub fn cite(label: Str) -> Span { :cite(label) }
+
 // Works out every number in the piece, taking it as a whole document.
 pub fn assemble(whole: Piece, options: Options = Options {}) -> Document fails Problem {
   claim if succeeds {

@@ -8,6 +8,7 @@ pub type Content<Words: Owned> =
   | heading(depth: Depth, title: Words)
   | paragraph(Words)
   | item(kind: Text, caption: Words)
+  | note(Words)
 
 // Returns the same content, with each stretch of words converted.
 internal fn Content.convert<Words: Owned, Other: Owned, E>(
@@ -18,12 +19,13 @@ internal fn Content.convert<Words: Owned, Other: Owned, E>(
     :heading(depth, title) => :heading(depth, change(title))
     :paragraph(text) => :paragraph(change(text))
     :item(kind, caption) => :item(kind, change(caption))
+    :note(text) => :note(change(text))
   }
 }
 
 // Each stretch of words, in the order that they're read.
 internal fn Content.words<Words: Owned + Copy>(self) -> List<Words> {
   match self {
-    :heading(_, text) | :paragraph(text) | :item(_, text) => [text]
+    :heading(_, text) | :paragraph(text) | :item(_, text) | :note(text) => [text]
   }
 }

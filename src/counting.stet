@@ -5,7 +5,7 @@ import ./options { Counter, Options }
 import ./piece { Block, skips_no_depth, last_depth }
 import ./problem { Problem }
 
-pub type Series = section | item(kind: Text)
+pub type Series = section | note | item(kind: Text)
 
 // Counting starts from 1 in each scope. `parent` is the position of the block that it restarts
 // under, or none if it runs through the whole document.
@@ -15,8 +15,9 @@ pub data Scope { series: Series, parent: Size? }
 pub data Number { scope: Scope, count: Int, text: Text }
 
 // Returns each block's number. A paragraph isn't counted, and has the number of the section that
-// it's in, if any.
-pub fn number_blocks(blocks: [Block], options: Options) -> List<Number?> fails Problem {
+// it's in, if any. `notes` has the notes' positions, in the order that they're numbered.
+pub fn number_blocks(blocks: [Block], notes: [Size], options: Options) -> List<Number?>
+    fails Problem {
   proved require skips_no_depth(blocks)
 
   scopes = find_scopes(blocks, options)
@@ -33,12 +34,16 @@ pub fn number_blocks(blocks: [Block], options: Options) -> List<Number?> fails P
     numbers.push(number)
   }
 
+  for before, at in notes {
+    numbers[at] = written(Scope { series: :note, parent: none }, before + 1, numbers, options)
+  }
+
   numbers
 }
 
 fn written(scope: Scope, count: Int, earlier: [Number?], options: Options) -> Number {
   style = match scope.series {
-    :section => Numerals.digits
+    :section | :note => Numerals.digits
     :item(kind) => options.counter(kind)?.numerals else panic("a counted item has a counter")
   }
 
@@ -87,7 +92,7 @@ fn find_scopes(blocks: [Block], options: Options) -> List<Scope?> fails Problem 
         scopes.push(Scope { series: :item(kind), parent: parent_for(counter, open, open_items) })
         open_items[kind] = at
       }
-      :paragraph(_) => scopes.push(none)
+      :paragraph(_) | :note(_) => scopes.push(none)
     }
 
     end_items(edit open_items, block, options.counters)
@@ -130,9 +135,9 @@ fn section_at(open: [Size], depth: Int) -> Size? {
 // Whether a block that follows `before` is counted in this scope. For an item that's counted under
 // another item, this doesn't say which.
 spec fn is_scope_of(found: Scope?, block: Block, before: [Block], options: Options) -> Bool {
-  scope = found else return block.content is :paragraph(_)
+  scope = found else return block.content is :paragraph(_) | :note(_)
   match block.content {
-    :paragraph(_) => false
+    :paragraph(_) | :note(_) => false
     :heading(depth, _) => {
       scope.series is :section and scope.parent == latest_heading(before, depth - 1)
     }

@@ -3,6 +3,7 @@
 import ./content { Content }
 import ./counting
 import ./labels
+import ./notes as footnotes
 import ./options { Options, capitalized }
 import ./piece { Piece }
 import ./problem { Problem }
@@ -12,7 +13,14 @@ import ./wording { Line, Targets }
 // section's, or empty ones if it comes before the first heading.
 pub data Element { noun: Text, number: Text, content: Content<Line> }
 
-pub type Document { pub readonly elements: List<Element>, positions: Map<Text, Size> }
+pub type Document {
+  // One for each block, in the same order. That includes the notes, wherever they were declared.
+  pub readonly elements: List<Element>,
+  // The positions of the notes, in the order of their numbers.
+  pub readonly notes: List<Size>,
+  pub readonly options: Options,
+  positions: Map<Text, Size>,
+}
 
 // Returns the element that has this label.
 pub fn Document.find(self, label: Str) -> read Element? { @elements[try @positions.get(label)] }
@@ -20,7 +28,8 @@ pub fn Document.find(self, label: Str) -> read Element? { @elements[try @positio
 pub fn assemble(piece: Piece, options: Options) -> Document fails Problem {
   options.check()
   positions = labels.locate(piece.blocks)
-  numbers = counting.number_blocks(piece.blocks, options)
+  notes = footnotes.in_order(piece.blocks, positions)
+  numbers = counting.number_blocks(piece.blocks, notes, options)
   targets = Targets { positions, numbers, options }
   var elements = List<Element>()
   for at, block in piece.blocks {
@@ -29,5 +38,5 @@ pub fn assemble(piece: Piece, options: Options) -> Document fails Problem {
     elements.push(Element { noun: noun else "", number: numbers[at]?.text else "", content })
   }
 
-  Document { elements, positions }
+  Document { elements, notes, options, positions }
 }

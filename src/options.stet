@@ -17,6 +17,8 @@ pub data Options {
 // The words that the package adds to a document, apart from the counters' nouns.
 pub data Wording {
   section: Noun = Noun { one: "section", many: "sections" },
+  note: Noun = Noun { one: "note", many: "notes" },
+  notes_title: Text = "Notes",
   and_word: Text = "and",
   to_word: Text = "to",
 }

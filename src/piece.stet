@@ -10,6 +10,8 @@ internal fn Block.mentions(self) -> List<Text> {
   @content.words().flat_map(prose => prose.spans.flat_map(span => span.mentions()))
 }
 
+internal fn Block.is_note(self) -> Bool { @content is :note(_) }
+
 pub type Piece {
   pub readonly blocks: List<Block> = [],
   // The levels, as the author wrote them, of the headings that the next one could go under.
@@ -35,6 +37,11 @@ pub fn Piece.paragraph(edit self, take text: Prose, label: Str? = none) {
 // Adds a captioned item, such as a "figure". The options need a counter for its kind.
 pub fn Piece.item(edit self, kind: Str, take caption: Prose, label: Str? = none) {
   @blocks.push(Block { label, content: :item(kind, caption) })
+}
+
+// Declares a footnote, which any piece can cite. Where it's declared makes no difference.
+pub fn Piece.note(edit self, label: Str, take text: Prose) {
+  @blocks.push(Block { label, content: :note(text) })
 }
 
 // Adds a piece under this one's latest heading, or at the top if there's none. With a `level`, the

@@ -6,7 +6,17 @@ import ./wording { Line }
 
 // Blocks have a blank line between them, and paragraphs aren't wrapped.
 pub fn render(document: Document) -> Text {
-  document.elements.map(element => element_text(document, element) + "\n").join("\n")
+  var blocks = List<Text>()
+  for element in document.elements {
+    if element.content is not :note(_) { blocks.push(element_text(document, element)) }
+  }
+
+  if not document.notes.is_empty() {
+    blocks.push(underlined(document.options.wording.notes_title, "="))
+    blocks.push(document.notes.map(at => element_text(document, document.elements[at])).join("\n"))
+  }
+
+  blocks.map(block => "{block}\n").join("\n")
 }
 
 fn element_text(document: Document, element: Element) -> Text {
@@ -17,6 +27,7 @@ fn element_text(document: Document, element: Element) -> Text {
     }
     :paragraph(text) => line_text(document, text)
     :item(_, caption) => caption_text(document, element, caption)
+    :note(text) => "[{element.number}] {line_text(document, text)}"
   }
 }
 
@@ -32,6 +43,7 @@ fn line_text(document: Document, line: Line) -> Text {
     match run {
       :words(words) => text.add(words)
       :link(at) => text.add(document.elements[at].number)
+      :mark(at) => text.add("[{document.elements[at].number}]")
     }
   }
 

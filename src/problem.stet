@@ -6,6 +6,8 @@ pub type Problem =
   | outside_any_section(label: Text)
   | empty_reference
   | mixed_range(from: Text, to: Text)
+  | not_a_note(label: Text)
+  | unmentioned_note(label: Text)
   | unknown_kind(Text)
   | no_parent_item(kind: Text, parent: Text)
   | duplicate_counter(kind: Text)
@@ -22,6 +24,8 @@ Problem is Shown {
       :empty_reference => "a reference has no labels"
       :mixed_range(from, to) =>
         "the range from \"{from}\" to \"{to}\" joins different kinds of thing"
+      :not_a_note(label) => "the label \"{label}\" is cited as a note, but isn't one"
+      :unmentioned_note(label) => "the note \"{label}\" is never mentioned, so it has no number"
       :unknown_kind(kind) => "the options have no counter for items of the kind \"{kind}\""
       :no_parent_item(kind, parent) => {
         "an item of the kind \"{kind}\" has no \"{parent}\" before it to be counted under"

@@ -1,4 +1,4 @@
-// Running text, with the references in it.
+// Running text, with the references and footnote marks in it.
 
 import type_parts { Nothing }
 
@@ -7,6 +7,7 @@ pub type Span =
   | text(Text)
   | reference(labels: List<Text>, form: Form)
   | range(from: Text, to: Text, form: Form)
+  | cite(label: Text)
 
 // Whether a reference reads "section 2.1", "Section 2.1" or "2.1".
 pub type Form = lower | capital | number_only
@@ -17,6 +18,7 @@ internal fn Span.mentions(self) -> List<Text> {
     :text(_) => []
     :reference(labels, _) => labels
     :range(from, to, _) => [from, to]
+    :cite(label) => [label]
   }
 }
 

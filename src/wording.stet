@@ -5,9 +5,9 @@ import ./options { Noun, Options, capitalized }
 import ./problem { Problem }
 import ./prose { Form, Prose }
 
-// A `link` shows the number of the element at that position. It has no number of its own, so the
-// two can't disagree.
-pub type Run = words(Text) | link(Size)
+// A `link` shows the number of the element at that position, and a `mark` shows it as a footnote's
+// mark. Neither has a number of its own, so it can't disagree with its target.
+pub type Run = words(Text) | link(Size) | mark(Size)
 pub type Line = List<Run>
 
 // Each label's position, and the number of the block at each position.
@@ -23,6 +23,7 @@ internal fn Targets.resolve(self, prose: Prose) -> Line fails Problem {
       :text(text) => line.push(:words(text))
       :reference(labels, form) => line.append(@list(labels, form))
       :range(from, to, form) => line.append(@range(from, to, form))
+      :cite(label) => line.push(@mark(label))
     }
   }
 
@@ -67,6 +68,12 @@ fn Targets.range(self, from: Str, to: Str, form: Form) -> Line fails Problem {
   [Run.words(lead_in(noun.many, form))] + @from_to(first, last)
 }
 
+fn Targets.mark(self, label: Str) -> Run fails Problem {
+  at = @positions[label]
+  if @numbers[at]?.scope.series is not some(:note) { fail :not_a_note(label) }
+  :mark(at)
+}
+
 fn Targets.find(self, label: Str) -> Target fails Problem {
   at = @positions[label]
   Target { at, number: @numbers[at] else fail :outside_any_section(label) }
@@ -92,7 +99,12 @@ fn Targets.from_to(self, first: Target, last: Target) -> Line {
 
 // Sorts targets of one series as the document has them, and keeps one for each number.
 fn in_order(targets: [Target]) -> List<Target> {
-  var sorted = targets.sorted_by(target => target.at)
+  var sorted = targets.sorted_by(target => if target.number.scope.series is :note {
+    target.number.count
+  } else {
+    target.at
+  })
+
   sorted.dedup_by(target => (target.number.scope, target.number.count))
   sorted
 }
@@ -153,6 +165,7 @@ fn listed(parts: [Line], before_last: Str) -> Line {
 internal fn Targets.noun(self, series: Series) -> Noun {
   match series {
     :section => @options.wording.section
+    :note => @options.wording.note
     :item(kind) => @options.counter(kind)?.noun else panic("a counted item has a counter")
   }
 }

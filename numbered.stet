@@ -33,6 +33,7 @@ pub type Noun = choices.Noun
 // What it's assembled into.
 pub type Document = document.Document
 pub type Element = document.Element
+pub type Entry = document.Entry
 pub type Line = wording.Line
 pub type Run = wording.Run
 pub type Problem = problem.Problem

@@ -1,13 +1,13 @@
 // A document whose numbers have all been worked out, so that rendering it can't fail.
 
-import ./content { Content }
+import ./content { Content, Depth }
 import ./counting
 import ./labels
 import ./notes as footnotes
 import ./options { Options, capitalized }
 import ./piece { Piece }
 import ./problem { Problem }
-import ./wording { Line, Targets }
+import ./wording { Line, Run, Targets }
 
 // `noun` and `number` are what a reader sees, such as "Figure" and "2.1". A paragraph has its
 // section's, or empty ones if it comes before the first heading.
@@ -24,6 +24,37 @@ pub type Document {
 
 // Returns the element that has this label.
 pub fn Document.find(self, label: Str) -> read Element? { @elements[try @positions.get(label)] }
+
+// A line of the contents list, for the heading at the position `at`.
+pub data Entry { at: Size, depth: Depth, number: Text, title: Text }
+
+// The titles have no links or footnote marks, since each entry is a link itself, and a mark here
+// would come before its note's first mention.
+pub fn Document.contents(self) -> List<Entry> {
+  var entries = List<Entry>()
+  for at, element in @elements {
+    if element.content is :heading(depth, line) and depth <= @options.contents_depth {
+      title = @text_of(line.filter(run => run is not :mark(_)))
+      entries.push(Entry { at, depth, number: element.number, title })
+    }
+  }
+
+  entries
+}
+
+// Returns one of this document's lines as plain text.
+pub fn Document.text_of(self, line: [Run]) -> Text {
+  var text = ""
+  for run in line {
+    match run {
+      :words(words) => text.add(words)
+      :link(at) => text.add(@elements[at].number)
+      :mark(at) => text.add("[{@elements[at].number}]")
+    }
+  }
+
+  text
+}
 
 pub fn assemble(piece: Piece, options: Options) -> Document fails Problem {
   options.check()

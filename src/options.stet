@@ -11,6 +11,8 @@ pub data Options {
     Counter("figure", "figures", within: :section(1)),
     Counter("table", "tables", within: :section(1)),
   ],
+  // The contents list has the headings down to this depth. With 0, there's no list.
+  contents_depth: Size = 3,
   wording: Wording = Wording {},
 }
 
@@ -18,6 +20,7 @@ pub data Options {
 pub data Wording {
   section: Noun = Noun { one: "section", many: "sections" },
   note: Noun = Noun { one: "note", many: "notes" },
+  contents_title: Text = "Contents",
   notes_title: Text = "Notes",
   and_word: Text = "and",
   to_word: Text = "to",

@@ -1,12 +1,18 @@
 // Renders a document as plain text.
 
 import unicode
-import ./document { Document, Element }
+import ./document { Document, Element, Entry }
 import ./wording { Line }
 
 // Blocks have a blank line between them, and paragraphs aren't wrapped.
 pub fn render(document: Document) -> Text {
   var blocks = List<Text>()
+  entries = document.contents()
+  if not entries.is_empty() {
+    blocks.push(underlined(document.options.wording.contents_title, "="))
+    blocks.push(entries.map(entry_text).join("\n"))
+  }
+
   for element in document.elements {
     if element.content is not :note(_) { blocks.push(element_text(document, element)) }
   }
@@ -19,35 +25,26 @@ pub fn render(document: Document) -> Text {
   blocks.map(block => "{block}\n").join("\n")
 }
 
+fn entry_text(entry: Entry) -> Text {
+  "  ".repeat(entry.depth - 1) + on_one_line("{entry.number} {entry.title}")
+}
+
 fn element_text(document: Document, element: Element) -> Text {
   match element.content {
     :heading(depth, title) => {
       rule = if depth == 1 { "=" } else { "-" }
-      underlined("{element.number} {line_text(document, title)}", rule)
+      underlined("{element.number} {document.text_of(title)}", rule)
     }
-    :paragraph(text) => line_text(document, text)
+    :paragraph(text) => document.text_of(text)
     :item(_, caption) => caption_text(document, element, caption)
-    :note(text) => "[{element.number}] {line_text(document, text)}"
+    :note(text) => "[{element.number}] {document.text_of(text)}"
   }
 }
 
 fn caption_text(document: Document, element: Element, caption: Line) -> Text {
-  text = line_text(document, caption)
+  text = document.text_of(caption)
   name = "{element.noun} {element.number}"
   if text.is_empty() { name } else { "{name}: {text}" }
-}
-
-fn line_text(document: Document, line: Line) -> Text {
-  var text = ""
-  for run in line {
-    match run {
-      :words(words) => text.add(words)
-      :link(at) => text.add(document.elements[at].number)
-      :mark(at) => text.add("[{document.elements[at].number}]")
-    }
-  }
-
-  text
 }
 
 fn underlined(title: Str, rule: Str) -> Text {

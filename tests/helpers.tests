@@ -7,3 +7,8 @@ pub fn reading_of(take piece: Piece, text: Prose, options: Options = Options {})
   (_, rest) = whole.cut_text("<<")
   (rest else panic("the paragraph is shown")).cut_text(">>").0
 }
+
+// Returns the piece as plain text, with no contents list.
+pub fn text_of(piece: Piece) -> Text {
+  numbered.to_text(numbered.assemble(piece, Options { contents_depth: 0 }))
+}

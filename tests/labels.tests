@@ -1,5 +1,5 @@
 import numbered { Piece, ref }
-import ./helpers { reading_of }
+import ./helpers { reading_of, text_of }
 
 fn methods() -> Piece {
   var piece = Piece.new()
@@ -15,7 +15,7 @@ test "a reference can lead forward, into another piece" {
   report.heading(1, "Beyond {ref("methods")}")
   report.include(methods())
   document = numbered.assemble(report)
-  expect numbered.to_text(document).starts_with("See section 1.1.1.\n\n1 Beyond section 1.1\n")
+  expect text_of(report).starts_with("See section 1.1.1.\n\n1 Beyond section 1.1\n")
   expect document.find("counting")?.number == "1.1.1"
   expect document.find("missing") is none
 }

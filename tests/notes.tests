@@ -1,7 +1,5 @@
 import numbered { Piece, cite, ref, refs }
-import ./helpers { reading_of }
-
-fn text_of(piece: Piece) -> Text { numbered.to_text(numbered.assemble(piece)) }
+import ./helpers { reading_of, text_of }
 
 fn with_notes(labels: Str) -> Piece {
   var piece = Piece.new()

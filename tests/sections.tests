@@ -1,4 +1,5 @@
 import numbered { Piece }
+import ./helpers { text_of }
 
 fn chapter() -> Piece {
   var piece = Piece.new()
@@ -25,7 +26,7 @@ test "plain text underlines each heading, on one line" {
   report.heading(1, "海鳥")
   report.paragraph("They nest\non cliffs.")
   report.heading(2, "Little\nterns")
-  expect numbered.to_text(numbered.assemble(report)) == """
+  expect text_of(report) == """
     1 海鳥
     ======
 

@@ -1,17 +1,18 @@
 // A document whose numbers have all been worked out, so that rendering it can't fail.
 
+import ./anchors { Wish, slug }
 import ./content { Content, Depth }
-import ./counting
+import ./counting { Number }
 import ./labels
 import ./notes as footnotes
 import ./options { Options, capitalized }
-import ./piece { Piece }
+import ./piece { Block, Piece }
 import ./problem { Problem }
 import ./wording { Line, Run, Targets }
 
 // `noun` and `number` are what a reader sees, such as "Figure" and "2.1". A paragraph has its
 // section's, or empty ones if it comes before the first heading.
-pub data Element { noun: Text, number: Text, content: Content<Line> }
+pub data Element { noun: Text, number: Text, anchor: Text, content: Content<Line> }
 
 pub type Document {
   // One for each block, in the same order. That includes the notes, wherever they were declared.
@@ -21,6 +22,9 @@ pub type Document {
   pub readonly options: Options,
   positions: Map<Text, Size>,
 }
+  claim every at, element in @elements {
+    every before in 0..at { @elements[before].anchor != element.anchor }
+  }
 
 // Returns the element that has this label.
 pub fn Document.find(self, label: Str) -> read Element? { @elements[try @positions.get(label)] }
@@ -62,12 +66,41 @@ pub fn assemble(piece: Piece, options: Options) -> Document fails Problem {
   notes = footnotes.in_order(piece.blocks, positions)
   numbers = counting.number_blocks(piece.blocks, notes, options)
   targets = Targets { positions, numbers, options }
+  names = anchors.unique(
+    List.filled_by(piece.blocks.size, at => wish(piece.blocks[at], numbers[at], options))
+  )
   var elements = List<Element>()
   for at, block in piece.blocks {
     noun = numbers[at].map(number => capitalized(targets.noun(number.scope.series).one))
     content = block.content.convert(prose => targets.resolve(prose))
-    elements.push(Element { noun: noun else "", number: numbers[at]?.text else "", content })
+    elements.push(Element {
+      noun: noun else "",
+      number: numbers[at]?.text else "",
+      anchor: names[at],
+      content,
+    })
   }
 
   Document { elements, notes, options, positions }
+}
+
+// An anchor comes from the block's label, or else from a heading's words, so that it outlasts a
+// change of number.
+fn wish(block: Block, number: Number?, options: Options) -> Wish {
+  if block.label is some(label) and slug(label) is some(name) {
+    return Wish { name: options.anchor_prefix + name, is_label: true }
+  }
+
+  shown = number?.text else ""
+  name = match block.content {
+    :heading(_, title) => slug(title.own_text()) else slug("section {shown}")
+    :item(kind, _) => slug("{kind} {shown}")
+    :note(_) => slug("note {shown}")
+    :paragraph(_) => slug("p {shown}")
+  }
+
+  Wish {
+    name: options.anchor_prefix + (name else panic("a number has a letter or a digit")),
+    is_label: false,
+  }
 }

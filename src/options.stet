@@ -13,6 +13,8 @@ pub data Options {
   ],
   // The contents list has the headings down to this depth. With 0, there's no list.
   contents_depth: Size = 3,
+  // Goes before every anchor, to keep them apart from the other ids on a page.
+  anchor_prefix: Text = "",
   wording: Wording = Wording {},
 }
 

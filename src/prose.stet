@@ -29,6 +29,11 @@ pub type Prose { pub readonly spans: List<Span> }
 // For prose whose shape is only known at run time, such as what a parser has read.
 pub fn Prose.of(take spans: List<Span>) -> Prose { Prose { spans } }
 
+// Its text, with a space in place of each reference and mark.
+internal fn Prose.own_text(self) -> Text {
+  @spans.map(span => if span is :text(text) { copy text } else { " " }).join("")
+}
+
 // What a Prose literal can interpolate.
 pub trait InProse { to_spans(self) -> List<Span> }
 

@@ -1,0 +1,51 @@
+// Gives each element a name that links can lead to.
+
+import unicode
+
+// The anchor that an element would like. One that comes from a label has first choice, so that a
+// link from outside still works after someone adds a heading with the same words.
+pub data Wish { name: Text, is_label: Bool }
+
+// Grants each wish if it can, and otherwise adds "-2", "-3" and so on.
+pub fn unique(wishes: [Wish]) -> List<Text> {
+  claim result.size == wishes.size
+  claim every at, anchor in result { not result[..at].has(anchor) }
+
+  var reserved = Set<Text>()
+  for wish in wishes {
+    if wish.is_label { reserved.add(wish.name) }
+  }
+
+  // Each name's search carries on where it left off, or many equal titles would take quadratic
+  // time.
+  var anchors = List<Text>(), taken = Set<Text>(), last_suffix = Map<Text, Int>()
+  for wish in wishes {
+    invariant every anchor in anchors { taken.has(anchor) }
+
+    var anchor = copy wish.name, has_first_choice = wish.is_label
+    while taken.has(anchor) or (reserved.has(anchor) and not has_first_choice) {
+      edit suffix = last_suffix.get_or_insert(wish.name, 1)
+      suffix += 1
+      anchor = "{wish.name}-{suffix}"
+      has_first_choice = false
+    }
+
+    taken.add(anchor)
+    anchors.push(anchor)
+  }
+
+  anchors
+}
+
+// Keeps the letters and digits of any script, in lower case, with one hyphen for each gap. This
+// returns none if there aren't any.
+pub fn slug(text: Str) -> Text? {
+  lower = unicode.nfc(unicode.lower(text))
+  words = unicode.split_where(lower, c => not is_in_word(c)).filter(word => not word.is_empty())
+  if words.is_empty() { none } else { words.join("-") }
+}
+
+// Many scripts write their vowels as marks.
+fn is_in_word(c: Char) -> Bool {
+  unicode.is_letter(c) or unicode.is_digit(c) or unicode.category(c).label.starts_with("M")
+}

@@ -2,6 +2,7 @@
 
 pub module
 
+import markup
 import ./src/content
 import ./src/document
 import ./src/labels
@@ -11,6 +12,7 @@ import ./src/piece
 import ./src/plain
 import ./src/problem
 import ./src/prose
+import ./src/web
 import ./src/wording
 
 // What an author writes.
@@ -28,6 +30,7 @@ pub type Counter = choices.Counter
 pub type Parent = choices.Parent
 pub type Numerals = numerals.Numerals
 pub type Wording = choices.Wording
+pub type Rank = web.Rank
 pub type Noun = choices.Noun
 
 // What it's assembled into.
@@ -59,4 +62,9 @@ pub fn assemble(whole: Piece, options: Options = Options {}) -> Document fails P
   document.assemble(whole, options)
 }
 
+// Renders the contents list, the body and then the notes. Paragraphs aren't wrapped.
 pub fn to_text(assembled: Document) -> Text { plain.render(assembled) }
+
+// Renders the same as HTML, to go inside a page. The top headings are <h2> by default, which leaves
+// <h1> for the page's title.
+pub fn to_html(assembled: Document, top_rank: Rank = 2) -> Html { web.render(assembled, top_rank) }

@@ -1,0 +1,133 @@
+// Renders a document as HTML.
+
+import markup
+import ./document { Document, Element, Entry }
+import ./wording { Line }
+
+// The N of an <hN> tag.
+pub type Rank = Int where 1 <= it <= 6
+
+pub fn render(document: Document, top_rank: Rank) -> Html {
+  blocks = document.elements.filter_map(element => block_html(document, element, top_rank))
+  "{contents_html(document, top_rank)}{blocks}{notes_html(document, top_rank)}"
+}
+
+// This is none for a note, which is shown at the end.
+fn block_html(document: Document, element: Element, top_rank: Rank) -> Html? {
+  id = element.anchor
+  html: Html = match element.content {
+    :heading(depth, title) => {
+      text: Html = "<span class='number'>{element.number}</span> {line_html(document, title)}"
+      heading_html(top_rank + depth - 1, id, text)
+    }
+    :paragraph(text) => "<p id='{id}'>{line_html(document, text)}</p>\n"
+    :item(_, caption) => "<figure id='{id}'>{caption_html(document, element, caption)}</figure>\n"
+    :note(_) => return none
+  }
+
+  html
+}
+
+// HTML has only six ranks, but a screen reader can be told of more.
+fn heading_html(rank: Int, id: Str?, text: Html) -> Html {
+  match rank {
+    1 => "<h1 id='{id}'>{text}</h1>\n"
+    2 => "<h2 id='{id}'>{text}</h2>\n"
+    3 => "<h3 id='{id}'>{text}</h3>\n"
+    4 => "<h4 id='{id}'>{text}</h4>\n"
+    5 => "<h5 id='{id}'>{text}</h5>\n"
+    6 => "<h6 id='{id}'>{text}</h6>\n"
+    else => "<h6 id='{id}' aria-level='{rank}'>{text}</h6>\n"
+  }
+}
+
+fn caption_html(document: Document, element: Element, caption: Line) -> Html {
+  name: Html = "<span class='number'>{element.noun} {element.number}</span>"
+  colon = if document.text_of(caption).is_empty() { "" } else { ": " }
+  "<figcaption>{name}{colon}{line_html(document, caption)}</figcaption>"
+}
+
+fn line_html(document: Document, line: Line) -> Html {
+  var parts = List<Html>()
+  for run in line {
+    match run {
+      :words(words) => parts.push("{words}")
+      :link(at) => {
+        target = document.elements[at]
+        parts.push("<a href='#{target.anchor}'>{target.number}</a>")
+      }
+      :mark(at) => {
+        note = document.elements[at]
+        parts.push("<sup><a href='#{note.anchor}' role='doc-noteref'>[{note.number}]</a></sup>")
+      }
+    }
+  }
+
+  "{parts}"
+}
+
+fn contents_html(document: Document, rank: Rank) -> Html {
+  entries = document.contents()
+  if entries.is_empty() { return "" }
+
+  title = heading_html(rank, none, "{document.options.wording.contents_title}")
+  "<nav class='contents' role='doc-toc'>\n{title}{nested_list(document, entries)}\n</nav>\n"
+}
+
+// This goes from the last entry to the first, so that each one's children are ready when it's
+// reached. `waiting` has the list items at each depth whose parent hasn't been, last first.
+fn nested_list(document: Document, entries: [Entry]) -> Html {
+  var waiting = Map<Int, List<Html>>()
+  for entry in reverse entries {
+    children = list_html(waiting.swap_remove(entry.depth + 1) else [])
+    number: Html = "<span class='number'>{entry.number}</span>"
+    link: Html = "<a href='#{document.elements[entry.at].anchor}'>{number} {entry.title}</a>"
+    waiting.get_or_insert(entry.depth, []).push("<li>{link}{children}</li>\n")
+  }
+
+  list_html(waiting[1])
+}
+
+fn list_html(last_first: [Html]) -> Html {
+  if last_first.is_empty() { "" } else { "<ul>\n{last_first.reversed()}</ul>" }
+}
+
+fn notes_html(document: Document, rank: Rank) -> Html {
+  if document.notes.is_empty() { return "" }
+
+  sources = first_links(document)
+  var notes = List<Html>()
+  for at in document.notes {
+    note = document.elements[at]
+    :note(text) = note.content else panic("a document's notes are notes")
+    number: Html = "<span class='number'>[{note.number}]</span>"
+
+    // Nothing links to a note that's only mentioned in the middle of a range.
+    back: Html = match sources.get(at) {
+      some(source) => " <a href='#{document.elements[source].anchor}' role='doc-backlink'>↑</a>"
+      none => ""
+    }
+
+    notes.push("<p id='{note.anchor}'>{number} {line_html(document, text)}{back}</p>\n")
+  }
+
+  title = heading_html(rank, none, "{document.options.wording.notes_title}")
+  "<section class='notes' role='doc-endnotes'>\n{title}{notes}</section>\n"
+}
+
+// For each element that's linked to, this returns the first one that a reader meets the link in.
+fn first_links(document: Document) -> Map<Size, Size> {
+  var reading_order = List<Size>()
+  for at, element in document.elements {
+    if element.content is not :note(_) { reading_order.push(at) }
+  }
+
+  var sources = Map<Size, Size>()
+  for source in reading_order + document.notes {
+    for run in document.elements[source].content.words().flat_map(line => line) {
+      if run is :link(target) | :mark(target) { _ = sources.get_or_insert(target, source) }
+    }
+  }
+
+  sources
+}

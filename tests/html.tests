@@ -1,0 +1,75 @@
+import numbered { Options, Piece, cite, ref, refs }
+
+fn html_of(piece: Piece) -> Text {
+  numbered.to_html(numbered.assemble(piece, Options { contents_depth: 0 })).into_text()
+}
+
+test "a whole document has nested contents, links and notes that lead back" {
+  var report = Piece.new()
+  report.heading(1, "Birds{cite("who")}")
+  report.heading(2, "Terns")
+  report.item("figure", "A tern", label: "tern")
+  report.heading(2, "Gulls")
+  report.heading(1, "Seals")
+  report.paragraph("Not {ref("tern")}.{cite("who")}")
+  report.note("who", "By Ann.")
+  expect numbered.to_html(numbered.assemble(report)).text() == """
+    <nav class='contents' role='doc-toc'>
+    <h2 >Contents</h2>
+    <ul>
+    <li><a href='#birds'><span class='number'>1</span> Birds</a><ul>
+    <li><a href='#terns'><span class='number'>1.1</span> Terns</a></li>
+    <li><a href='#gulls'><span class='number'>1.2</span> Gulls</a></li>
+    </ul></li>
+    <li><a href='#seals'><span class='number'>2</span> Seals</a></li>
+    </ul>
+    </nav>
+    <h2 id='birds'><span class='number'>1</span> Birds<sup><a href='#who' role='doc-noteref'>[1]</a></sup></h2>
+    <h3 id='terns'><span class='number'>1.1</span> Terns</h3>
+    <figure id='tern'><figcaption><span class='number'>Figure 1.1</span>: A tern</figcaption></figure>
+    <h3 id='gulls'><span class='number'>1.2</span> Gulls</h3>
+    <h2 id='seals'><span class='number'>2</span> Seals</h2>
+    <p id='p-2'>Not figure <a href='#tern'>1.1</a>.<sup><a href='#who' role='doc-noteref'>[1]</a></sup></p>
+    <section class='notes' role='doc-endnotes'>
+    <h2 >Notes</h2>
+    <p id='who'><span class='number'>[1]</span> By Ann. <a href='#birds' role='doc-backlink'>↑</a></p>
+    </section>
+
+    """
+}
+
+test "a heading that's too deep for HTML keeps its rank for screen readers" {
+  var report = Piece.new()
+  for level in 1..=7 { report.heading(level, "Deep") }
+  html = numbered.to_html(numbered.assemble(report), top_rank: 1).into_text()
+  for rank in 1..=6 { expect html.contains("<h{rank} id='deep") }
+  expect html.contains("<h6 id='deep-7' aria-level='7'>")
+}
+
+test "a reference to a paragraph leads to it, and not to its heading" {
+  var report = Piece.new()
+  report.heading(1, "Birds")
+  report.paragraph("{ref("here")}", label: "here")
+  expect html_of(report).contains("<p id='here'>section <a href='#here'>1</a></p>")
+}
+
+test "a note that's only in the middle of a range is still shown" {
+  var report = Piece.new()
+  report.paragraph("{refs(["a", "b", "c"])}")
+  for label in ["a", "b", "c"] { report.note(label, "Text") }
+  expect html_of(report).contains("<p id='b'><span class='number'>[2]</span> Text</p>")
+}
+
+test "text and labels can't become markup" {
+  attack = `'"><script>&`
+  var report = Piece.new()
+  report.heading(1, "{attack}", label: attack)
+  report.item("table", "{attack}{ref(attack)}{cite("n")}")
+  report.note("n", "{attack}")
+  html = numbered.to_html(numbered.assemble(report, Options { anchor_prefix: attack })).into_text()
+  expect not html.contains("<script") and html.contains("&lt;script&gt;&amp;")
+}
+
+test "an empty document is empty" {
+  expect numbered.to_html(numbered.assemble(Piece.new())).text() == ""
+}

@@ -19,6 +19,7 @@ import ./src/wording
 pub type Piece = piece.Piece
 pub type Block = piece.Block
 pub type Content<Words: Owned> = content.Content<Words>
+pub type Body<Words: Owned> = content.Body<Words>
 pub type Depth = content.Depth
 pub type Prose = prose.Prose
 pub type Span = prose.Span

@@ -1,14 +1,26 @@
 // What a block of a document holds. `Words` is Prose as an author writes it, and a Line once the
 // document has been assembled.
 
+import markup
+
 // 1 for a heading at the top of its piece, 2 for one below that, and so on.
 pub type Depth = Int where it >= 1
 
 pub type Content<Words: Owned> =
   | heading(depth: Depth, title: Words)
   | paragraph(Words)
-  | item(kind: Text, caption: Words)
+  | item(kind: Text, caption: Words, body: Body<Words>)
   | note(Words)
+
+// What a captioned item shows. The first row of a `grid` is its header. `custom` is for anything
+// else, such as a drawing, and is shown just as it's given.
+pub type Body<Words: Owned> =
+  | empty
+  | text(Words)
+  | verbatim(Text)
+  | grid(rows: List<List<Words>>)
+  | picture(address: Text, description: Text)
+  | custom(text: Text, html: Html)
 
 // Returns the same content, with each stretch of words converted.
 internal fn Content.convert<Words: Owned, Other: Owned, E>(
@@ -18,14 +30,37 @@ internal fn Content.convert<Words: Owned, Other: Owned, E>(
   match self {
     :heading(depth, title) => :heading(depth, change(title))
     :paragraph(text) => :paragraph(change(text))
-    :item(kind, caption) => :item(kind, change(caption))
+    :item(kind, caption, body) => :item(kind, change(caption), body.convert(change))
     :note(text) => :note(change(text))
   }
 }
 
+fn Body.convert<Words: Owned, Other: Owned, E>(
+  self,
+  change: fn(Words) -> Other fails E,
+) -> Body<Other> fails E {
+  match self {
+    :empty => :empty
+    :text(text) => :text(change(text))
+    :verbatim(text) => :verbatim(text)
+    :grid(rows) => :grid(rows.map(row => row.map(change)))
+    :picture(address, description) => :picture(address, description)
+    :custom(text, html) => :custom(text, html)
+  }
+}
+
+// Only a body that has no words of its own can go above its caption, or the footnotes in the two
+// would be out of order.
+internal fn Body.is_above_caption(self) -> Bool { self is :picture(..) | :custom(..) }
+
 // Each stretch of words, in the order that they're read.
 internal fn Content.words<Words: Owned + Copy>(self) -> List<Words> {
   match self {
-    :heading(_, text) | :paragraph(text) | :item(_, text) | :note(text) => [text]
+    :heading(_, text) | :paragraph(text) | :note(text) => [text]
+    :item(_, caption, body) => match body {
+      :text(text) => [caption, text]
+      :grid(rows) => [caption] + rows.flat_map(row => row)
+      :empty | :verbatim(_) | :picture(..) | :custom(..) => [caption]
+    }
   }
 }

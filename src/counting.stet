@@ -87,7 +87,7 @@ fn find_scopes(blocks: [Block], options: Options) -> List<Scope?> fails Problem 
         open.truncate(depth - 1)
         open.push(at)
       }
-      :item(kind, _) => {
+      :item(kind, ..) => {
         counter = options.counter(kind) else fail :unknown_kind(kind)
         scopes.push(Scope { series: :item(kind), parent: parent_for(counter, open, open_items) })
         open_items[kind] = at
@@ -118,7 +118,7 @@ fn end_items(edit open_items: Map<Text, Size>, block: Block, counters: [Counter]
       :document => false
       :section(deepest) => block.content is :heading(depth, _) and depth <= deepest
       :item(parent) => {
-        not open_items.has(parent) or (block.content is :item(kind, _) and kind == parent)
+        not open_items.has(parent) or (block.content is :item(kind, ..) and kind == parent)
       }
     }
 
@@ -141,7 +141,7 @@ spec fn is_scope_of(found: Scope?, block: Block, before: [Block], options: Optio
     :heading(depth, _) => {
       scope.series is :section and scope.parent == latest_heading(before, depth - 1)
     }
-    :item(kind, _) => {
+    :item(kind, ..) => {
       counter = options.counter(kind) else return false
       scope.series == :item(kind) and match counter.within {
         :document => scope.parent is none

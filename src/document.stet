@@ -94,7 +94,7 @@ fn wish(block: Block, number: Number?, options: Options) -> Wish {
   shown = number?.text else ""
   name = match block.content {
     :heading(_, title) => slug(title.own_text()) else slug("section {shown}")
-    :item(kind, _) => slug("{kind} {shown}")
+    :item(kind, ..) => slug("{kind} {shown}")
     :note(_) => slug("note {shown}")
     :paragraph(_) => slug("p {shown}")
   }

@@ -1,6 +1,6 @@
 // A piece of a document, which is written without knowing where it will be put.
 
-import ./content { Content, Depth }
+import ./content { Body, Content, Depth }
 import ./prose { Prose }
 
 pub data Block { label: Text?, content: Content<Prose> }
@@ -35,8 +35,14 @@ pub fn Piece.paragraph(edit self, take text: Prose, label: Str? = none) {
 }
 
 // Adds a captioned item, such as a "figure". The options need a counter for its kind.
-pub fn Piece.item(edit self, kind: Str, take caption: Prose, label: Str? = none) {
-  @blocks.push(Block { label, content: :item(kind, caption) })
+pub fn Piece.item(
+  edit self,
+  kind: Str,
+  take caption: Prose,
+  take body: Body<Prose> = :empty,
+  label: Str? = none,
+) {
+  @blocks.push(Block { label, content: :item(kind, caption, body) })
 }
 
 // Declares a footnote, which any piece can cite. Where it's declared makes no difference.

@@ -1,6 +1,7 @@
 // Renders a document as plain text.
 
 import unicode
+import ./content { Body }
 import ./document { Document, Element, Entry }
 import ./wording { Line }
 
@@ -36,7 +37,11 @@ fn element_text(document: Document, element: Element) -> Text {
       underlined("{element.number} {document.text_of(title)}", rule)
     }
     :paragraph(text) => document.text_of(text)
-    :item(_, caption) => caption_text(document, element, caption)
+    :item(_, caption, body) => {
+      name = caption_text(document, element, caption)
+      shown = body_text(document, body) else return name
+      if body.is_above_caption() { "{shown}\n{name}" } else { "{name}\n{shown}" }
+    }
     :note(text) => "[{element.number}] {document.text_of(text)}"
   }
 }
@@ -45,6 +50,21 @@ fn caption_text(document: Document, element: Element, caption: Line) -> Text {
   text = document.text_of(caption)
   name = "{element.noun} {element.number}"
   if text.is_empty() { name } else { "{name}: {text}" }
+}
+
+fn body_text(document: Document, body: Body<Line>) -> Text? {
+  text = match body {
+    :empty => ""
+    :text(line) => document.text_of(line)
+    :verbatim(given) | :custom(given, _) => copy given
+    :grid(rows) => {
+      cells = rows.map(row => row.map(cell => on_one_line(document.text_of(cell))))
+      unicode.format_table(cells, [])
+    }
+    :picture(address, description) => "[{description}: {address}]"
+  }
+
+  if text.is_empty() { none } else { copy text.trim_suffix("\n") }
 }
 
 fn underlined(title: Str, rule: Str) -> Text {

@@ -1,6 +1,7 @@
 // Renders a document as HTML.
 
 import markup
+import ./content { Body }
 import ./document { Document, Element, Entry }
 import ./wording { Line }
 
@@ -21,7 +22,12 @@ fn block_html(document: Document, element: Element, top_rank: Rank) -> Html? {
       heading_html(top_rank + depth - 1, id, text)
     }
     :paragraph(text) => "<p id='{id}'>{line_html(document, text)}</p>\n"
-    :item(_, caption) => "<figure id='{id}'>{caption_html(document, element, caption)}</figure>\n"
+    :item(_, caption, body) => {
+      name = caption_html(document, element, caption)
+      shown = body_html(document, body)
+      both: Html = if body.is_above_caption() { "{shown}{name}" } else { "{name}{shown}" }
+      "<figure id='{id}'>{both}</figure>\n"
+    }
     :note(_) => return none
   }
 
@@ -45,6 +51,32 @@ fn caption_html(document: Document, element: Element, caption: Line) -> Html {
   name: Html = "<span class='number'>{element.noun} {element.number}</span>"
   colon = if document.text_of(caption).is_empty() { "" } else { ": " }
   "<figcaption>{name}{colon}{line_html(document, caption)}</figcaption>"
+}
+
+fn body_html(document: Document, body: Body<Line>) -> Html {
+  match body {
+    :empty => ""
+    :text(line) => "<p>{line_html(document, line)}</p>"
+    :verbatim(text) => "<pre><code>{text}</code></pre>"
+    :grid(rows) => grid_html(document, rows)
+    :picture(address, description) => "<img src='{address}' alt='{description}'>"
+    :custom(_, html) => html
+  }
+}
+
+fn grid_html(document: Document, rows: [List<Line>]) -> Html {
+  var shown = List<Html>()
+  for at, row in rows {
+    var cells = List<Html>()
+    for cell in row {
+      text = line_html(document, cell)
+      cells.push(if at == 0 { "<th scope='col'>{text}</th>" } else { "<td>{text}</td>" })
+    }
+
+    shown.push("<tr>{cells}</tr>\n")
+  }
+
+  "<table>\n{shown}</table>"
 }
 
 fn line_html(document: Document, line: Line) -> Html {

@@ -1,0 +1,68 @@
+import numbered { Body, Piece, Prose, cite, ref }
+import ./helpers { text_of }
+
+fn with_body(body: Body<Prose>) -> Piece {
+  var piece = Piece.new()
+  piece.item("figure", "Terns", body, label: "terns")
+  piece
+}
+
+// Returns what's inside the <figure>.
+fn html_of(body: Body<Prose>) -> Text {
+  html = numbered.to_html(numbered.assemble(with_body(body))).into_text()
+  inside = html.trim_prefix("<figure id='terns'>").trim_suffix("</figure>\n")
+  inside.replace("<figcaption><span class='number'>Figure 1</span>: Terns</figcaption>", "CAPTION")
+}
+
+test "text can hold references" {
+  body: Body<Prose> = :text("This is {ref("terns")}.")
+  expect text_of(with_body(body)) == "Figure 1: Terns\nThis is figure 1.\n"
+  expect html_of(body) == "CAPTION<p>This is figure <a href='#terns'>1</a>.</p>"
+}
+
+test "verbatim text keeps its spaces" {
+  body: Body<Prose> = :verbatim("\n  a < b\n")
+  expect text_of(with_body(body)) == "Figure 1: Terns\n\n  a < b\n"
+  expect html_of(body) == "CAPTION<pre><code>\n  a &lt; b\n</code></pre>"
+}
+
+test "a picture goes above its caption, and can't run a script" {
+  body: Body<Prose> = :picture("tern.png", "A tern")
+  expect text_of(with_body(body)) == "[A tern: tern.png]\nFigure 1: Terns\n"
+  expect html_of(body) == "<img src='tern.png' alt='A tern'>CAPTION"
+  expect not html_of(:picture("javascript:alert(1)", "")).contains("javascript")
+}
+
+test "a custom body is shown as it's given" {
+  body: Body<Prose> = :custom("-----", "<hr>")
+  expect text_of(with_body(body)) == "-----\nFigure 1: Terns\n"
+  expect html_of(body) == "<hr>CAPTION"
+}
+
+test "a grid has a header row" {
+  expect html_of(:grid([["Isle"], ["May"]]))
+    == "CAPTION<table>\n<tr><th scope='col'>Isle</th></tr>\n<tr><td>May</td></tr>\n</table>"
+}
+
+test "a grid's notes are numbered after its caption's, row by row" {
+  var piece = Piece.new()
+  for label in ["d", "c", "b", "a"] { piece.note(label, "{label}") }
+  rows: List<List<Prose>> = [
+    ["Isle", "Pairs{cite("b")}"],
+    ["Bass\nRock{cite("c")}", "9{cite("d")}"],
+  ]
+  piece.item("table", "Counts{cite("a")}", :grid(rows))
+  expect text_of(piece).starts_with("""
+    Table 1: Counts[1]
+    Isle          Pairs[2]
+    Bass Rock[3]  9[4]
+
+    Notes
+    """)
+}
+
+test "an unknown label in a body stops rendering" {
+  lost: Prose = "{ref("lost")}"
+  body = each(Body<Prose>.text(lost), Body<Prose>.grid([[], [lost]]))
+  expect text_of(with_body(body)) fails :unknown_label("lost")
+}

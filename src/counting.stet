@@ -19,11 +19,26 @@ pub data Number { scope: Scope, count: Int, text: Text }
 pub fn number_blocks(blocks: [Block], notes: [Size], options: Options) -> List<Number?>
     fails Problem {
   proved require skips_no_depth(blocks)
+  proved require every at in notes { at < blocks.size and blocks[at].is_note() }
+
+  // Each heading and item is in the right scope, and is one more than the count of those before it
+  // in that scope.
+  claim if succeeds {
+    result.size == blocks.size and every at, block in blocks {
+      if is_counted(block) {
+        result[at] is some(number)
+          and is_scope_of(number.scope, block, blocks[..at], options)
+          and number.count == counted_in(number.scope, blocks, result, at) + 1
+      }
+    }
+  }
 
   scopes = find_scopes(blocks, options)
   counts = count_off(scopes)
   var numbers = List<Number?>(), section: Number? = none
   for at, block in blocks {
+    invariant numbers.size == at and agrees(numbers, scopes, counts)
+
     number = if scopes[at] is some(scope) {
       written(scope, counts[at], numbers, options)
     } else {
@@ -35,13 +50,25 @@ pub fn number_blocks(blocks: [Block], notes: [Size], options: Options) -> List<N
   }
 
   for before, at in notes {
+    invariant numbers.size == blocks.size and agrees(numbers, scopes, counts)
+
     numbers[at] = written(Scope { series: :note, parent: none }, before + 1, numbers, options)
+  }
+
+  prove every at, scope in scopes {
+    if scope is some(found) {
+      counted_in(found, blocks, numbers, at) == scopes[..at].count_of(scope)
+    }
+  } by {
+    if scope is some(found) { counts_alike(found, blocks, numbers, scopes, at) }
   }
 
   numbers
 }
 
 fn written(scope: Scope, count: Int, earlier: [Number?], options: Options) -> Number {
+  claim result.scope == scope and result.count == count
+
   style = match scope.series {
     :section | :note => Numerals.digits
     :item(kind) => options.counter(kind)?.numerals else panic("a counted item has a counter")
@@ -157,4 +184,37 @@ spec fn latest_heading(blocks: [Block], depth: Int) -> Int? {
   last = blocks.last() else return none
   if last.content is :heading(found, _) and found <= depth { return blocks.size - 1 }
   latest_heading(blocks[..blocks.size - 1], depth)
+}
+
+spec fn is_counted(block: Block) -> Bool { block.content is :heading(..) | :item(..) }
+
+// How many of the first `size` blocks are headings or items that are numbered in this scope.
+spec fn counted_in(scope: Scope, blocks: [Block], numbers: [Number?], size: Int) -> Int {
+  if not 0 < size <= min(blocks.size, numbers.size) { return 0 }
+  is_in_scope = is_counted(blocks[size - 1]) and numbers[size - 1]?.scope == scope
+  counted_in(scope, blocks, numbers, size - 1) + if is_in_scope { 1 } else { 0 }
+}
+
+// Each block that has a scope and a count has them in its number.
+spec fn agrees(numbers: [Number?], scopes: [Scope?], counts: [Int]) -> Bool {
+  numbers.size <= scopes.size == counts.size and every at, number in numbers {
+    if scopes[at] is not none { number?.scope == scopes[at] and number?.count == counts[at] }
+  }
+}
+
+proof fn counts_alike(
+  scope: Scope,
+  blocks: [Block],
+  numbers: [Number?],
+  scopes: [Scope?],
+  size: Int,
+) {
+  require 0 <= size <= blocks.size, blocks.size == numbers.size == scopes.size
+  require every at, block in blocks {
+    scopes[at] == if is_counted(block) { numbers[at]?.scope } else { none }
+  }
+
+  claim counted_in(scope, blocks, numbers, size) == scopes[..size].count_of(scope)
+
+  if size > 0 { counts_alike(scope, blocks, numbers, scopes, size - 1) }
 }

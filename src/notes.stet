@@ -8,6 +8,10 @@ import ./problem { Problem }
 pub fn in_order(blocks: [Block], positions: Map<Text, Size>) -> List<Size> fails Problem {
   // Every note is there exactly once, and nothing else is.
   claim if succeeds {
+    every at in result { at < blocks.size and blocks[at].is_note() }
+  }
+
+  claim if succeeds {
     every at, block in blocks {
       result.count_of(at) == if block.is_note() { 1 } else { 0 }
     }

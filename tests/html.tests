@@ -73,3 +73,9 @@ test "text and labels can't become markup" {
 test "an empty document is empty" {
   expect numbered.to_html(numbered.assemble(Piece.new())).text() == ""
 }
+
+test "an item with no caption has no colon" {
+  var report = Piece.new()
+  report.item("figure", "")
+  expect html_of(report).contains("Figure 1</span></figcaption>")
+}

@@ -1,0 +1,16 @@
+test "a message names the label or the kind that's at fault" {
+  problem = each(
+    Problem.duplicate_label("culprit"),
+    Problem.unknown_label("culprit"),
+    Problem.outside_any_section("culprit"),
+    Problem.mixed_range("culprit", "other"),
+    Problem.not_a_note("culprit"),
+    Problem.unmentioned_note("culprit"),
+    Problem.unknown_kind("culprit"),
+    Problem.no_parent_item("culprit", "other"),
+    Problem.duplicate_counter("culprit"),
+    Problem.parent_not_listed_first("culprit", "other"),
+  )
+
+  expect "{problem}".contains(`"culprit"`)
+}

@@ -12,3 +12,19 @@
 5. A piece's headings fit where the piece is put: no level is ever skipped.
 6. No two places in the HTML share an anchor, and every link leads to one.
 7. An author's text never turns into markup or into a reference.
+
+## Other rules
+- Labels are compared exactly, so "Methods" and "methods" differ. Notes share them with everything else.
+- Assembly stops at the first problem that it finds.
+- What follows an included piece is in that piece's last section, until the next heading.
+- A number leaves out the sections that don't exist, and never has a 0. A figure before the first heading is "Figure 1", and one that's counted within subsections is "Figure 3.1" until section 3.1 starts.
+- An item that's counted under another stops rendering if there's no such item since that one's counter last restarted.
+- A reference to a paragraph before the first heading stops rendering, since there's no number to show. So do a list of no labels, a range between different kinds, and citing something that isn't a note.
+- A list of references names each kind once, in the order that it first mentions them. Within a kind it's in the document's order, without repeats. Three or more consecutive numbers under one parent become a range.
+- The ends of a `ref_range` are put in the document's order.
+- A reference to a note, as in "note 3", counts as a mention. A range mentions only its two ends, and the contents list mentions nothing.
+- A caption is read before its item's body, and the notes after the whole document. So a note that's only mentioned in another note comes after all that the body mentions.
+- The contents list leaves footnote marks out of its titles, and is left out if there are no headings.
+- A picture or a custom body goes above its caption, and any other body goes below.
+- An anchor is made from the label, or else a heading's title, or else the number: its letters and digits in lower case, with hyphens between. A clash adds "-2", "-3" and so on, and labels have first choice.
+- In HTML, a note links back to the first block that links to it. A heading deeper than `<h6>` is an `<h6>` with an `aria-level`.

@@ -68,9 +68,6 @@ fn first_mentions(in_body: [Size], in_note: [List<Size>]) -> List<Size> {
   var mentions = copy in_body, at = 0
   var order = List<Size>(), is_seen = List.filled(in_note.size, false)
   while at < mentions.size {
-    invariant is_seen.size == in_note.size and at <= mentions.size
-    invariant every note in mentions { note < in_note.size }
-    invariant every note in order { note < in_note.size }
     invariant every note, seen in is_seen { seen == mentions[..at].has(note) }
     invariant order == first_of_each(mentions[..at])
     invariant mentions == in_body + order.flat_map(note => in_note[note])

@@ -79,3 +79,16 @@ test "an item with no caption has no colon" {
   report.item("figure", "")
   expect html_of(report).contains("Figure 1</span></figcaption>")
 }
+
+test "a note leads back to the body, even if an earlier note cites it too" {
+  var report = Piece.new()
+  report.note("a", "A{cite("b")}{cite("c")}")
+  report.note("b", "B{cite("c")}")
+  report.note("c", "C")
+  report.paragraph("{cite("a")}", label: "first")
+  report.paragraph("{cite("b")}", label: "second")
+  html = html_of(report)
+  expect html.contains("[3]</a></sup> <a href='#first' role='doc-backlink'>↑</a></p>\n<p id='b'>")
+  expect html.contains("[3]</a></sup> <a href='#second' role='doc-backlink'>↑</a></p>\n<p id='c'>")
+  expect html.contains("C <a href='#a' role='doc-backlink'>")
+}

@@ -1,4 +1,4 @@
-import numbered { Piece, cite, ref, refs }
+import numbered { Piece, cite, ref, ref_range, refs }
 import ./helpers { reading_of, text_of }
 
 fn with_notes(labels: Str) -> Piece {
@@ -57,4 +57,27 @@ test "only a declared note can be cited" {
   expect reading_of(report, "{cite("preface")}") fails :not_a_note("preface")
   expect reading_of(report, "{cite("nothing")}") fails :unknown_label("nothing")
   expect reading_of(with_notes("a a"), "{cite("a")}") fails :duplicate_label("a")
+}
+
+// Returns the notes' labels, in the order of their numbers.
+fn note_order(piece: Piece) -> Text {
+  numbered.assemble(piece).notes.map(at => piece.blocks[at].label else "").join(" ")
+}
+
+test "a list mentions its notes in the order that it's written" {
+  var report = with_notes("a b c")
+  report.paragraph("{refs(["b", "c", "a"])}")
+  expect note_order(report) == "b c a"
+}
+
+test "a range mentions its first end and then its second, and nothing between" {
+  var report = with_notes("a b c")
+  report.paragraph("{ref_range("c", "a")}{cite("b")}")
+  expect note_order(report) == "c a b"
+}
+
+test "a caption is read before its item's text" {
+  var report = with_notes("a b")
+  report.item("figure", "{cite("b")}", :text("{cite("a")}"))
+  expect note_order(report) == "b a"
 }

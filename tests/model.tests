@@ -2,7 +2,7 @@
 // numbers things as a person would, with a row of counters that are set back to zero.
 
 import html
-import numbered { Counter, Options, Piece, Prose, Span, cite, ref, refs }
+import numbered { Counter, Numerals, Options, Piece, Prose, Span, cite, ref, refs }
 
 type Level = Int where 0 <= it <= 3
 type Kind = figure | panel | inset | plate
@@ -15,21 +15,38 @@ type Step =
   | item(Kind, Mention?)
   | paragraph(List<Mention>)
   | note(List<Mention>)
+  | drop_label
   | start_piece(Level?)
   | end_piece
 
-const options = Options {
-  counters: [
-    Counter("figure", "figures", within: :section(2)),
-    Counter("panel", "panels", within: :item("figure")),
-    Counter("inset", "insets", within: :item("panel")),
-    Counter("plate", "plates"),
-  ],
-  contents_depth: 2,
+// The numerals of each kind of item.
+data Style {
+  figure: Numerals = :digits,
+  panel: Numerals = :digits,
+  inset: Numerals = :digits,
+  plate: Numerals = :digits,
+}
+
+fn Style.options(self) -> Options {
+  counters: List<Counter> = [
+    Counter("figure", "figures", within: :section(2), numerals: @figure),
+    Counter("panel", "panels", within: :item("figure"), numerals: @panel),
+    Counter("inset", "insets", within: :item("panel"), numerals: @inset),
+    Counter("plate", "plates", numerals: @plate),
+  ]
+
+  Options { counters, contents_depth: 2 }
 }
 
 // A block, as the model expects it. A note's number is filled in last.
-data Expected { step: Step, noun: Text, number: Text, depth: Int = 0, mentions: List<Mention> }
+data Expected {
+  step: Step,
+  label: Text?,
+  noun: Text,
+  number: Text,
+  depth: Int = 0,
+  mentions: List<Mention>,
+}
 
 // A piece that's being written, with the level and the final depth of each heading so far.
 data Frame {
@@ -40,6 +57,7 @@ data Frame {
 }
 
 data Model {
+  style: Style,
   blocks: List<Expected> = [],
   frames: List<Frame> = [Frame { base: 0 }],
   sections: List<Int> = [],
@@ -54,6 +72,42 @@ fn Frame.depth_above(self, level: Int?) -> Int {
 }
 
 fn dotted(counts: [Int]) -> Text { counts.map(count => "{count}").join(".") }
+
+fn number_under(parent: Str, count: Int, numerals: Numerals) -> Text {
+  last = match numerals {
+    :digits => "{count}"
+    :letters => in_letters(count)
+    :roman => in_roman(count)
+  }
+
+  is_joined = parent.is_empty() or (numerals is :letters and parent[parent.size - 1].is_digit())
+  if is_joined { parent + last } else { "{parent}.{last}" }
+}
+
+// Counts up to it, as an odometer does.
+fn in_letters(count: Int) -> Text {
+  var wheels = List<u8>()
+  for _ in 0..count {
+    turning = wheels.find_last_where(letter => letter != 'z')
+    for edit letter in wheels[(turning else -1) + 1..] { letter = 'a' }
+    if turning is some(at) { wheels[at] += 1 } else { wheels.push('a') }
+  }
+
+  wheels.utf8_lossy()
+}
+
+// Makes a tally, and then trades its strokes for larger symbols.
+fn in_roman(count: Int) -> Text {
+  var text = "I".repeat(count)
+  trades =
+    "IIIII=V VV=X XXXXX=L LL=C CCCCC=D DD=M DCCCC=CM CCCC=CD LXXXX=XC XXXX=XL VIIII=IX IIII=IV"
+  for trade in trades.words() {
+    (given, got) = trade.cut('=')
+    text = text.replace(given, got else panic("a trade has two sides"))
+  }
+
+  text
+}
 
 // Returns false, and changes nothing, for a step that can't be taken here.
 fn Model.apply(edit self, step: Step) -> Bool {
@@ -80,6 +134,10 @@ fn Model.apply(edit self, step: Step) -> Bool {
     }
     :paragraph(mentions) => @add(step, "section", dotted(@sections), mentions)
     :note(mentions) => @add(step, "note", "", mentions)
+    :drop_label => {
+      if @blocks.is_empty() or @blocks[@blocks.size - 1].noun == "note" { return false }
+      @blocks[@blocks.size - 1].label = none
+    }
     :start_piece(level) => @frames.push(Frame { base: @frames[top].depth_above(level), level })
     :end_piece => {
       if top == 0 { return false }
@@ -98,42 +156,48 @@ fn listed(mention: Mention?) -> List<Mention> {
 }
 
 fn Model.add(edit self, step: Step, noun: Str, number: Str, mentions: [Mention], depth: Int = 0) {
-  @blocks.push(Expected { step, noun, number, depth, mentions })
+  @blocks.push(Expected { step, label: label(@blocks.size), noun, number, depth, mentions })
 }
 
 fn Model.count(edit self, kind: Kind) -> Text? {
-  section = copy @sections.first_items(2)
   match kind {
     :plate => {
       @plate += 1
-      "{@plate}"
+      number_under("", @plate, @style.plate)
     }
     :figure => {
       @figure += 1
       @panel = 0
       @inset = 0
-      dotted(section + [@figure])
+      @figure_number()
     }
     :panel => {
       if @figure == 0 { return none }
       @panel += 1
       @inset = 0
-      dotted(section + [@figure, @panel])
+      @panel_number()
     }
     :inset => {
       if @panel == 0 { return none }
       @inset += 1
-      dotted(section + [@figure, @panel, @inset])
+      number_under(@panel_number(), @inset, @style.inset)
     }
   }
 }
 
-// The blocks that one block mentions, each with whether it's as a footnote's mark. A paragraph
-// outside any section has no number, so it's passed over.
+fn Model.figure_number(self) -> Text {
+  number_under(dotted(@sections.first_items(2)), @figure, @style.figure)
+}
+
+fn Model.panel_number(self) -> Text { number_under(@figure_number(), @panel, @style.panel) }
+
+// The blocks that one block mentions, each with whether it's as a footnote's mark. A block with no
+// label is passed over, and so is a paragraph outside any section, which has no number.
 fn Model.targets(self, block: Expected) -> List<(Int, Bool)> {
   var targets = List<(Int, Bool)>()
   for mention in block.mentions {
     at = Int(mention.pick) % @blocks.size
+    if @blocks[at].label is none { continue }
     is_note = @blocks[at].noun == "note"
     if is_note or @blocks[at].number != "" { targets.push((at, is_note and mention.as_mark)) }
   }
@@ -216,8 +280,8 @@ fn Model.prose(self, at: Int) -> Prose {
 }
 
 // Takes the steps in the model, and then takes those that were possible in real pieces.
-fn build(steps: [Step]) -> (Model, Piece) {
-  var model = Model {}, taken = List<Step>()
+fn build(steps: [Step], style: Style = Style {}) -> (Model, Piece) {
+  var model = Model { style }, taken = List<Step>()
   for step in steps {
     if model.apply(step) { taken.push(step) }
   }
@@ -227,10 +291,11 @@ fn build(steps: [Step]) -> (Model, Piece) {
   var piece = Piece.new(), outer = List<(Piece, Int?)>(), at = 0
   for step in taken {
     match step {
-      :heading(level, _) => piece.heading(level, model.prose(at), label(at))
-      :item(kind, _) => piece.item(kind.name, model.prose(at), label: label(at))
-      :paragraph(_) => piece.paragraph(model.prose(at), label(at))
+      :heading(level, _) => piece.heading(level, model.prose(at), model.blocks[at].label)
+      :item(kind, _) => piece.item(kind.name, model.prose(at), label: model.blocks[at].label)
+      :paragraph(_) => piece.paragraph(model.prose(at), model.blocks[at].label)
       :note(_) => piece.note(label(at), model.prose(at))
+      :drop_label => {}
       :start_piece(level) => outer.push((replace(edit piece, Piece.new()), level))
       :end_piece => {
         (parent, level) = outer.pop() else panic("a piece was started")
@@ -239,24 +304,31 @@ fn build(steps: [Step]) -> (Model, Piece) {
       }
     }
 
-    if step is not :start_piece(_) | :end_piece { at += 1 }
+    if step is not :drop_label | :start_piece(_) | :end_piece { at += 1 }
   }
 
   piece.paragraph("end{Prose.of(model.closing_marks().map(note => cite(label(note))))}")
   (model, piece)
 }
 
-fn lines_of(piece: Piece) -> List<Text> {
-  text = numbered.to_text(numbered.assemble(piece, options))
+fn lines_of(piece: Piece, style: Style = Style {}) -> List<Text> {
+  text = numbered.to_text(numbered.assemble(piece, style.options()))
   text.lines()
     .filter(line => not line.trim_chars(ascii_set("=-")).is_empty())
     .map(line => copy line)
 }
 
-test "the plain text is what the model expects" (steps: List<Step>) {
-  (built, piece) = build(steps)
+test "the plain text is what the model expects" (steps: List<Step>, style: Style) {
+  (built, piece) = build(steps, style)
   var model = built
-  expect lines_of(piece) == model.lines()
+  expect lines_of(piece, style) == model.lines()
+}
+
+test "a long row of items counts as the model does" {
+  plate = each(Numerals.all)
+  (built, piece) = build(List.filled(1100, Step.item(:plate, none)), Style { plate })
+  var model = built
+  expect lines_of(piece, model.style) == model.lines()
 }
 
 test "an item is refused just when it has no parent" (steps: List<Step>, kind: Kind) {
@@ -270,11 +342,14 @@ test "an item is refused just when it has no parent" (steps: List<Step>, kind: K
   }
 }
 
-test "in the HTML, ids are unique and each link shows its target's number" (steps: List<Step>) {
-  (built, piece) = build(steps)
+test "in the HTML, ids are unique and each link shows its target's number" (
+  steps: List<Step>,
+  style: Style,
+) {
+  (built, piece) = build(steps, style)
   var model = built
   _ = model.number_notes()
-  document = numbered.assemble(piece, options)
+  document = numbered.assemble(piece, style.options())
   tokens = html.tokens(numbered.to_html(document).text())
 
   // A paragraph doesn't show its number, so that comes from the model.
@@ -287,7 +362,8 @@ test "in the HTML, ids are unique and each link shows its target's number" (step
   }
 
   for at, block in model.blocks {
-    anchor = document.find(label(at))?.anchor else panic("each block has a label")
+    anchor = document.elements[at].anchor
+    if block.label is some(name) { expect document.find(name)?.anchor == anchor }
     if block.step is :paragraph(_) { shown[anchor] = block.number }
     expect shown.get(anchor) == block.number
   }

@@ -2,13 +2,24 @@
 // numbers things as a person would, with a row of counters that are set back to zero.
 
 import html
-import numbered { Counter, Numerals, Options, Piece, Prose, Span, cite, ref, refs }
+import numbered { Counter, Form, Numerals, Options, Piece, Prose, Span, cite, ref, ref_range, refs }
 
 type Level = Int where 0 <= it <= 3
 type Kind = figure | panel | inset | plate
 
-// Picks one of the document's blocks, which may come later.
-data Mention { pick: u8, as_mark: Bool }
+// Each u8 picks one of the document's blocks, which may come later. A `row` is a list of blocks of
+// one kind that follow each other, which a plain `list` would seldom be.
+type Mention =
+  | one(pick: u8, as_mark: Bool)
+  | list(picks: List<u8>, form: Form)
+  | row(pick: u8, extra: Level, is_backward: Bool)
+  | range(from: u8, to: u8, form: Form)
+
+// A mention, with the positions that it picked.
+type Phrase = cite(Int) | list(List<Int>, Form) | range(Int, Int, Form)
+
+// Part of what a reader sees. A `link` shows the number of the block at that position.
+type Seen = words(Text) | link(Int) | mark(Int)
 
 type Step =
   | heading(Level, Mention?)
@@ -38,12 +49,15 @@ fn Style.options(self) -> Options {
   Options { counters, contents_depth: 2 }
 }
 
+// A number such as "2.1a", which is the first that's counted under "2.1".
+data Number { parent: Text = "", count: Int = 0, text: Text = "" }
+
 // A block, as the model expects it. A note's number is filled in last.
 data Expected {
   step: Step,
   label: Text?,
   noun: Text,
-  number: Text,
+  number: Number,
   depth: Int = 0,
   mentions: List<Mention>,
 }
@@ -60,6 +74,7 @@ data Model {
   style: Style,
   blocks: List<Expected> = [],
   frames: List<Frame> = [Frame { base: 0 }],
+  notes: List<Int> = [],
   sections: List<Int> = [],
   figure: Int = 0,
   panel: Int = 0,
@@ -71,9 +86,14 @@ fn Frame.depth_above(self, level: Int?) -> Int {
   @headings.last_where(heading => level is none or heading.0 < (level else 0))?.1 else @base
 }
 
-fn dotted(counts: [Int]) -> Text { counts.map(count => "{count}").join(".") }
+fn section_number(counts: [Int]) -> Number {
+  var number = Number {}
+  for count in counts { number = number_under(number, count, :digits) }
+  number
+}
 
-fn number_under(parent: Str, count: Int, numerals: Numerals) -> Text {
+fn number_under(above: Number, count: Int, numerals: Numerals) -> Number {
+  parent = above.text
   last = match numerals {
     :digits => "{count}"
     :letters => in_letters(count)
@@ -81,7 +101,7 @@ fn number_under(parent: Str, count: Int, numerals: Numerals) -> Text {
   }
 
   is_joined = parent.is_empty() or (numerals is :letters and parent[parent.size - 1].is_digit())
-  if is_joined { parent + last } else { "{parent}.{last}" }
+  Number { parent, count, text: if is_joined { "{parent}{last}" } else { "{parent}.{last}" } }
 }
 
 // Counts up to it, as an odometer does.
@@ -126,14 +146,14 @@ fn Model.apply(edit self, step: Step) -> Bool {
         @inset = 0
       }
 
-      @add(step, "section", dotted(@sections), listed(mention), depth)
+      @add(step, "section", section_number(@sections), listed(mention), depth)
     }
     :item(kind, mention) => {
       number = @count(kind) else return false
       @add(step, kind.name, number, listed(mention))
     }
-    :paragraph(mentions) => @add(step, "section", dotted(@sections), mentions)
-    :note(mentions) => @add(step, "note", "", mentions)
+    :paragraph(mentions) => @add(step, "section", section_number(@sections), mentions)
+    :note(mentions) => @add(step, "note", Number {}, mentions)
     :drop_label => {
       if @blocks.is_empty() or @blocks[@blocks.size - 1].noun == "note" { return false }
       @blocks[@blocks.size - 1].label = none
@@ -155,15 +175,22 @@ fn listed(mention: Mention?) -> List<Mention> {
   if mention is some(one) { [one] } else { [] }
 }
 
-fn Model.add(edit self, step: Step, noun: Str, number: Str, mentions: [Mention], depth: Int = 0) {
+fn Model.add(
+  edit self,
+  step: Step,
+  noun: Str,
+  number: Number,
+  mentions: [Mention],
+  depth: Int = 0,
+) {
   @blocks.push(Expected { step, label: label(@blocks.size), noun, number, depth, mentions })
 }
 
-fn Model.count(edit self, kind: Kind) -> Text? {
+fn Model.count(edit self, kind: Kind) -> Number? {
   match kind {
     :plate => {
       @plate += 1
-      number_under("", @plate, @style.plate)
+      number_under(Number {}, @plate, @style.plate)
     }
     :figure => {
       @figure += 1
@@ -185,21 +212,68 @@ fn Model.count(edit self, kind: Kind) -> Text? {
   }
 }
 
-fn Model.figure_number(self) -> Text {
-  number_under(dotted(@sections.first_items(2)), @figure, @style.figure)
+fn Model.figure_number(self) -> Number {
+  number_under(section_number(@sections.first_items(2)), @figure, @style.figure)
 }
 
-fn Model.panel_number(self) -> Text { number_under(@figure_number(), @panel, @style.panel) }
+fn Model.panel_number(self) -> Number { number_under(@figure_number(), @panel, @style.panel) }
 
-// The blocks that one block mentions, each with whether it's as a footnote's mark. A block with no
-// label is passed over, and so is a paragraph outside any section, which has no number.
-fn Model.targets(self, block: Expected) -> List<(Int, Bool)> {
-  var targets = List<(Int, Bool)>()
-  for mention in block.mentions {
-    at = Int(mention.pick) % @blocks.size
-    if @blocks[at].label is none { continue }
-    is_note = @blocks[at].noun == "note"
-    if is_note or @blocks[at].number != "" { targets.push((at, is_note and mention.as_mark)) }
+// The blocks that can be mentioned. A paragraph outside any section has no number, so it can't.
+fn Model.mentionable(self) -> List<Int> {
+  List.filled_by(@blocks.size, at => Int(at)).filter(at => {
+    @blocks[at].label is not none and (@blocks[at].noun == "note" or @blocks[at].number.count > 0)
+  })
+}
+
+fn picked(choices: [Int], pick: u8) -> Int { choices[Int(pick) % choices.size] }
+
+// Leaves out the mentions that have nothing to pick.
+fn Model.phrases(self, mentions: [Mention]) -> List<Phrase> {
+  if mentions.is_empty() { return [] }
+
+  choices = @mentionable()
+  if choices.is_empty() { return [] }
+
+  var phrases = List<Phrase>()
+  for mention in mentions {
+    phrases.push(match mention {
+      :one(pick, as_mark) => {
+        at = picked(choices, pick)
+        if as_mark and @blocks[at].noun == "note" { :cite(at) } else { :list([at], :lower) }
+      }
+      :list(picks, form) => {
+        if picks.is_empty() { continue }
+        :list(picks.map(pick => picked(choices, pick)), form)
+      }
+      :row(pick, extra, is_backward) => {
+        first = picked(choices, pick)
+        alike = choices.filter(at => at >= first and @blocks[at].noun == @blocks[first].noun)
+        row = copy alike.first_items(2 + extra)
+        :list(if is_backward { row.reversed() } else { row }, :lower)
+      }
+      :range(from, to, form) => {
+        first = picked(choices, from)
+        :range(
+          first,
+          picked(choices.filter(at => @blocks[at].noun == @blocks[first].noun), to),
+          form,
+        )
+      }
+    })
+  }
+
+  phrases
+}
+
+// The blocks that one block mentions, as its author wrote them.
+fn Model.targets(self, block: Expected) -> List<Int> {
+  var targets = List<Int>()
+  for phrase in @phrases(block.mentions) {
+    match phrase {
+      :cite(at) => targets.push(at)
+      :list(positions, _) => targets.extend(positions)
+      :range(from, to, _) => targets.extend([from, to])
+    }
   }
 
   targets
@@ -211,72 +285,187 @@ fn Model.closing_marks(self) -> List<Int> {
   for at, block in @blocks {
     if block.noun != "note" { continue }
     if not cited.has(at) { marks.push(at) }
-    cited.extend(@targets(block).map(target => target.0))
+    cited.extend(@targets(block))
   }
 
   marks
 }
 
-// Numbers the notes, and returns them in that order.
-fn Model.number_notes(edit self) -> List<Int> {
+// Numbers the notes, and keeps them in that order.
+fn Model.number_notes(edit self) {
   in_body = @blocks.filter(block => block.noun != "note").flat_map(block => @targets(block))
-  var order = List<Int>()
+  var read = in_body + @closing_marks()
   loop {
-    read = in_body.map(target => target.0)
-      + @closing_marks()
-      + order.flat_map(at => @targets(@blocks[at]).map(target => target.0))
-    next =
-      read.first_where(at => @blocks[at].noun == "note" and not order.has(at)) else return order
-    order.push(next)
-    @blocks[next].number = "{order.size}"
+    next = read.first_where(at => @blocks[at].noun == "note" and not @notes.has(at)) else return
+    @notes.push(next)
+    @blocks[next].number = number_under(Number {}, @notes.size, :digits)
+    read.extend(@targets(@blocks[next]))
   }
 }
 
-fn Model.words(self, block: Expected, with_marks: Bool = true) -> Text {
-  var text = "x"
-  for (at, is_mark) in @targets(block) {
-    target = @blocks[at]
-    if not is_mark { text.add(",{target.noun} {target.number}") }
-    if is_mark and with_marks { text.add("[{target.number}]") }
+// What a reader sees of some mentions.
+fn Model.seen(self, mentions: [Mention]) -> List<Seen> {
+  var seen: List<Seen> = [:words("x")]
+  for phrase in @phrases(mentions) {
+    seen.extend(match phrase {
+      :cite(at) => [Seen.mark(at)]
+      :list(positions, form) => [Seen.words(",")] + @seen_list(positions, form)
+      :range(from, to, form) => [Seen.words(",")] + @seen_range(from, to, form)
+    })
+  }
+
+  seen
+}
+
+fn Model.seen_list(self, positions: [Int], form: Form) -> List<Seen> {
+  var nouns = List<Text>()
+  for at in positions { nouns.push_unique(@blocks[at].noun) }
+
+  var groups = List<List<Seen>>(), last_joint = " and "
+  for noun in nouns {
+    named = @as_printed(positions.filter(at => @blocks[at].noun == noun))
+    parts = @with_ranges(named)
+    if parts.size > 1 { last_joint = ", and " }
+    own_form = if form is :capital and noun != nouns[0] { Form.lower } else { form }
+    groups.push([lead(noun, named.size, own_form)] + joined(parts, " and "))
+  }
+
+  joined(groups, last_joint)
+}
+
+fn Model.seen_range(self, from: Int, to: Int, form: Form) -> List<Seen> {
+  ends = @as_printed([from, to])
+  name = lead(@blocks[from].noun, ends.size, form)
+  if ends is [first, last] { [name] + from_to(first, last) } else { [name, :link(from)] }
+}
+
+// Every position, as a reader comes to it.
+fn Model.reading_order(self) -> List<Int> {
+  List.filled_by(@blocks.size, at => Int(at)).filter(at => @blocks[at].noun != "note") + @notes
+}
+
+// Goes through the document for these blocks of one kind, and keeps the first with each number.
+fn Model.as_printed(self, positions: [Int]) -> List<Int> {
+  var kept = List<Int>()
+  for at in @reading_order() {
+    is_new = kept.all(other => @blocks[other].number.text != @blocks[at].number.text)
+    if positions.has(at) and is_new { kept.push(at) }
+  }
+
+  kept
+}
+
+fn Model.with_ranges(self, positions: [Int]) -> List<List<Seen>> {
+  var parts = List<List<Seen>>(), start = 0
+  while start < positions.size {
+    first = @blocks[positions[start]].number
+    var size = 1
+    while positions.get(start + size) is some(at)
+        and @blocks[at].number.parent == first.parent
+        and @blocks[at].number.count == first.count + size {
+      size += 1
+    }
+
+    if size >= 3 {
+      parts.push(from_to(positions[start], positions[start + size - 1]))
+      start += size
+    } else {
+      parts.push([:link(positions[start])])
+      start += 1
+    }
+  }
+
+  parts
+}
+
+fn from_to(first: Int, last: Int) -> List<Seen> { [:link(first), :words(" to "), :link(last)] }
+
+fn joined(parts: [List<Seen>], last_joint: Str) -> List<Seen> {
+  [only] = parts
+    else return parts[0]
+      + [Seen.words(if parts.size == 2 { last_joint } else { ", " })]
+      + joined(parts[1..], last_joint)
+
+  only
+}
+
+fn lead(noun: Str, count: Int, form: Form) -> Seen {
+  word = if count == 1 { "{noun} " } else { "{noun}s " }
+  match form {
+    :lower => :words(word)
+    :capital => :words(with_capital(word))
+    :number_only => :words("")
+  }
+}
+
+fn with_capital(word: Str) -> Text { word[..1].upper_ascii() + word[1..] }
+
+fn Model.words(self, mentions: [Mention], with_marks: Bool = true) -> Text {
+  var text = ""
+  for part in @seen(mentions) {
+    match part {
+      :words(words) => text.add(words)
+      :link(at) => text.add(@blocks[at].number.text)
+      :mark(at) => if with_marks { text.add("[{@blocks[at].number.text}]") }
+    }
   }
 
   text
 }
 
 // The lines of the plain text, apart from blank ones and underlines.
-fn Model.lines(edit self) -> List<Text> {
-  notes = @number_notes()
+fn Model.lines(self) -> List<Text> {
   var lines = List<Text>()
   if not @sections.is_empty() { lines.push("Contents") }
   for block in @blocks {
     if block.depth is 1 | 2 {
-      lines.push("{"  ".repeat(block.depth - 1)}{block.number} {@words(block, with_marks: false)}")
+      title = @words(block.mentions, with_marks: false)
+      lines.push("{"  ".repeat(block.depth - 1)}{block.number.text} {title}")
     }
   }
 
   for block in @blocks {
-    name = block.noun[..1].upper_ascii() + block.noun[1..]
-    if block.step is :heading(..) { lines.push("{block.number} {@words(block)}") }
-    if block.step is :item(..) { lines.push("{name} {block.number}: {@words(block)}") }
-    if block.step is :paragraph(_) { lines.push(@words(block)) }
+    number = block.number.text
+    words = @words(block.mentions)
+    if block.step is :heading(..) { lines.push("{number} {words}") }
+    if block.step is :item(..) { lines.push("{with_capital(block.noun)} {number}: {words}") }
+    if block.step is :paragraph(_) { lines.push(words) }
   }
 
-  lines.push("end" + @closing_marks().map(at => "[{@blocks[at].number}]").join(""))
-  if not notes.is_empty() { lines.push("Notes") }
-  lines + notes.map(at => "[{@blocks[at].number}] {@words(@blocks[at])}")
+  lines.push("end" + @closing_marks().map(at => "[{@blocks[at].number.text}]").join(""))
+  if not @notes.is_empty() { lines.push("Notes") }
+  lines + @notes.map(at => "[{@blocks[at].number.text}] {@words(@blocks[at].mentions)}")
 }
 
 // These labels differ only in their punctuation, so most of them wish for the same anchor.
 fn label(at: Int) -> Text { "é{at % 2}{"!".repeat(at)}" }
 
-fn Model.prose(self, at: Int) -> Prose {
+fn Model.prose(self, mentions: [Mention]) -> Prose {
   var spans: List<Span> = [:text("x")]
-  for (target, is_mark) in @targets(@blocks[at]) {
-    if not is_mark { spans.push(:text(",")) }
-    spans.push(if is_mark { cite(label(target)) } else { ref(label(target)) })
+  for phrase in @phrases(mentions) {
+    if phrase is not :cite(_) { spans.push(:text(",")) }
+    spans.push(match phrase {
+      :cite(at) => cite(label(at))
+      :list([at], form) => ref(label(at), form)
+      :list(positions, form) => refs(positions.map(label), form)
+      :range(from, to, form) => ref_range(label(from), label(to), form)
+    })
   }
 
   Prose.of(spans)
+}
+
+// Adds the block at this position to a real piece.
+fn Model.write(self, at: Int, edit piece: Piece) {
+  block = @blocks[at]
+  prose = @prose(block.mentions)
+  match block.step {
+    :heading(level, _) => piece.heading(level, prose, block.label)
+    :item(kind, _) => piece.item(kind.name, prose, label: block.label)
+    :paragraph(_) => piece.paragraph(prose, block.label)
+    :note(_) => piece.note(label(at), prose)
+    :drop_label | :start_piece(_) | :end_piece => panic("a block's step adds a block")
+  }
 }
 
 // Takes the steps in the model, and then takes those that were possible in real pieces.
@@ -287,14 +476,15 @@ fn build(steps: [Step], style: Style = Style {}) -> (Model, Piece) {
   }
 
   while model.apply(:end_piece) { taken.push(:end_piece) }
+  model.number_notes()
 
   var piece = Piece.new(), outer = List<(Piece, Int?)>(), at = 0
   for step in taken {
     match step {
-      :heading(level, _) => piece.heading(level, model.prose(at), model.blocks[at].label)
-      :item(kind, _) => piece.item(kind.name, model.prose(at), label: model.blocks[at].label)
-      :paragraph(_) => piece.paragraph(model.prose(at), model.blocks[at].label)
-      :note(_) => piece.note(label(at), model.prose(at))
+      :heading(..) | :item(..) | :paragraph(_) | :note(_) => {
+        model.write(at, edit piece)
+        at += 1
+      }
       :drop_label => {}
       :start_piece(level) => outer.push((replace(edit piece, Piece.new()), level))
       :end_piece => {
@@ -303,8 +493,6 @@ fn build(steps: [Step], style: Style = Style {}) -> (Model, Piece) {
         piece.include(inner, level)
       }
     }
-
-    if step is not :drop_label | :start_piece(_) | :end_piece { at += 1 }
   }
 
   piece.paragraph("end{Prose.of(model.closing_marks().map(note => cite(label(note))))}")
@@ -319,15 +507,13 @@ fn lines_of(piece: Piece, style: Style = Style {}) -> List<Text> {
 }
 
 test "the plain text is what the model expects" (steps: List<Step>, style: Style) {
-  (built, piece) = build(steps, style)
-  var model = built
+  (model, piece) = build(steps, style)
   expect lines_of(piece, style) == model.lines()
 }
 
 test "a long row of items counts as the model does" {
   plate = each(Numerals.all)
-  (built, piece) = build(List.filled(1100, Step.item(:plate, none)), Style { plate })
-  var model = built
+  (model, piece) = build(List.filled(1100, Step.item(:plate, none)), Style { plate })
   expect lines_of(piece, model.style) == model.lines()
 }
 
@@ -346,9 +532,7 @@ test "in the HTML, ids are unique and each link shows its target's number" (
   steps: List<Step>,
   style: Style,
 ) {
-  (built, piece) = build(steps, style)
-  var model = built
-  _ = model.number_notes()
+  (model, piece) = build(steps, style)
   document = numbered.assemble(piece, style.options())
   tokens = html.tokens(numbered.to_html(document).text())
 
@@ -364,8 +548,8 @@ test "in the HTML, ids are unique and each link shows its target's number" (
   for at, block in model.blocks {
     anchor = document.elements[at].anchor
     if block.label is some(name) { expect document.find(name)?.anchor == anchor }
-    if block.step is :paragraph(_) { shown[anchor] = block.number }
-    expect shown.get(anchor) == block.number
+    if block.step is :paragraph(_) { shown[anchor] = block.number.text }
+    expect shown.get(anchor) == block.number.text
   }
 
   for at, token in tokens {
@@ -402,7 +586,7 @@ test "a list of references names all that was asked for, and nothing else" (
 
   var asked = chosen.sorted()
   asked.dedup()
-  expect named == asked.map(at => model.blocks[at].number)
+  expect named == asked.map(at => model.blocks[at].number.text)
 }
 
 // Turns "2.1" and "2.3" into 2.1, 2.2 and 2.3. The two have to differ only in their last parts.

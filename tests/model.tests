@@ -2,36 +2,64 @@
 // numbers things as a person would, with a row of counters that are set back to zero.
 
 import html
-import numbered { Counter, Form, Numerals, Options, Piece, Prose, Span, cite, ref, ref_range, refs }
+import markup
+import numbered {
+  Body, Counter, Form, Numerals, Options, Parent, Piece, Prose, Span, cite, ref, ref_range, refs,
+}
 
 type Level = Int where 0 <= it <= 3
 type Kind = figure | panel | inset | plate
 
+// Text that looks like markup, a mark or a reference.
+table Snippet | text: Str {
+  element     | "<b>bold</b>"
+  script      | "</p><script>alert(1)</script>"
+  comment     | "<!--"
+  anchor      | `'"><a id='p' href='#nowhere'>`
+  entity      | "&lt;&#60;%41"
+  mark        | "[1]"
+  call        | `{ref("é0")}`
+}
+
 // Each u8 picks one of the document's blocks, which may come later. A `row` is a list of blocks of
 // one kind that follow each other, which a plain `list` would seldom be.
 type Mention =
+  | text(Snippet)
   | one(pick: u8, as_mark: Bool)
   | list(picks: List<u8>, form: Form)
   | row(pick: u8, extra: Level, is_backward: Bool)
   | range(from: u8, to: u8, form: Form)
 
 // A mention, with the positions that it picked.
-type Phrase = cite(Int) | list(List<Int>, Form) | range(Int, Int, Form)
+type Phrase = text(Text) | cite(Int) | list(List<Int>, Form) | range(Int, Int, Form)
 
 // Part of what a reader sees. A `link` shows the number of the block at that position.
 type Seen = words(Text) | link(Int) | mark(Int)
 
+// An item's body.
+type Shape =
+  | empty
+  | text(List<Mention>)
+  | verbatim(Snippet)
+  | grid(List<List<Mention?>>)
+  | picture(Snippet)
+  | custom
+
 type Step =
   | heading(Level, Mention?)
-  | item(Kind, Mention?)
+  | item(Kind, Mention?, Shape)
   | paragraph(List<Mention>)
   | note(List<Mention>)
   | drop_label
   | start_piece(Level?)
   | end_piece
 
-// The numerals of each kind of item.
+// The options that vary. Figures restart at the headings down to `figure_depth`, and each kind of
+// item has its own numerals.
 data Style {
+  figure_depth: Level = 2,
+  contents_depth: Level = 2,
+  anchor_prefix: Snippet? = none,
   figure: Numerals = :digits,
   panel: Numerals = :digits,
   inset: Numerals = :digits,
@@ -39,14 +67,15 @@ data Style {
 }
 
 fn Style.options(self) -> Options {
+  within: Parent = if @figure_depth == 0 { :document } else { :section(@figure_depth) }
   counters: List<Counter> = [
-    Counter("figure", "figures", within: :section(2), numerals: @figure),
+    Counter("figure", "figures", within, numerals: @figure),
     Counter("panel", "panels", within: :item("figure"), numerals: @panel),
     Counter("inset", "insets", within: :item("panel"), numerals: @inset),
     Counter("plate", "plates", numerals: @plate),
   ]
 
-  Options { counters, contents_depth: 2 }
+  Options { counters, contents_depth: @contents_depth, anchor_prefix: @anchor_prefix?.text else "" }
 }
 
 // A number such as "2.1a", which is the first that's counted under "2.1".
@@ -140,7 +169,7 @@ fn Model.apply(edit self, step: Step) -> Bool {
       @sections.grow_to(depth, 0)
       @sections.truncate(depth)
       @sections[depth - 1] += 1
-      if depth <= 2 {
+      if depth <= @style.figure_depth {
         @figure = 0
         @panel = 0
         @inset = 0
@@ -148,7 +177,7 @@ fn Model.apply(edit self, step: Step) -> Bool {
 
       @add(step, "section", section_number(@sections), listed(mention), depth)
     }
-    :item(kind, mention) => {
+    :item(kind, mention, _) => {
       number = @count(kind) else return false
       @add(step, kind.name, number, listed(mention))
     }
@@ -213,7 +242,7 @@ fn Model.count(edit self, kind: Kind) -> Number? {
 }
 
 fn Model.figure_number(self) -> Number {
-  number_under(section_number(@sections.first_items(2)), @figure, @style.figure)
+  number_under(section_number(@sections.first_items(@style.figure_depth)), @figure, @style.figure)
 }
 
 fn Model.panel_number(self) -> Number { number_under(@figure_number(), @panel, @style.panel) }
@@ -232,11 +261,11 @@ fn Model.phrases(self, mentions: [Mention]) -> List<Phrase> {
   if mentions.is_empty() { return [] }
 
   choices = @mentionable()
-  if choices.is_empty() { return [] }
-
   var phrases = List<Phrase>()
   for mention in mentions {
+    if choices.is_empty() and mention is not :text(_) { continue }
     phrases.push(match mention {
+      :text(snippet) => :text(snippet.text)
       :one(pick, as_mark) => {
         at = picked(choices, pick)
         if as_mark and @blocks[at].noun == "note" { :cite(at) } else { :list([at], :lower) }
@@ -265,11 +294,21 @@ fn Model.phrases(self, mentions: [Mention]) -> List<Phrase> {
   phrases
 }
 
+// All that's in a block, from the top down.
+fn Expected.all_mentions(self) -> List<Mention> {
+  match @step {
+    :item(_, _, :text(mentions)) => @mentions + mentions
+    :item(_, _, :grid(rows)) => @mentions + rows.flat_map(row => row.flat_map(listed))
+    else => @mentions
+  }
+}
+
 // The blocks that one block mentions, as its author wrote them.
 fn Model.targets(self, block: Expected) -> List<Int> {
   var targets = List<Int>()
-  for phrase in @phrases(block.mentions) {
+  for phrase in @phrases(block.all_mentions()) {
     match phrase {
+      :text(_) => {}
       :cite(at) => targets.push(at)
       :list(positions, _) => targets.extend(positions)
       :range(from, to, _) => targets.extend([from, to])
@@ -308,6 +347,7 @@ fn Model.seen(self, mentions: [Mention]) -> List<Seen> {
   var seen: List<Seen> = [:words("x")]
   for phrase in @phrases(mentions) {
     seen.extend(match phrase {
+      :text(text) => [Seen.words(text)]
       :cite(at) => [Seen.mark(at)]
       :list(positions, form) => [Seen.words(",")] + @seen_list(positions, form)
       :range(from, to, form) => [Seen.words(",")] + @seen_range(from, to, form)
@@ -416,9 +456,9 @@ fn Model.words(self, mentions: [Mention], with_marks: Bool = true) -> Text {
 // The lines of the plain text, apart from blank ones and underlines.
 fn Model.lines(self) -> List<Text> {
   var lines = List<Text>()
-  if not @sections.is_empty() { lines.push("Contents") }
+  if not @sections.is_empty() and @style.contents_depth > 0 { lines.push("Contents") }
   for block in @blocks {
-    if block.depth is 1 | 2 {
+    if 1 <= block.depth <= @style.contents_depth {
       title = @words(block.mentions, with_marks: false)
       lines.push("{"  ".repeat(block.depth - 1)}{block.number.text} {title}")
     }
@@ -428,7 +468,10 @@ fn Model.lines(self) -> List<Text> {
     number = block.number.text
     words = @words(block.mentions)
     if block.step is :heading(..) { lines.push("{number} {words}") }
-    if block.step is :item(..) { lines.push("{with_capital(block.noun)} {number}: {words}") }
+    if block.step is :item(_, _, shape) {
+      lines.extend(@item_lines("{with_capital(block.noun)} {number}: {words}", shape))
+    }
+
     if block.step is :paragraph(_) { lines.push(words) }
   }
 
@@ -437,14 +480,41 @@ fn Model.lines(self) -> List<Text> {
   lines + @notes.map(at => "[{@blocks[at].number.text}] {@words(@blocks[at].mentions)}")
 }
 
+fn Model.item_lines(self, caption: Text, shape: Shape) -> List<Text> {
+  match shape {
+    :empty => [caption]
+    :text(mentions) => [caption, @words(mentions)]
+    :verbatim(snippet) => [caption, snippet.text]
+    :grid(rows) => [caption] + in_columns(rows.map(row => row.map(cell => @words(listed(cell)))))
+    :picture(snippet) => ["[{snippet.text}: map.png]", caption]
+    :custom => ["(a rule)", caption]
+  }
+}
+
+fn in_columns(rows: [List<Text>]) -> List<Text> {
+  var lines = List<Text>()
+  for row in rows {
+    var line = ""
+    for column, cell in row {
+      width = rows.map(other => other.get(column)?.char_count() else 0).max() else 0
+      line.add(cell.pad_end(width + 2))
+    }
+
+    if not row.is_empty() { lines.push(line.trim_end()) }
+  }
+
+  lines
+}
+
 // These labels differ only in their punctuation, so most of them wish for the same anchor.
-fn label(at: Int) -> Text { "é{at % 2}{"!".repeat(at)}" }
+fn label(at: Int) -> Text { "é{at % 2}{"!".repeat(at)}'\"<&>" }
 
 fn Model.prose(self, mentions: [Mention]) -> Prose {
   var spans: List<Span> = [:text("x")]
   for phrase in @phrases(mentions) {
-    if phrase is not :cite(_) { spans.push(:text(",")) }
+    if phrase is :list(..) | :range(..) { spans.push(:text(",")) }
     spans.push(match phrase {
+      :text(text) => :text(text)
       :cite(at) => cite(label(at))
       :list([at], form) => ref(label(at), form)
       :list(positions, form) => refs(positions.map(label), form)
@@ -455,13 +525,24 @@ fn Model.prose(self, mentions: [Mention]) -> Prose {
   Prose.of(spans)
 }
 
+fn Model.body(self, shape: Shape) -> Body<Prose> {
+  match shape {
+    :empty => :empty
+    :text(mentions) => :text(@prose(mentions))
+    :verbatim(snippet) => :verbatim(snippet.text)
+    :grid(rows) => :grid(rows.map(row => row.map(cell => @prose(listed(cell)))))
+    :picture(snippet) => :picture("map.png", snippet.text)
+    :custom => :custom("(a rule)", "<hr>")
+  }
+}
+
 // Adds the block at this position to a real piece.
 fn Model.write(self, at: Int, edit piece: Piece) {
   block = @blocks[at]
   prose = @prose(block.mentions)
   match block.step {
     :heading(level, _) => piece.heading(level, prose, block.label)
-    :item(kind, _) => piece.item(kind.name, prose, label: block.label)
+    :item(kind, _, shape) => piece.item(kind.name, prose, @body(shape), block.label)
     :paragraph(_) => piece.paragraph(prose, block.label)
     :note(_) => piece.note(label(at), prose)
     :drop_label | :start_piece(_) | :end_piece => panic("a block's step adds a block")
@@ -513,18 +594,18 @@ test "the plain text is what the model expects" (steps: List<Step>, style: Style
 
 test "a long row of items counts as the model does" {
   plate = each(Numerals.all)
-  (model, piece) = build(List.filled(1100, Step.item(:plate, none)), Style { plate })
+  (model, piece) = build(List.filled(1100, Step.item(:plate, none, :empty)), Style { plate })
   expect lines_of(piece, model.style) == model.lines()
 }
 
-test "an item is refused just when it has no parent" (steps: List<Step>, kind: Kind) {
-  (built, whole) = build(steps)
+test "an item is refused just when it has no parent" (steps: List<Step>, kind: Kind, style: Style) {
+  (built, whole) = build(steps, style)
   var model = built, piece = whole
   piece.item(kind.name, "")
   if model.count(kind) is none {
-    expect lines_of(piece) fails :no_parent_item(..)
+    expect lines_of(piece, style) fails :no_parent_item(..)
   } else {
-    expect lines_of(piece) succeeds
+    expect lines_of(piece, style) succeeds
   }
 }
 

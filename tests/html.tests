@@ -1,4 +1,5 @@
-import numbered { Options, Piece, cite, ref, refs }
+import html
+import numbered { Counter, Noun, Options, Piece, Wording, cite, ref, ref_range, refs }
 
 fn html_of(piece: Piece) -> Text {
   numbered.to_html(numbered.assemble(piece, Options { contents_depth: 0 })).into_text()
@@ -91,4 +92,48 @@ test "a note leads back to the body, even if an earlier note cites it too" {
   expect html.contains("[3]</a></sup> <a href='#first' role='doc-backlink'>↑</a></p>\n<p id='b'>")
   expect html.contains("[3]</a></sup> <a href='#second' role='doc-backlink'>↑</a></p>\n<p id='c'>")
   expect html.contains("C <a href='#a' role='doc-backlink'>")
+}
+
+// Puts the text everywhere that an author or a program can, and returns each tag with the names of
+// its attributes.
+fn tags_with(text: Str) -> List<Text> {
+  var report = Piece.new()
+  report.heading(1, "{text}", label: "1{text}")
+  report.paragraph("{text}{refs(["1{text}", "2{text}", "3{text}"])}{cite("4{text}")}")
+  report.item(text, "{text}", :text("{text}"), label: "2{text}")
+  report.item(text, "", :verbatim(text))
+  report.item(text, "", :grid([["{text}"], ["{text}"]]))
+  report.item(text, "", :picture(text, text), label: "3{text}")
+  report.note("4{text}", "{text}{ref_range("2{text}", "3{text}")}{ref("4{text}")}")
+
+  noun = Noun { one: text, many: text }
+  options = Options {
+    counters: [Counter(text, text)],
+    anchor_prefix: text,
+    wording: Wording {
+      section: noun,
+      note: noun,
+      contents_title: text,
+      notes_title: text,
+      and_word: text,
+      to_word: text,
+    },
+  }
+
+  var tags = List<Text>()
+  for token in html.tokens(numbered.to_html(numbered.assemble(report, options)).text()) {
+    match token {
+      :start(tag) => tags.push("{tag.name} {tag.attributes.map(pair => pair.0)}")
+      :end(name) => tags.push("/{name}")
+      :comment(_) => tags.push("comment")
+      :text(_) => {}
+    }
+  }
+
+  tags
+}
+
+test "no text changes the page's tags, wherever it's put" (before: Text, after: Text) {
+  attack = each("", "<b>", "' id='", `" id="`, "</code></pre>", "<!--")
+  expect tags_with("{before}{attack}{after}") == tags_with("plain")
 }

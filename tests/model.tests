@@ -1,29 +1,27 @@
 // Builds random documents out of nested pieces, and compares what's rendered with a slow model that
 // numbers things as a person would, with a row of counters that are set back to zero.
 
-import html
-import markup
 import numbered {
   Body, Counter, Form, Numerals, Options, Parent, Piece, Prose, Span, cite, ref, ref_range, refs,
 }
 
-type Level = Int where 0 <= it <= 3
-type Kind = figure | panel | inset | plate
+pub type Level = Int where 0 <= it <= 3
+pub type Kind = figure | panel | inset | plate
 
 // Text that looks like markup, a mark or a reference.
-table Snippet | text: Str {
-  element     | "<b>bold</b>"
-  script      | "</p><script>alert(1)</script>"
-  comment     | "<!--"
-  anchor      | `'"><a id='p' href='#nowhere'>`
-  entity      | "&lt;&#60;%41"
-  mark        | "[1]"
-  call        | `{ref("é0")}`
+pub table Snippet | text: Str {
+  element         | "<b>bold</b>"
+  script          | "</p><script>alert(1)</script>"
+  comment         | "<!--"
+  anchor          | `'"><a id='p' href='#nowhere'>`
+  entity          | "&lt;&#60;%41"
+  mark            | "[1]"
+  call            | `{ref("é0")}`
 }
 
 // Each u8 picks one of the document's blocks, which may come later. A `row` is a list of blocks of
 // one kind that follow each other, which a plain `list` would seldom be.
-type Mention =
+pub type Mention =
   | text(Snippet)
   | one(pick: u8, as_mark: Bool)
   | list(picks: List<u8>, form: Form)
@@ -34,10 +32,10 @@ type Mention =
 type Phrase = text(Text) | cite(Int) | list(List<Int>, Form) | range(Int, Int, Form)
 
 // Part of what a reader sees. A `link` shows the number of the block at that position.
-type Seen = words(Text) | link(Int) | mark(Int)
+pub type Seen = words(Text) | link(Int) | mark(Int)
 
 // An item's body.
-type Shape =
+pub type Shape =
   | empty
   | text(List<Mention>)
   | verbatim(Snippet)
@@ -45,7 +43,7 @@ type Shape =
   | picture(Snippet)
   | custom
 
-type Step =
+pub type Step =
   | heading(Level, Mention?)
   | item(Kind, Mention?, Shape)
   | paragraph(List<Mention>)
@@ -56,7 +54,7 @@ type Step =
 
 // The options that vary. Figures restart at the headings down to `figure_depth`, and each kind of
 // item has its own numerals.
-data Style {
+pub data Style {
   figure_depth: Level = 2,
   contents_depth: Level = 2,
   anchor_prefix: Snippet? = none,
@@ -66,7 +64,7 @@ data Style {
   plate: Numerals = :digits,
 }
 
-fn Style.options(self) -> Options {
+pub fn Style.options(self) -> Options {
   within: Parent = if @figure_depth == 0 { :document } else { :section(@figure_depth) }
   counters: List<Counter> = [
     Counter("figure", "figures", within, numerals: @figure),
@@ -79,10 +77,10 @@ fn Style.options(self) -> Options {
 }
 
 // A number such as "2.1a", which is the first that's counted under "2.1".
-data Number { parent: Text = "", count: Int = 0, text: Text = "" }
+pub data Number { parent: Text = "", count: Int = 0, text: Text = "" }
 
 // A block, as the model expects it. A note's number is filled in last.
-data Expected {
+pub data Expected {
   step: Step,
   label: Text?,
   noun: Text,
@@ -92,14 +90,14 @@ data Expected {
 }
 
 // A piece that's being written, with the level and the final depth of each heading so far.
-data Frame {
+pub data Frame {
   base: Int,
   headings: List<(Int, Int)> = [],
   is_headed: Bool = false,
   level: Int? = none,
 }
 
-data Model {
+pub data Model {
   style: Style,
   blocks: List<Expected> = [],
   frames: List<Frame> = [Frame { base: 0 }],
@@ -200,7 +198,7 @@ fn Model.apply(edit self, step: Step) -> Bool {
   true
 }
 
-fn listed(mention: Mention?) -> List<Mention> {
+pub fn listed(mention: Mention?) -> List<Mention> {
   if mention is some(one) { [one] } else { [] }
 }
 
@@ -295,7 +293,7 @@ fn Model.phrases(self, mentions: [Mention]) -> List<Phrase> {
 }
 
 // All that's in a block, from the top down.
-fn Expected.all_mentions(self) -> List<Mention> {
+pub fn Expected.all_mentions(self) -> List<Mention> {
   match @step {
     :item(_, _, :text(mentions)) => @mentions + mentions
     :item(_, _, :grid(rows)) => @mentions + rows.flat_map(row => row.flat_map(listed))
@@ -319,7 +317,7 @@ fn Model.targets(self, block: Expected) -> List<Int> {
 }
 
 // The document ends by citing each note that no note before it does, so that all can be reached.
-fn Model.closing_marks(self) -> List<Int> {
+pub fn Model.closing_marks(self) -> List<Int> {
   var marks = List<Int>(), cited = List<Int>()
   for at, block in @blocks {
     if block.noun != "note" { continue }
@@ -343,7 +341,7 @@ fn Model.number_notes(edit self) {
 }
 
 // What a reader sees of some mentions.
-fn Model.seen(self, mentions: [Mention]) -> List<Seen> {
+pub fn Model.seen(self, mentions: [Mention]) -> List<Seen> {
   var seen: List<Seen> = [:words("x")]
   for phrase in @phrases(mentions) {
     seen.extend(match phrase {
@@ -380,7 +378,7 @@ fn Model.seen_range(self, from: Int, to: Int, form: Form) -> List<Seen> {
 }
 
 // Every position, as a reader comes to it.
-fn Model.reading_order(self) -> List<Int> {
+pub fn Model.reading_order(self) -> List<Int> {
   List.filled_by(@blocks.size, at => Int(at)).filter(at => @blocks[at].noun != "note") + @notes
 }
 
@@ -438,9 +436,9 @@ fn lead(noun: Str, count: Int, form: Form) -> Seen {
   }
 }
 
-fn with_capital(word: Str) -> Text { word[..1].upper_ascii() + word[1..] }
+pub fn with_capital(word: Str) -> Text { word[..1].upper_ascii() + word[1..] }
 
-fn Model.words(self, mentions: [Mention], with_marks: Bool = true) -> Text {
+pub fn Model.words(self, mentions: [Mention], with_marks: Bool = true) -> Text {
   var text = ""
   for part in @seen(mentions) {
     match part {
@@ -550,7 +548,7 @@ fn Model.write(self, at: Int, edit piece: Piece) {
 }
 
 // Takes the steps in the model, and then takes those that were possible in real pieces.
-fn build(steps: [Step], style: Style = Style {}) -> (Model, Piece) {
+pub fn build(steps: [Step], style: Style = Style {}) -> (Model, Piece) {
   var model = Model { style }, taken = List<Step>()
   for step in steps {
     if model.apply(step) { taken.push(step) }
@@ -607,45 +605,6 @@ test "an item is refused just when it has no parent" (steps: List<Step>, kind: K
   } else {
     expect lines_of(piece, style) succeeds
   }
-}
-
-test "in the HTML, ids are unique and each link shows its target's number" (
-  steps: List<Step>,
-  style: Style,
-) {
-  (model, piece) = build(steps, style)
-  document = numbered.assemble(piece, style.options())
-  tokens = html.tokens(numbered.to_html(document).text())
-
-  // A paragraph doesn't show its number, so that comes from the model.
-  var shown = Map<Text, Text>()
-  for at, token in tokens {
-    if token is :start(tag) and tag.get("id") is some(id) {
-      expect not shown.has(id)
-      shown[id] = number_after(tokens[at..])
-    }
-  }
-
-  for at, block in model.blocks {
-    anchor = document.elements[at].anchor
-    if block.label is some(name) { expect document.find(name)?.anchor == anchor }
-    if block.step is :paragraph(_) { shown[anchor] = block.number.text }
-    expect shown.get(anchor) == block.number.text
-  }
-
-  for at, token in tokens {
-    if token is :start(tag) and tag.get("href") is some(href) {
-      target = shown.get(href[1..].percent_decode() else "")
-      expect target is not none
-      if tag.get("role") != "doc-backlink" { expect target == number_after(tokens[at..]) }
-    }
-  }
-}
-
-// Returns the number in the first text, such as the 2.1 in "Figure 2.1" or the 3 in "[3]".
-fn number_after(tokens: [html.Token]) -> Text {
-  some(:text(text)) = tokens.first_where(token => token is :text(_)) else return ""
-  copy (text.words().last() else "").trim_chars(ascii_set("[]"))
 }
 
 test "a list of references names all that was asked for, and nothing else" (

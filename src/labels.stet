@@ -1,6 +1,6 @@
 // Finds the block that each label stands for.
 
-import ./piece { Block }
+import ./piece { Block, labels_in }
 import ./problem { Problem }
 
 // Returns the position of each label's block.
@@ -44,7 +44,7 @@ pub spec fn are_distinct(blocks: [Block]) -> Bool {
 // Some block has each label that's mentioned.
 pub spec fn are_all_declared(blocks: [Block]) -> Bool {
   every block in blocks {
-    every label in block.mentions() {
+    every label in labels_in(block) {
       any target in blocks { target.label == label }
     }
   }

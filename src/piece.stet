@@ -1,13 +1,23 @@
 // A piece of a document, which is written without knowing where it will be put.
 
 import ./content { Body, Content, Depth }
-import ./prose { Prose }
+import ./prose { Prose, labels_in_prose }
 
 pub data Block { label: Text?, content: Content<Prose> }
 
 // The labels that it mentions, in the order that they're read.
 internal fn Block.mentions(self) -> List<Text> {
-  @content.words().flat_map(prose => prose.spans.flat_map(span => span.mentions()))
+  claim result == labels_in(self)
+
+  words = @content.words()
+  if @content is :item(_, caption, :grid(rows)) {
+    prove words == [caption] + rows.flat_map(row => row)
+    proof flat_map_join([caption], rows.flat_map(row => row), prose => labels_in_prose(prose))
+    proof cells_are_read_by_row(rows)
+  }
+
+  prove words.flat_map(prose => labels_in_prose(prose)) == labels_in(self)
+  words.flat_map(prose => prose.mentions())
 }
 
 internal fn Block.is_note(self) -> Bool { @content is :note(_) }
@@ -84,6 +94,34 @@ fn open_level(edit open_levels: List<Int>, level: Int) -> Depth {
 fn shifted(block: Block, shift: Size) -> Block {
   :heading(depth, title) = block.content else return block
   Block { label: block.label, content: :heading(depth + shift, title) }
+}
+
+// Every label that's written in a block. A caption comes before its item's body, and a grid is read
+// row by row.
+pub spec fn labels_in(block: Block) -> [Text] {
+  match block.content {
+    :heading(_, text) | :paragraph(text) | :note(text) => labels_in_prose(text)
+    :item(_, caption, body) => labels_in_prose(caption) + labels_in_body(body)
+  }
+}
+
+spec fn labels_in_body(body: Body<Prose>) -> [Text] {
+  match body {
+    :text(text) => labels_in_prose(text)
+    :grid(rows) => rows.flat_map(row => row.flat_map(cell => labels_in_prose(cell)))
+    :empty | :verbatim(_) | :picture(..) | :custom(..) => []
+  }
+}
+
+proof fn cells_are_read_by_row(rows: [List<Prose>]) {
+  claim rows.flat_map(row => row).flat_map(cell => labels_in_prose(cell))
+    == rows.flat_map(row => row.flat_map(cell => labels_in_prose(cell)))
+
+  if rows.last() is some(last) {
+    before = rows[..rows.size - 1]
+    cells_are_read_by_row(before)
+    flat_map_join(before.flat_map(row => row), last, cell => labels_in_prose(cell))
+  }
 }
 
 // The depth of the last heading, or 0 if there's none.

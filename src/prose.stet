@@ -13,7 +13,9 @@ pub type Span =
 pub type Form = lower | capital | number_only
 
 // The labels that it mentions, in the order that they're written.
-internal fn Span.mentions(self) -> List<Text> {
+fn Span.mentions(self) -> List<Text> {
+  claim result == labels_in_span(self)
+
   match self {
     :text(_) => []
     :reference(labels, _) => labels
@@ -28,6 +30,12 @@ pub type Prose { pub readonly spans: List<Span> }
 
 // For prose whose shape is only known at run time, such as what a parser has read.
 pub fn Prose.of(take spans: List<Span>) -> Prose { Prose { spans } }
+
+internal fn Prose.mentions(self) -> List<Text> {
+  claim result == labels_in_prose(self)
+
+  @spans.flat_map(span => span.mentions())
+}
 
 // Its text, with a space in place of each reference and mark.
 internal fn Prose.own_text(self) -> Text {
@@ -68,5 +76,19 @@ pub Prose is FromLiteral<any record of InProse> {
     }
 
     Prose { spans }
+  }
+}
+
+// Every label that's written in the prose, from left to right.
+pub spec fn labels_in_prose(prose: Prose) -> [Text] {
+  prose.spans.flat_map(span => labels_in_span(span))
+}
+
+pub spec fn labels_in_span(span: Span) -> [Text] {
+  match span {
+    :cite(label) => [label]
+    :range(first_written, second_written, _) => [first_written, second_written]
+    :reference(as_written, _) => as_written
+    :text(_) => []
   }
 }

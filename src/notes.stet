@@ -1,6 +1,6 @@
 // Puts footnotes in the order that a reader meets them.
 
-import ./piece { Block }
+import ./piece { Block, labels_in }
 import ./problem { Problem }
 
 // Returns the position of each note, in the order of first mention. The notes are printed last, so
@@ -17,13 +17,24 @@ pub fn in_order(blocks: [Block], positions: Map<Text, Size>) -> List<Size> fails
     }
   }
 
+  claim if succeeds { are_by_first_mention(result, blocks, positions) }
+
   mentions = blocks.map(block => notes_mentioned(block, blocks, positions))
+  prove every at, block in blocks { mentions[at] == notes_in(block, blocks, positions) }
   var in_body = List<Size>()
   for at, block in blocks {
+    invariant in_body == notes_in_body(blocks[..at], blocks, positions)
+
     if not block.is_note() { in_body.extend(mentions[at]) }
   }
 
   order = first_mentions(in_body, mentions)
+  prove every size in 0..=order.size {
+    order[..size].flat_map(note => mentions[note])
+      == notes_in_notes(order[..size], blocks, positions)
+  }
+
+  prove are_by_first_mention(order, blocks, positions)
   prove every at in order { blocks[at].is_note() }
   prove every at in 0..blocks.size { order.count_of(at) <= 1 }
 
@@ -39,9 +50,13 @@ pub fn in_order(blocks: [Block], positions: Map<Text, Size>) -> List<Size> fails
 
 fn notes_mentioned(block: Block, blocks: [Block], positions: Map<Text, Size>) -> List<Size> {
   claim every at in result { at < blocks.size and blocks[at].is_note() }
+  claim result == notes_in(block, blocks, positions)
 
+  labels = block.mentions()
   var notes = List<Size>()
-  for label in block.mentions() {
+  for done, label in labels {
+    invariant notes == notes_among(labels[..done], blocks, positions)
+
     at = positions[label]
     if blocks[at].is_note() { notes.push(at) }
   }
@@ -63,6 +78,9 @@ fn first_mentions(in_body: [Size], in_note: [List<Size>]) -> List<Size> {
 
   // This is what a reader gets by going through the body, and then the notes as they're printed.
   claim result == first_of_each(in_body + result.flat_map(note => in_note[note]))
+  claim every place, note in result {
+    (in_body + result[..place].flat_map(before => in_note[before])).has(note)
+  }
 
   // The mentions that have been read, and then those that are waiting to be.
   var mentions = copy in_body, at = 0
@@ -71,6 +89,10 @@ fn first_mentions(in_body: [Size], in_note: [List<Size>]) -> List<Size> {
     invariant every note, seen in is_seen { seen == mentions[..at].has(note) }
     invariant order == first_of_each(mentions[..at])
     invariant mentions == in_body + order.flat_map(note => in_note[note])
+    invariant every place, note in order {
+      (in_body + order[..place].flat_map(before => in_note[before])).has(note)
+    }
+
     decreases (is_seen.count(seen => not seen), mentions.size - at)
 
     note = mentions[at]
@@ -84,6 +106,47 @@ fn first_mentions(in_body: [Size], in_note: [List<Size>]) -> List<Size> {
   }
 
   order
+}
+
+// A reader goes through the body, and then through the notes as they're printed. The notes are in
+// the order that this reader first meets them, and each has been met by the time that it's printed.
+pub spec fn are_by_first_mention(
+  notes: [Size],
+  blocks: [Block],
+  positions: Map<Text, Size>,
+) -> Bool {
+  in_body = notes_in_body(blocks, blocks, positions)
+  notes == first_of_each(in_body + notes_in_notes(notes, blocks, positions))
+    and every at, note in notes {
+      (in_body + notes_in_notes(notes[..at], blocks, positions)).has(note)
+    }
+}
+
+spec fn notes_in_body(read: [Block], blocks: [Block], positions: Map<Text, Size>) -> [Size] {
+  read.flat_map(block => if block.content is :note(_) {
+    []
+  } else {
+    notes_in(block, blocks, positions)
+  })
+}
+
+spec fn notes_in_notes(read: [Size], blocks: [Block], positions: Map<Text, Size>) -> [Size] {
+  read.flat_map(at => if at < blocks.size { notes_in(blocks[at], blocks, positions) } else { [] })
+}
+
+spec fn notes_in(block: Block, blocks: [Block], positions: Map<Text, Size>) -> [Size] {
+  notes_among(labels_in(block), blocks, positions)
+}
+
+// The position of each label that's a note's.
+spec fn notes_among(labels: [Text], blocks: [Block], positions: Map<Text, Size>) -> [Size] {
+  labels.flat_map(label => {
+    if positions.get(label) is some(at) and at < blocks.size and blocks[at].content is :note(_) {
+      [at]
+    } else {
+      []
+    }
+  })
 }
 
 // The list without its repeats.

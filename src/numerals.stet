@@ -8,6 +8,7 @@ pub type Numerals = digits | letters | roman
 // dot after a digit, as in "2.1a", since it's plain where one ends and the other begins.
 pub fn write(parent: Str, count: Int, numerals: Numerals) -> Text {
   require count >= 1
+  claim result.bytes == spelled_under(parent.bytes, count, numerals)
 
   last = parent.bytes.last() else return numeral(count, numerals)
   dot = if numerals is :letters and last.is_digit() { "" } else { "." }
@@ -15,6 +16,8 @@ pub fn write(parent: Str, count: Int, numerals: Numerals) -> Text {
 }
 
 fn numeral(count: Int, numerals: Numerals) -> Text {
+  claim if count >= 1 { result.bytes == spelled(count, numerals) }
+
   match numerals {
     :digits => "{count}"
     :letters => in_letters(count)
@@ -23,8 +26,12 @@ fn numeral(count: Int, numerals: Numerals) -> Text {
 }
 
 fn in_letters(count: Int) -> Text {
+  claim result.bytes == letters_for(count)
+
   var text = "", left = count
   while left > 0 {
+    invariant letters_for(left) + text.bytes == letters_for(count)
+
     text = "{Char('a' + u8((left - 1) % 26))}{text}"
     left = (left - 1) / 26
   }
@@ -49,11 +56,70 @@ const roman_symbols: List<(Int, Text)> = [
 ]
 
 fn in_roman(count: Int) -> Text {
+  claim if count >= 0 { result.bytes == roman_for(count) }
+
   var text = "", left = count
-  for (value, symbol) in roman_symbols {
+  for at, (value, symbol) in roman_symbols {
+    invariant if count >= 0 { 0 <= left and (at == 0 or left < roman_symbols[at - 1].0) }
+    invariant if count >= 0 { text.bytes + roman_for(left) == roman_for(count) }
+
+    if count >= 0 {
+      proof symbol_comes_next(at, left)
+    }
+
     text.add(symbol.repeat(left / value))
     left %= value
   }
 
   text
+}
+
+pub spec fn spelled_under(parent: [u8], count: Int, numerals: Numerals) -> [u8] {
+  if parent.is_empty() { return spelled(count, numerals) }
+  is_joined = numerals is :letters and '0' <= parent[parent.size - 1] <= '9'
+  parent + (if is_joined { [] } else { ['.'] }) + spelled(count, numerals)
+}
+
+spec fn spelled(count: Int, numerals: Numerals) -> [u8] {
+  match numerals {
+    :digits => signed_decimal(count)
+    :letters => letters_for(count)
+    :roman => roman_for(count)
+  }
+}
+
+spec fn letters_for(count: Int) -> [u8] {
+  if count <= 0 { [] } else { letters_for((count - 1) / 26) + [u8(97 + (count - 1) % 26)] }
+}
+
+// The thousands, and then the hundreds, the tens and the ones.
+spec fn roman_for(count: Int) -> [u8] {
+  repeated_byte('M', count / 1000)
+    + roman_digit(count / 100 % 10, 'C', 'D', 'M')
+    + roman_digit(count / 10 % 10, 'X', 'L', 'C')
+    + roman_digit(count % 10, 'I', 'V', 'X')
+}
+
+spec fn roman_digit(digit: Int, one: u8, five: u8, ten: u8) -> [u8] {
+  match digit {
+    1 => [one]
+    2 => [one, one]
+    3 => [one, one, one]
+    4 => [one, five]
+    5 => [five]
+    6 => [five, one]
+    7 => [five, one, one]
+    8 => [five, one, one, one]
+    9 => [one, ten]
+    else => []
+  }
+}
+
+proof fn symbol_comes_next(at: Int, left: Int) {
+  require 0 <= at < roman_symbols.size, left >= 0, at == 0 or left < roman_symbols[at - 1].0
+  claim roman_for(left)
+      == roman_symbols[at].1.bytes.repeat(left / roman_symbols[at].0)
+        + roman_for(left % roman_symbols[at].0) by {
+    cases at
+  }
 }

@@ -21,23 +21,31 @@ pub fn number_blocks(blocks: [Block], notes: [Size], options: Options) -> List<N
   proved require skips_no_depth(blocks)
   proved require every at in notes { at < blocks.size and blocks[at].is_note() }
 
-  // Each heading and item is in the right scope, and is one more than the count of those before it
-  // in that scope.
+  proved require every at in notes { notes.count_of(at) == 1 }
+
   claim if succeeds {
-    result.size == blocks.size and every at, block in blocks {
-      if is_counted(block) {
-        result[at] is some(number)
-          and is_scope_of(number.scope, block, blocks[..at], options)
-          and number.count == counted_in(number.scope, blocks, result, at) + 1
-      }
-    }
+    result.size == blocks.size
+      and every at, number in result { is_number_of(number, blocks, at, options) }
+  }
+
+  claim if succeeds {
+    every place, at in notes { is_note_number(result[at], place + 1) }
   }
 
   scopes = find_scopes(blocks, options)
   counts = count_off(scopes)
+  prove every at, block in blocks {
+    if is_counted(block) { counts[at] == count_at(blocks, at, options) }
+  } by {
+    if is_counted(block) { counts_alike(blocks, at, options, scopes, at) }
+  }
+
   var numbers = List<Number?>(), section: Number? = none
   for at, block in blocks {
-    invariant numbers.size == at and agrees(numbers, scopes, counts)
+    invariant numbers.size == at
+    invariant every before, number in numbers { is_number_of(number, blocks, before, options) }
+    invariant section
+      == if section_of(blocks[..at]) is some(heading) { numbers[heading] } else { none }
 
     number = if scopes[at] is some(scope) {
       written(scope, counts[at], numbers, options)
@@ -45,22 +53,21 @@ pub fn number_blocks(blocks: [Block], notes: [Size], options: Options) -> List<N
       section
     }
 
+    prove is_number_of(number, blocks, at, options)
     if block.content is :heading(_, _) { section = number }
     numbers.push(number)
   }
 
   for before, at in notes {
-    invariant numbers.size == blocks.size and agrees(numbers, scopes, counts)
+    invariant numbers.size == blocks.size
+    invariant every other, number in numbers { is_number_of(number, blocks, other, options) }
+    invariant every place in 0..before { is_note_number(numbers[notes[place]], place + 1) }
+
+    prove every place in 0..before { notes[place] != at } by {
+      if notes[place] == at { count_of_repeated(notes, place, before) }
+    }
 
     numbers[at] = written(Scope { series: :note, parent: none }, before + 1, numbers, options)
-  }
-
-  prove every at, scope in scopes {
-    if scope is some(found) {
-      counted_in(found, blocks, numbers, at) == scopes[..at].count_of(scope)
-    }
-  } by {
-    if scope is some(found) { counts_alike(found, blocks, numbers, scopes, at) }
   }
 
   numbers
@@ -68,6 +75,11 @@ pub fn number_blocks(blocks: [Block], notes: [Size], options: Options) -> List<N
 
 fn written(scope: Scope, count: Int, earlier: [Number?], options: Options) -> Number {
   claim result.scope == scope and result.count == count
+  claim result.text.bytes == numerals.spelled_under(
+    if scope.parent is some(parent) { text_of(earlier.get(parent) else none) } else { [] },
+    count,
+    numerals_of(scope.series, options),
+  )
 
   style = match scope.series {
     :section | :note => Numerals.digits
@@ -108,6 +120,11 @@ fn find_scopes(blocks: [Block], options: Options) -> List<Scope?> fails Problem 
       section_at(open, depth) == latest_heading(blocks[..at], depth)
     }
 
+    invariant every kind, latest in open_items { latest_item(blocks[..at], kind) == latest }
+    invariant scopes.size == at and every before, scope in scopes {
+      is_scope_of(scope, blocks[before], blocks[..before], options)
+    }
+
     match block.content {
       :heading(depth, _) => {
         scopes.push(Scope { series: :section, parent: section_at(open, depth - 1) })
@@ -140,6 +157,8 @@ fn parent_for(counter: Counter, open: [Size], open_items: Map<Text, Size>) -> Si
 // Forgets the items whose counters restart at this block. Parents are listed first, so one pass
 // reaches their children's children too.
 fn end_items(edit open_items: Map<Text, Size>, block: Block, counters: [Counter]) {
+  claim every kind, latest in open_items { (old open_items).get(kind) == latest }
+
   for counter in counters {
     restarts = match counter.within {
       :document => false
@@ -159,62 +178,141 @@ fn section_at(open: [Size], depth: Int) -> Size? {
   if depth <= 0 or open.is_empty() { none } else { open[min(depth, open.size) - 1] }
 }
 
-// Whether a block that follows `before` is counted in this scope. For an item that's counted under
-// another item, this doesn't say which.
-spec fn is_scope_of(found: Scope?, block: Block, before: [Block], options: Options) -> Bool {
-  scope = found else return block.content is :paragraph(_) | :note(_)
+// The number that a reader should see on the block at `at`, going only by the blocks before it. A
+// heading or an item has its parent's number and then its count, and a paragraph has its section's.
+// This says nothing of notes, which aren't numbered by where they're declared.
+pub spec fn number_of(blocks: [Block], at: Int, options: Options) -> [u8] {
+  decreases at
+
+  if not 0 <= at < blocks.size { return [] }
+  series = series_of(blocks[at]) else {
+    return if section_of(blocks[..at]) is some(heading) {
+      number_of(blocks, heading, options)
+    } else {
+      []
+    }
+  }
+
+  above = if parent_of(blocks[at], blocks[..at], options) is some(parent) {
+    number_of(blocks, parent, options)
+  } else {
+    []
+  }
+
+  numerals.spelled_under(above, count_at(blocks, at, options), numerals_of(series, options))
+}
+
+// One more than how many blocks before it are in its scope. So a scope never skips or repeats.
+spec fn count_at(blocks: [Block], at: Int, options: Options) -> Int {
+  range_list(0, at).count(before => are_in_one_scope(blocks, before, at, options)) + 1
+}
+
+spec fn are_in_one_scope(blocks: [Block], a: Int, b: Int, options: Options) -> Bool {
+  0 <= a < blocks.size
+    and 0 <= b < blocks.size
+    and series_of(blocks[a]) == series_of(blocks[b])
+    and parent_of(blocks[a], blocks[..a], options) == parent_of(blocks[b], blocks[..b], options)
+}
+
+// The series that a heading or an item is counted in.
+spec fn series_of(block: Block) -> Series? {
   match block.content {
-    :paragraph(_) | :note(_) => false
-    :heading(depth, _) => {
-      scope.series is :section and scope.parent == latest_heading(before, depth - 1)
+    :heading(..) => :section
+    :item(kind, ..) => :item(kind)
+    :paragraph(_) | :note(_) => none
+  }
+}
+
+// The position of the block that this one is counted under, if it follows `before`.
+spec fn parent_of(block: Block, before: [Block], options: Options) -> Int? {
+  claim if result is some(at) { 0 <= at < before.size and is_counted(before[at]) }
+
+  match block.content {
+    :heading(depth, _) => latest_heading(before, depth - 1)
+    :item(kind, ..) => match try options.counter(kind)?.within {
+      :document => none
+      :section(depth) => latest_heading(before, depth)
+      :item(parent) => latest_item(before, parent)
     }
-    :item(kind, ..) => {
-      counter = options.counter(kind) else return false
-      scope.series == :item(kind) and match counter.within {
-        :document => scope.parent is none
-        :section(depth) => scope.parent == latest_heading(before, depth)
-        :item(_) => scope.parent is not none
-      }
-    }
+    :paragraph(_) | :note(_) => none
   }
 }
 
 // The position of the last heading that's no deeper than `depth`.
 spec fn latest_heading(blocks: [Block], depth: Int) -> Int? {
+  claim if result is some(at) { 0 <= at < blocks.size and blocks[at].content is :heading(..) }
+
   last = blocks.last() else return none
   if last.content is :heading(found, _) and found <= depth { return blocks.size - 1 }
   latest_heading(blocks[..blocks.size - 1], depth)
 }
 
+// The position of the last heading of any depth.
+spec fn section_of(blocks: [Block]) -> Int? {
+  claim if result is some(at) { 0 <= at < blocks.size and blocks[at].content is :heading(..) }
+
+  last = blocks.last() else return none
+  if last.content is :heading(..) { blocks.size - 1 } else { section_of(blocks[..blocks.size - 1]) }
+}
+
+spec fn latest_item(blocks: [Block], kind: Text) -> Int? {
+  claim if result is some(at) { 0 <= at < blocks.size and blocks[at].content is :item(..) }
+
+  last = blocks.last() else return none
+  if last.content is :item(found, ..) and found == kind { return blocks.size - 1 }
+  latest_item(blocks[..blocks.size - 1], kind)
+}
+
+spec fn numerals_of(series: Series, options: Options) -> Numerals {
+  if series is :item(kind) { options.counter(kind)?.numerals else :digits } else { :digits }
+}
+
 spec fn is_counted(block: Block) -> Bool { block.content is :heading(..) | :item(..) }
 
-// How many of the first `size` blocks are headings or items that are numbered in this scope.
-spec fn counted_in(scope: Scope, blocks: [Block], numbers: [Number?], size: Int) -> Int {
-  if not 0 < size <= min(blocks.size, numbers.size) { return 0 }
-  is_in_scope = is_counted(blocks[size - 1]) and numbers[size - 1]?.scope == scope
-  counted_in(scope, blocks, numbers, size - 1) + if is_in_scope { 1 } else { 0 }
+// Whether a block that follows `before` is counted in this scope. An item that's counted under
+// another always has one.
+spec fn is_scope_of(found: Scope?, block: Block, before: [Block], options: Options) -> Bool {
+  scope = found else return not is_counted(block)
+  series_of(block) == scope.series
+    and scope.parent == parent_of(block, before, options)
+    and if block.content is :item(kind, ..) {
+      options.counter(kind) is some(counter)
+        and (counter.within is not :item(_) or scope.parent is not none)
+    }
 }
 
-// Each block that has a scope and a count has them in its number.
-spec fn agrees(numbers: [Number?], scopes: [Scope?], counts: [Int]) -> Bool {
-  numbers.size <= scopes.size == counts.size and every at, number in numbers {
-    if scopes[at] is not none { number?.scope == scopes[at] and number?.count == counts[at] }
-  }
+// Whether the block at `at` should have this number, unless it's a note.
+spec fn is_number_of(number: Number?, blocks: [Block], at: Int, options: Options) -> Bool {
+  block = blocks.get(at) else return false
+  if block.content is :note(_) { return true }
+  text_of(number) == number_of(blocks, at, options)
+    and if is_counted(block) {
+      is_scope_of(number?.scope, block, blocks[..at], options)
+        and number?.count == count_at(blocks, at, options)
+    } else {
+      number is none or number?.scope.series == :section
+    }
 }
 
-proof fn counts_alike(
-  scope: Scope,
-  blocks: [Block],
-  numbers: [Number?],
-  scopes: [Scope?],
-  size: Int,
-) {
-  require 0 <= size <= blocks.size, blocks.size == numbers.size == scopes.size
-  require every at, block in blocks {
-    scopes[at] == if is_counted(block) { numbers[at]?.scope } else { none }
+spec fn is_note_number(found: Number?, count: Int) -> Bool {
+  found is some(number)
+    and number.scope == Scope { series: :note, parent: none }
+    and number.count == count
+    and number.text.bytes == signed_decimal(count)
+}
+
+spec fn text_of(number: Number?) -> [u8] {
+  if number is some(found) { found.text.bytes } else { [] }
+}
+
+proof fn counts_alike(blocks: [Block], at: Int, options: Options, scopes: [Scope?], size: Int) {
+  require 0 <= size <= at < blocks.size, scopes.size == blocks.size, is_counted(blocks[at])
+  require every other, block in blocks {
+    is_scope_of(scopes[other], block, blocks[..other], options)
   }
 
-  claim counted_in(scope, blocks, numbers, size) == scopes[..size].count_of(scope)
+  claim range_list(0, size).count(before => are_in_one_scope(blocks, before, at, options))
+    == scopes[..size].count_of(scopes[at])
 
-  if size > 0 { counts_alike(scope, blocks, numbers, scopes, size - 1) }
+  if size > 0 { counts_alike(blocks, at, options, scopes, size - 1) }
 }

@@ -54,6 +54,12 @@ pub fn Counter.new(
 }
 
 internal fn Options.counter(self, kind: Str) -> read Counter? {
+  claim if result is some(counter) {
+    counter.kind == kind and @counters.has(counter)
+  } else {
+    every counter in @counters { counter.kind != kind }
+  }
+
   @counters.first_where(counter => counter.kind == kind)
 }
 

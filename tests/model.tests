@@ -590,6 +590,14 @@ test "the plain text is what the model expects" (steps: List<Step>, style: Style
   expect lines_of(piece, style) == model.lines()
 }
 
+test "no two things of one kind show the same number" (steps: List<Step>, style: Style) {
+  (_, piece) = build(steps, style)
+  var shown = Set<(Text, Text)>()
+  for element in numbered.assemble(piece, style.options()).elements {
+    if element.content is not :paragraph(_) { expect shown.add((element.noun, element.number)) }
+  }
+}
+
 test "a long row of items counts as the model does" {
   plate = each(Numerals.all)
   (model, piece) = build(List.filled(1100, Step.item(:plate, none, :empty)), Style { plate })

@@ -60,6 +60,10 @@ pub fn assemble(whole: Piece, options: Options = Options {}) -> Document fails P
     labels.are_distinct(whole.blocks) and labels.are_all_declared(whole.blocks)
   }
 
+  claim if succeeds { result.finds_labels_of(whole.blocks) }
+  claim if succeeds { result.has_numbers_of(whole.blocks, options) }
+  claim if succeeds { result.has_notes_of(whole.blocks) }
+
   document.assemble(whole, options)
 }
 

@@ -301,7 +301,7 @@ spec fn is_note_number(found: Number?, count: Int) -> Bool {
     and number.text.bytes == signed_decimal(count)
 }
 
-spec fn text_of(number: Number?) -> [u8] {
+pub spec fn text_of(number: Number?) -> [u8] {
   if number is some(found) { found.text.bytes } else { [] }
 }
 

@@ -61,6 +61,14 @@ pub fn Document.text_of(self, line: [Run]) -> Text {
 }
 
 pub fn assemble(piece: Piece, options: Options) -> Document fails Problem {
+  claim if succeeds {
+    labels.are_distinct(piece.blocks) and labels.are_all_declared(piece.blocks)
+  }
+
+  claim if succeeds { result.finds_labels_of(piece.blocks) }
+  claim if succeeds { result.has_numbers_of(piece.blocks, options) }
+  claim if succeeds { result.has_notes_of(piece.blocks) }
+
   options.check()
   positions = labels.locate(piece.blocks)
   notes = footnotes.in_order(piece.blocks, positions)
@@ -71,6 +79,11 @@ pub fn assemble(piece: Piece, options: Options) -> Document fails Problem {
   )
   var elements = List<Element>()
   for at, block in piece.blocks {
+    invariant elements.size == at
+    invariant every before, element in elements {
+      element.anchor == names[before] and element.number.bytes == counting.text_of(numbers[before])
+    }
+
     noun = numbers[at].map(number => capitalized(targets.noun(number.scope.series).one))
     content = block.content.convert(prose => targets.resolve(prose))
     elements.push(Element {
@@ -103,4 +116,31 @@ fn wish(block: Block, number: Number?, options: Options) -> Wish {
     name: options.anchor_prefix + (name else panic("a number has a letter or a digit")),
     is_label: false,
   }
+}
+
+// Each label leads to the element that was made from its block, and nothing else leads anywhere.
+pub spec fn Document.finds_labels_of(self, blocks: [Block]) -> Bool {
+  @elements.size == blocks.size and labels.is_index_of(@positions, blocks) and every label: Text {
+    if @positions.get(label) is some(at) {
+      identical(@find(label), some(@elements[at]))
+    } else {
+      @find(label) is none
+    }
+  }
+}
+
+// Each heading, item and paragraph shows the number that its place among the blocks gives it.
+pub spec fn Document.has_numbers_of(self, blocks: [Block], options: Options) -> Bool {
+  @elements.size == blocks.size and every at, block in blocks {
+    block.content is :note(_)
+      or @elements[at].number.bytes == counting.number_of(blocks, at, options)
+  }
+}
+
+// The notes are listed once each, by first mention, and show 1, 2, 3 and so on in that order.
+pub spec fn Document.has_notes_of(self, blocks: [Block]) -> Bool {
+  @elements.size == blocks.size
+    and footnotes.has_each_note_once(@notes, blocks)
+    and footnotes.are_by_first_mention(@notes, blocks, @positions)
+    and every place, at in @notes { @elements[at].number.bytes == signed_decimal(place + 1) }
 }

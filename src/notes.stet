@@ -6,17 +6,7 @@ import ./problem { Problem }
 // Returns the position of each note, in the order of first mention. The notes are printed last, so
 // one that's only mentioned in another note comes after all that the body mentions.
 pub fn in_order(blocks: [Block], positions: Map<Text, Size>) -> List<Size> fails Problem {
-  // Every note is there exactly once, and nothing else is.
-  claim if succeeds {
-    every at in result { at < blocks.size and blocks[at].is_note() }
-  }
-
-  claim if succeeds {
-    every at, block in blocks {
-      result.count_of(at) == if block.is_note() { 1 } else { 0 }
-    }
-  }
-
+  claim if succeeds { has_each_note_once(result, blocks) }
   claim if succeeds { are_by_first_mention(result, blocks, positions) }
 
   mentions = blocks.map(block => notes_mentioned(block, blocks, positions))
@@ -106,6 +96,14 @@ fn first_mentions(in_body: [Size], in_note: [List<Size>]) -> List<Size> {
   }
 
   order
+}
+
+// Every note is there exactly once, and nothing else is.
+pub spec fn has_each_note_once(notes: [Size], blocks: [Block]) -> Bool {
+  (every at in notes { at < blocks.size and blocks[at].content is :note(_) })
+    and every at, block in blocks {
+      notes.count_of(at) == if block.content is :note(_) { 1 } else { 0 }
+    }
 }
 
 // A reader goes through the body, and then through the notes as they're printed. The notes are in

@@ -63,6 +63,7 @@ pub fn assemble(whole: Piece, options: Options = Options {}) -> Document fails P
   claim if succeeds { result.finds_labels_of(whole.blocks) }
   claim if succeeds { result.has_numbers_of(whole.blocks, options) }
   claim if succeeds { result.has_notes_of(whole.blocks) }
+  claim if succeeds { result.has_words_of(whole.blocks) }
 
   document.assemble(whole, options)
 }

@@ -8,6 +8,7 @@ import ./notes as footnotes
 import ./options { Options, capitalized }
 import ./piece { Block, Piece }
 import ./problem { Problem }
+import ./reading { is_resolved }
 import ./wording { Line, Run, Targets }
 
 // `noun` and `number` are what a reader sees, such as "Figure" and "2.1". A paragraph has its
@@ -21,6 +22,7 @@ pub type Document {
   pub readonly notes: List<Size>,
   pub readonly options: Options,
   positions: Map<Text, Size>,
+  numbers: ProofOnly<List<Number?>>,
 }
   claim every at, element in @elements {
     every before in 0..at { @elements[before].anchor != element.anchor }
@@ -48,6 +50,8 @@ pub fn Document.contents(self) -> List<Entry> {
 
 // Returns one of this document's lines as plain text.
 pub fn Document.text_of(self, line: [Run]) -> Text {
+  claim result.bytes == line.flat_map(run => @shown(run))
+
   var text = ""
   for run in line {
     match run {
@@ -68,6 +72,7 @@ pub fn assemble(piece: Piece, options: Options) -> Document fails Problem {
   claim if succeeds { result.finds_labels_of(piece.blocks) }
   claim if succeeds { result.has_numbers_of(piece.blocks, options) }
   claim if succeeds { result.has_notes_of(piece.blocks) }
+  claim if succeeds { result.has_words_of(piece.blocks) }
 
   options.check()
   positions = labels.locate(piece.blocks)
@@ -84,8 +89,12 @@ pub fn assemble(piece: Piece, options: Options) -> Document fails Problem {
       element.anchor == names[before] and element.number.bytes == counting.text_of(numbers[before])
     }
 
+    invariant every before, element in elements {
+      is_resolved(element.content, piece.blocks[before].content, targets)
+    }
+
     noun = numbers[at].map(number => capitalized(targets.noun(number.scope.series).one))
-    content = block.content.convert(prose => targets.resolve(prose))
+    content = targets.resolve(block.content)
     elements.push(Element {
       noun: noun else "",
       number: numbers[at]?.text else "",
@@ -94,7 +103,7 @@ pub fn assemble(piece: Piece, options: Options) -> Document fails Problem {
     })
   }
 
-  Document { elements, notes, options, positions }
+  Document { elements, notes, options, positions, numbers: proof_only(numbers) }
 }
 
 // An anchor comes from the block's label, or else from a heading's words, so that it outlasts a
@@ -143,4 +152,26 @@ pub spec fn Document.has_notes_of(self, blocks: [Block]) -> Bool {
     and footnotes.has_each_note_once(@notes, blocks)
     and footnotes.are_by_first_mention(@notes, blocks, @positions)
     and every place, at in @notes { @elements[at].number.bytes == signed_decimal(place + 1) }
+}
+
+// Each element has its block's content, and each reference in it leads to its label's element.
+pub spec fn Document.has_words_of(self, blocks: [Block]) -> Bool {
+  @elements.size == blocks.size == @numbers.size
+    and (every at, element in @elements { element.number.bytes == counting.text_of(@numbers[at]) })
+    and every at, block in blocks {
+      is_resolved(@elements[at].content, block.content, Targets {
+        positions: @positions,
+        numbers: @numbers,
+        options: @options,
+      })
+    }
+}
+
+// A link or a mark shows the very number that its element has.
+spec fn Document.shown(self, run: Run) -> [u8] {
+  match run {
+    :words(words) => words.bytes
+    :link(at) => if at < @elements.size { @elements[at].number.bytes } else { [] }
+    :mark(at) => if at < @elements.size { ['['] + @elements[at].number.bytes + [']'] } else { [] }
+  }
 }

@@ -1,9 +1,11 @@
 // Puts references into words.
 
+import ./content { Content }
 import ./counting { Number, Series }
 import ./options { Noun, Options, capitalized }
 import ./problem { Problem }
 import ./prose { Form, Prose }
+import ./reading { is_reading, is_resolved, leads_to, links_only_to, reads_as }
 
 // A `link` shows the number of the element at that position, and a `mark` shows it as a footnote's
 // mark. Neither has a number of its own, so it can't disagree with its target.
@@ -15,16 +17,30 @@ internal data Targets { positions: read Map<Text, Size>, numbers: [Number?], opt
 
 data Target { at: Size, number: Number }
 
-// All the labels in the prose have to be declared.
-internal fn Targets.resolve(self, prose: Prose) -> Line fails Problem {
+// All the labels in the content have to be declared.
+internal fn Targets.resolve(self, content: Content<Prose>) -> Content<Line> fails Problem {
+  claim if succeeds { is_resolved(result, content, self) }
+
+  content.convert(prose => @line(prose))
+}
+
+fn Targets.line(self, prose: Prose) -> Line fails Problem {
+  claim if succeeds { is_reading(result, prose.spans, self) }
+
   var line = Line()
-  for span in prose.spans {
+  for at, span in prose.spans {
+    invariant is_reading(line, prose.spans[..at], self)
+
+    spec before = line
     match span {
       :text(text) => line.push(:words(text))
       :reference(labels, form) => line.append(@list(labels, form))
       :range(from, to, form) => line.append(@range(from, to, form))
       :cite(label) => line.push(@mark(label))
     }
+
+    prove line == before + line[before.size..]
+    proof reading.reads_on(before, line[before.size..], prose.spans, at, self)
   }
 
   line
@@ -33,16 +49,38 @@ internal fn Targets.resolve(self, prose: Prose) -> Line fails Problem {
 // Each series is named once, in the order that the labels first mention it, as in "sections 1 and
 // 3, and figure 2".
 fn Targets.list(self, labels: [Text], form: Form) -> Line fails Problem {
+  claim if succeeds { links_only_to(result, labels, self) }
+  claim if succeeds and labels is [label] {
+    result is [:words(_), :link(at)] and leads_to(label, at, self)
+  }
+
   if labels.is_empty() { fail :empty_reference }
 
   var groups = Map<Series, List<Target>>()
-  for label in labels {
+  for done, label in labels {
+    invariant every _, group in groups {
+      every target in group {
+        any asked in labels { leads_to(asked, target.at, self) }
+      }
+    }
+
+    invariant if done == 0 { groups.is_empty() }
+    invariant if done == 1 {
+      groups.size == 1 and every _, group in groups { group.size == 1 }
+    }
+
     target = @find(label)
     groups.get_or_insert(target.number.scope.series, []).push(target)
   }
 
   var phrases = List<Line>(), has_inner_list = false
   for series, group in groups {
+    invariant every phrase in phrases { links_only_to(phrase, labels, self) }
+    invariant phrases.size + _rest.size() == groups.size
+    invariant if labels.size == 1 {
+      every phrase in phrases { phrase is [:words(_), :link(_)] }
+    }
+
     targets = in_order(group)
     parts = @parts(targets)
     has_inner_list = has_inner_list or parts.size > 1
@@ -57,6 +95,8 @@ fn Targets.list(self, labels: [Text], form: Form) -> Line fails Problem {
 
 // A piece can't know which end will come first, so the ends are put in order.
 fn Targets.range(self, from: Str, to: Str, form: Form) -> Line fails Problem {
+  claim if succeeds { reads_as(result, :range(from, to, form), self) }
+
   start = @find(from)
   end = @find(to)
   if start.number.scope.series != end.number.scope.series { fail :mixed_range(from, to) }
@@ -81,6 +121,14 @@ fn Targets.find(self, label: Str) -> Target fails Problem {
 
 // Three or more numbers in a row become a range.
 fn Targets.parts(self, targets: [Target]) -> List<Line> {
+  claim every part in result {
+    every run in part {
+      run is :words(_) or (run is :link(at) and any target in targets { target.at == at })
+    }
+  }
+
+  claim if targets is [only] { result is [part] and part == [:link(only.at)] }
+
   var parts = List<Line>()
   for (start, end) in stretches(targets) {
     if end - start >= 3 {
@@ -99,13 +147,19 @@ fn Targets.from_to(self, first: Target, last: Target) -> Line {
 
 // Sorts targets of one series as the document has them, and keeps one for each number.
 fn in_order(targets: [Target]) -> List<Target> {
+  claim result.size <= targets.size
+  claim every target in result { targets.has(target) }
+  claim every target in targets {
+    any kept in result { kept.number == target.number }
+  }
+
   var sorted = targets.sorted_by(target => if target.number.scope.series is :note {
     target.number.count
   } else {
     target.at
   })
 
-  sorted.dedup_by(target => (target.number.scope, target.number.count))
+  sorted.dedup_by(target => target.number)
   sorted
 }
 
@@ -150,6 +204,12 @@ spec fn counts_up(targets: [Target], start: Int, end: Int) -> Bool {
 
 // Puts commas between the parts, and `before_last` between the last two.
 fn listed(parts: [Line], before_last: Str) -> Line {
+  claim every run in result {
+    run is :words(_) or any part in parts { part.has(run) }
+  }
+
+  claim if parts is [only] { result == only }
+
   var line = Line()
   for at, part in parts {
     if at > 0 {

@@ -2,6 +2,7 @@
 // number of the element at its position, so a reference is right if it has the right positions.
 
 import ./content { Body, Content }
+import ./counting { Number, Scope }
 import ./prose { Prose, Span }
 import ./wording { Line, Run, Targets }
 
@@ -65,7 +66,11 @@ internal spec fn reads_as(runs: [Run], span: Span, targets: Targets) -> Bool {
         and targets.numbers[at]?.scope.series == :note
     }
     :reference([label], _) => runs is [:words(_), :link(at)] and leads_to(label, at, targets)
-    :reference(labels, _) => links_only_to(runs, labels, targets)
+    :reference(labels, _) => {
+      links_only_to(runs, labels, targets)
+        and names_all(runs, labels, targets)
+        and has_full_ranges(runs, labels, targets)
+    }
     :range(from, to, _) => match runs {
       [:words(_), :link(first), :words(_), :link(last)] => {
         (leads_to(from, first, targets) and leads_to(to, last, targets))
@@ -96,6 +101,147 @@ internal spec fn links_only_to(runs: [Run], labels: [Text], targets: Targets) ->
       :link(at) => any label in labels { leads_to(label, at, targets) }
       :mark(_) => false
     }
+  }
+}
+
+// No label's number is left out.
+internal spec fn names_all(runs: [Run], labels: [Text], targets: Targets) -> Bool {
+  every label in labels {
+    number_for(label, targets) is some(number) and names(runs, number, targets)
+  }
+}
+
+// The number is shown, or lies between the ends of a range that is.
+internal spec fn names(runs: [Run], number: Number, targets: Targets) -> Bool {
+  (any run in runs { run is :link(at) and number_at(at, targets) == number })
+    or any at in 0..runs.size {
+      range_at(runs, at, targets) is some((first, last))
+        and first.scope == number.scope == last.scope
+        and first.count <= number.count <= last.count
+    }
+}
+
+// Each range stays in one scope, and has only numbers that were asked for. If the wording has one
+// word for both "and" and "to", nobody can tell what's a range.
+internal spec fn has_full_ranges(runs: [Run], labels: [Text], targets: Targets) -> Bool {
+  wording = targets.options.wording
+  wording.and_word == wording.to_word or every at in 0..runs.size {
+    if range_at(runs, at, targets) is some((first, last)) { is_full(first, last, labels, targets) }
+  }
+}
+
+internal spec fn is_full(first: Number, last: Number, labels: [Text], targets: Targets) -> Bool {
+  first.scope == last.scope
+    and first.count < last.count
+    and every count in first.count..=last.count {
+      any label in labels {
+        number_for(label, targets) is some(number)
+          and number.scope == first.scope
+          and number.count == count
+      }
+    }
+}
+
+// The numbers of the two ends, if something like "2.1 to 2.3" starts at `at`.
+internal spec fn range_at(runs: [Run], at: Int, targets: Targets) -> (Number, Number)? {
+  if not 0 <= at < runs.size - 2 { return none }
+  :link(first) = runs[at] else return none
+  :link(last) = runs[at + 2] else return none
+  if not is_to(runs[at + 1], targets) { return none }
+  (try number_at(first, targets), try number_at(last, targets))
+}
+
+internal spec fn is_to(run: Run, targets: Targets) -> Bool {
+  run is :words(words) and words.bytes == [' '] + targets.options.wording.to_word.bytes + [' ']
+}
+
+internal spec fn number_for(label: Text, targets: Targets) -> Number? {
+  number_at(try targets.positions.get(label), targets)
+}
+
+internal spec fn number_at(at: Size, targets: Targets) -> Number? {
+  if at < targets.numbers.size { targets.numbers[at] } else { none }
+}
+
+// The first `size` parts of a list, with what goes between them.
+internal spec fn joined(parts: [Line], before_last: Str, size: Int) -> [Run] {
+  if not 0 < size <= parts.size { return [] }
+  if size == 1 { return parts[0] }
+  joined(parts, before_last, size - 1)
+    + [:words(if size == parts.size { before_last } else { ", " })]
+    + parts[size - 1]
+}
+
+internal proof fn joining_keeps_meaning(
+  parts: [Line],
+  before_last: Str,
+  size: Int,
+  labels: [Text],
+  targets: Targets,
+) {
+  require 0 <= size <= parts.size
+  require every part in parts {
+    links_only_to(part, labels, targets) and has_full_ranges(part, labels, targets)
+  }
+
+  require not is_to(:words(before_last), targets)
+    or targets.options.wording.and_word == targets.options.wording.to_word
+  claim links_only_to(joined(parts, before_last, size), labels, targets)
+  claim has_full_ranges(joined(parts, before_last, size), labels, targets)
+  claim every part in parts[..size] {
+    every number: Number {
+      if names(part, number, targets) { names(joined(parts, before_last, size), number, targets) }
+    }
+  }
+
+  if size > 1 {
+    before = joined(parts, before_last, size - 1)
+    joint = Run.words(if size == parts.size { before_last } else { ", " })
+    joining_keeps_meaning(parts, before_last, size - 1, labels, targets)
+    names_in_either(before, [joint], targets)
+    names_in_either(before + [joint], parts[size - 1], targets)
+    ranges_stay_full(before, joint, parts[size - 1], labels, targets)
+  }
+}
+
+internal proof fn names_in_either(a: [Run], b: [Run], targets: Targets) {
+  claim every number: Number {
+    if names(a, number, targets) or names(b, number, targets) { names(a + b, number, targets) }
+  }
+
+  prove every at in 0..a.size {
+    if range_at(a, at, targets) is not none {
+      range_at(a + b, at, targets) == range_at(a, at, targets)
+    }
+  }
+
+  prove every at in 0..b.size {
+    range_at(a + b, a.size + at, targets) == range_at(b, at, targets)
+  }
+}
+
+// No range is made where two stretches of a list meet.
+internal proof fn ranges_stay_full(
+  a: [Run],
+  joint: Run,
+  b: [Run],
+  labels: [Text],
+  targets: Targets,
+) {
+  require joint is :words(_),
+    has_full_ranges(a, labels, targets),
+    has_full_ranges(b, labels, targets)
+  require a.is_empty()
+    or not is_to(joint, targets)
+    or targets.options.wording.and_word == targets.options.wording.to_word
+  claim has_full_ranges(a + [joint] + b, labels, targets)
+
+  prove every at in 0..a.size - 2 {
+    range_at(a + [joint] + b, at, targets) == range_at(a, at, targets)
+  }
+
+  prove every at in a.size + 1..a.size + 1 + b.size {
+    range_at(a + [joint] + b, at, targets) == range_at(b, at - a.size - 1, targets)
   }
 }
 

@@ -5,7 +5,10 @@ import ./counting { Number, Series }
 import ./options { Noun, Options, capitalized }
 import ./problem { Problem }
 import ./prose { Form, Prose }
-import ./reading { is_reading, is_resolved, leads_to, links_only_to, reads_as }
+import ./reading {
+  has_full_ranges, is_reading, is_resolved, is_to, leads_to, links_only_to, names, names_all,
+  number_at, number_for, reads_as,
+}
 
 // A `link` shows the number of the element at that position, and a `mark` shows it as a footnote's
 // mark. Neither has a number of its own, so it can't disagree with its target.
@@ -50,20 +53,74 @@ fn Targets.line(self, prose: Prose) -> Line fails Problem {
 // 3, and figure 2".
 fn Targets.list(self, labels: [Text], form: Form) -> Line fails Problem {
   claim if succeeds { links_only_to(result, labels, self) }
+  claim if succeeds { names_all(result, labels, self) }
+  claim if succeeds { has_full_ranges(result, labels, self) }
   claim if succeeds and labels is [label] {
     result is [:words(_), :link(at)] and leads_to(label, at, self)
   }
 
   if labels.is_empty() { fail :empty_reference }
 
-  var groups = Map<Series, List<Target>>()
-  for done, label in labels {
-    invariant every _, group in groups {
-      every target in group {
-        any asked in labels { leads_to(asked, target.at, self) }
+  groups = @groups(labels)
+  var phrases = List<Line>(), has_inner_list = false
+  for series, group in groups {
+    invariant every phrase in phrases { links_only_to(phrase, labels, self) }
+    invariant every phrase in phrases { has_full_ranges(phrase, labels, self) }
+    invariant every done, members in groups {
+      if not _rest.has(done) {
+        every member in members {
+          any phrase in phrases { names(phrase, member.number, self) }
+        }
       }
     }
 
+    invariant phrases.size + _rest.size() == groups.size
+    invariant if labels.size == 1 {
+      every phrase in phrases { phrase is [:words(_), :link(_)] }
+    }
+
+    targets = in_order(group)
+    parts = @parts(targets, proof_only(labels))
+    has_inner_list = has_inner_list or parts.size > 1
+    phrase_form = if form is :capital and not phrases.is_empty() { :lower } else { form }
+    noun = @noun(series)
+    lead = lead_in(if targets.size == 1 { noun.one } else { noun.many }, phrase_form)
+    before_last = " {@options.wording.and_word} "
+    rest = listed(parts, before_last)
+    proof reading.joining_keeps_meaning(parts, before_last, parts.size, labels, self)
+    proof reading.names_in_either([:words(lead)], rest, self)
+    proof reading.ranges_stay_full([], :words(lead), rest, labels, self)
+    prove every member in group { names([Run.words(lead)] + rest, member.number, self) }
+    phrases.push([Run.words(lead)] + rest)
+  }
+
+  before_last = "{if has_inner_list { "," } else { "" }} {@options.wording.and_word} "
+  proof reading.joining_keeps_meaning(phrases, before_last, phrases.size, labels, self)
+  listed(phrases, before_last)
+}
+
+fn Targets.groups(self, labels: [Text]) -> Map<Series, List<Target>> fails Problem {
+  claim if succeeds {
+    every _, group in result {
+      every target in group { @is_asked_for(target, labels) }
+    }
+  }
+
+  claim if succeeds {
+    every label in labels { @is_in_a_group(label, result) }
+  }
+
+  claim if succeeds and labels.size == 1 {
+    result.size == 1 and every _, group in result { group.size == 1 }
+  }
+
+  var groups = Map<Series, List<Target>>()
+  for done, label in labels {
+    invariant every _, group in groups {
+      every target in group { @is_asked_for(target, labels) }
+    }
+
+    invariant every before in labels[..done] { @is_in_a_group(before, groups) }
     invariant if done == 0 { groups.is_empty() }
     invariant if done == 1 {
       groups.size == 1 and every _, group in groups { group.size == 1 }
@@ -73,24 +130,18 @@ fn Targets.list(self, labels: [Text], form: Form) -> Line fails Problem {
     groups.get_or_insert(target.number.scope.series, []).push(target)
   }
 
-  var phrases = List<Line>(), has_inner_list = false
-  for series, group in groups {
-    invariant every phrase in phrases { links_only_to(phrase, labels, self) }
-    invariant phrases.size + _rest.size() == groups.size
-    invariant if labels.size == 1 {
-      every phrase in phrases { phrase is [:words(_), :link(_)] }
-    }
+  groups
+}
 
-    targets = in_order(group)
-    parts = @parts(targets)
-    has_inner_list = has_inner_list or parts.size > 1
-    phrase_form = if form is :capital and not phrases.is_empty() { :lower } else { form }
-    noun = @noun(series)
-    lead = lead_in(if targets.size == 1 { noun.one } else { noun.many }, phrase_form)
-    phrases.push([Run.words(lead)] + listed(parts, " {@options.wording.and_word} "))
-  }
+spec fn Targets.is_asked_for(self, target: Target, labels: [Text]) -> Bool {
+  number_at(target.at, self) == target.number
+    and any label in labels { leads_to(label, target.at, self) }
+}
 
-  listed(phrases, "{if has_inner_list { "," } else { "" }} {@options.wording.and_word} ")
+spec fn Targets.is_in_a_group(self, label: Text, groups: Map<Series, List<Target>>) -> Bool {
+  number_for(label, self) is some(number)
+    and groups.get(number.scope.series) is some(group)
+    and any target in group { target.number == number }
 }
 
 // A piece can't know which end will come first, so the ends are put in order.
@@ -120,25 +171,85 @@ fn Targets.find(self, label: Str) -> Target fails Problem {
 }
 
 // Three or more numbers in a row become a range.
-fn Targets.parts(self, targets: [Target]) -> List<Line> {
+fn Targets.parts(self, targets: [Target], labels: ProofOnly<[Text]>) -> List<Line> {
+  proved require every target in targets { @is_asked_for(target, labels) }
   claim every part in result {
-    every run in part {
-      run is :words(_) or (run is :link(at) and any target in targets { target.at == at })
-    }
+    links_only_to(part, labels, self) and has_full_ranges(part, labels, self)
+  }
+
+  claim every target in targets {
+    any part in result { names(part, target.number, self) }
   }
 
   claim if targets is [only] { result is [part] and part == [:link(only.at)] }
 
   var parts = List<Line>()
-  for (start, end) in stretches(targets) {
+  cuts = stretches(targets)
+  for done, (start, end) in cuts {
+    invariant every part in parts {
+      links_only_to(part, labels, self) and has_full_ranges(part, labels, self)
+    }
+
+    invariant every target in targets[..if done == 0 { 0 } else { cuts[done - 1].1 }] {
+      any part in parts { names(part, target.number, self) }
+    }
+
+    invariant if targets.size == 1 { parts.size == done and done <= 1 }
+
     if end - start >= 3 {
-      parts.push(@from_to(targets[start], targets[end - 1]))
+      range = @from_to(targets[start], targets[end - 1])
+      proof stretch_is_a_range(self, range, targets, start, end, labels)
+      parts.push(range)
     } else {
-      for target in targets[start..end] { parts.push([:link(target.at)]) }
+      for at in start..end {
+        invariant every part in parts {
+          links_only_to(part, labels, self) and has_full_ranges(part, labels, self)
+        }
+
+        invariant every target in targets[..at] {
+          any part in parts { names(part, target.number, self) }
+        }
+
+        invariant if targets.size == 1 { parts.size == at }
+
+        prove names([:link(targets[at].at)], targets[at].number, self)
+        parts.push([:link(targets[at].at)])
+      }
     }
   }
 
   parts
+}
+
+proof fn stretch_is_a_range(
+  all: Targets,
+  range: [Run],
+  targets: [Target],
+  start: Int,
+  end: Int,
+  labels: [Text],
+) {
+  require counts_up(targets, start, end), end - start >= 2
+  require every target in targets { all.is_asked_for(target, labels) }
+  require range is [:link(first), to, :link(last)]
+    and first == targets[start].at
+    and is_to(to, all)
+    and last == targets[end - 1].at
+  claim has_full_ranges(range, labels, all)
+  claim every at in start..end { names(range, targets[at].number, all) }
+
+  spec first = targets[start].number
+  spec last = targets[end - 1].number
+  prove reading.range_at(range, 0, all) == (first, last)
+  prove every count in first.count..=last.count {
+    any label in labels {
+      number_for(label, all) is some(number)
+        and number.scope == first.scope
+        and number.count == count
+    }
+  } by {
+    prove all.is_asked_for(targets[start + count - first.count], labels)
+  }
 }
 
 fn Targets.from_to(self, first: Target, last: Target) -> Line {
@@ -204,14 +315,13 @@ spec fn counts_up(targets: [Target], start: Int, end: Int) -> Bool {
 
 // Puts commas between the parts, and `before_last` between the last two.
 fn listed(parts: [Line], before_last: Str) -> Line {
-  claim every run in result {
-    run is :words(_) or any part in parts { part.has(run) }
-  }
-
+  claim result == reading.joined(parts, before_last, parts.size)
   claim if parts is [only] { result == only }
 
   var line = Line()
   for at, part in parts {
+    invariant line == reading.joined(parts, before_last, at)
+
     if at > 0 {
       line.push(:words(if at == parts.size - 1 { before_last } else { ", " }))
     }

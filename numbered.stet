@@ -56,14 +56,26 @@ pub fn cite(label: Str) -> Span { :cite(label) }
 
 // Works out every number in the piece, taking it as a whole document.
 pub fn assemble(whole: Piece, options: Options = Options {}) -> Document fails Problem {
+  // An unknown or duplicate label stops it, and it never complains of one that isn't there.
   claim if succeeds {
     labels.are_distinct(whole.blocks) and labels.are_all_declared(whole.blocks)
   }
 
-  claim if succeeds { result.finds_labels_of(whole.blocks) }
+  claim if fails :duplicate_label(_) { not labels.are_distinct(whole.blocks) }
+  claim if fails :unknown_label(_) { not labels.are_all_declared(whole.blocks) }
+
+  // Each label leads to its own element, and every reference shows the same number as its target.
+  claim if succeeds {
+    result.finds_labels_of(whole.blocks) and result.has_words_of(whole.blocks)
+  }
+
+  // Counters never skip or repeat within their scope.
   claim if succeeds { result.has_numbers_of(whole.blocks, options) }
+
+  // Footnotes are numbered by first mention, and a note cited twice appears once.
   claim if succeeds { result.has_notes_of(whole.blocks) }
-  claim if succeeds { result.has_words_of(whole.blocks) }
+
+  claim if succeeds { identical(result.options, options) }
 
   document.assemble(whole, options)
 }

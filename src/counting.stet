@@ -32,6 +32,8 @@ pub fn number_blocks(blocks: [Block], notes: [Size], options: Options) -> List<N
     every place, at in notes { is_note_number(result[at], place + 1) }
   }
 
+  claim succeeds or fails :unknown_kind(_) | :no_parent_item(..)
+
   scopes = find_scopes(blocks, options)
   counts = count_off(scopes)
   prove every at, block in blocks {
@@ -108,6 +110,7 @@ fn count_off(scopes: [Scope?]) -> List<Int> {
 
 fn find_scopes(blocks: [Block], options: Options) -> List<Scope?> fails Problem {
   proved require skips_no_depth(blocks)
+  claim succeeds or fails :unknown_kind(_) | :no_parent_item(..)
   claim if succeeds {
     result.size == blocks.size
       and every at, block in blocks { is_scope_of(result[at], block, blocks[..at], options) }

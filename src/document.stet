@@ -69,10 +69,13 @@ pub fn assemble(piece: Piece, options: Options) -> Document fails Problem {
     labels.are_distinct(piece.blocks) and labels.are_all_declared(piece.blocks)
   }
 
+  claim if fails :duplicate_label(_) { not labels.are_distinct(piece.blocks) }
+  claim if fails :unknown_label(_) { not labels.are_all_declared(piece.blocks) }
   claim if succeeds { result.finds_labels_of(piece.blocks) }
   claim if succeeds { result.has_numbers_of(piece.blocks, options) }
   claim if succeeds { result.has_notes_of(piece.blocks) }
   claim if succeeds { result.has_words_of(piece.blocks) }
+  claim if succeeds { identical(result.options, options) }
 
   options.check()
   positions = labels.locate(piece.blocks)

@@ -6,6 +6,8 @@ import ./problem { Problem }
 // Returns the position of each label's block.
 pub fn locate(blocks: [Block]) -> Map<Text, Size> fails Problem {
   claim succeeds == (are_distinct(blocks) and are_all_declared(blocks))
+  claim if fails :duplicate_label(_) { not are_distinct(blocks) }
+  claim if fails :unknown_label(_) { not are_all_declared(blocks) }
   claim if succeeds { is_index_of(result, blocks) }
 
   positions = index(blocks)
@@ -20,6 +22,7 @@ pub fn locate(blocks: [Block]) -> Map<Text, Size> fails Problem {
 
 fn index(blocks: [Block]) -> Map<Text, Size> fails Problem {
   claim succeeds == are_distinct(blocks)
+  claim succeeds or fails :duplicate_label(_)
   claim if succeeds { is_index_of(result, blocks) }
 
   var positions = Map<Text, Size>()

@@ -28,6 +28,7 @@ pub type Piece {
   open_levels: List<Int> = [],
 }
   claim skips_no_depth(@blocks)
+  claim are_notes_labelled(@blocks)
   claim @open_levels.size <= last_depth(@blocks)
 
 pub fn Piece.new() -> Piece { Piece {} }
@@ -74,6 +75,9 @@ pub fn Piece.include(edit self, piece: Piece, level: Int? = none) {
 fn append_shifted(edit blocks: List<Block>, more: [Block], shift: Size) {
   proved require skips_no_depth(blocks) and skips_no_depth(more) and shift <= last_depth(blocks)
   claim skips_no_depth(blocks) and last_depth(blocks) >= last_depth(more) + shift
+  claim if are_notes_labelled(old blocks) and are_notes_labelled(more) {
+    are_notes_labelled(blocks)
+  }
 
   for at, block in more {
     invariant skips_no_depth(blocks) and last_depth(blocks) >= last_depth(more[..at]) + shift
@@ -94,6 +98,10 @@ fn open_level(edit open_levels: List<Int>, level: Int) -> Depth {
 fn shifted(block: Block, shift: Size) -> Block {
   :heading(depth, title) = block.content else return block
   Block { label: block.label, content: :heading(depth + shift, title) }
+}
+
+spec fn are_notes_labelled(blocks: [Block]) -> Bool {
+  every block in blocks { block.content is not :note(_) or block.label is not none }
 }
 
 // Every label that's written in a block. A caption comes before its item's body, and a grid is read

@@ -23,12 +23,14 @@ data Target { at: Size, number: Number }
 // All the labels in the content have to be declared.
 internal fn Targets.resolve(self, content: Content<Prose>) -> Content<Line> fails Problem {
   claim if succeeds { is_resolved(result, content, self) }
+  claim never fails :duplicate_label(_) | :unknown_label(_)
 
   content.convert(prose => @line(prose))
 }
 
 fn Targets.line(self, prose: Prose) -> Line fails Problem {
   claim if succeeds { is_reading(result, prose.spans, self) }
+  claim never fails :duplicate_label(_) | :unknown_label(_)
 
   var line = Line()
   for at, span in prose.spans {

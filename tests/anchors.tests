@@ -21,3 +21,10 @@ test "a prefix goes before every anchor" {
   report.heading(1, "Results", label: "top")
   expect anchors_in(report, Options { anchor_prefix: "a-" }) == "a-p a-top"
 }
+
+test "a mark in a title keeps the words beside it apart" {
+  var report = Piece.new()
+  report.heading(1, "Sea{cite("n")}birds")
+  report.note("n", "")
+  expect anchors_in(report) == "sea-birds n"
+}

@@ -47,6 +47,14 @@ test "a heading that's too deep for HTML keeps its rank for screen readers" {
   expect html.contains("<h6 id='deep-7' aria-level='7'>")
 }
 
+test "the titles of the contents and the notes have the top rank" {
+  var report = Piece.new()
+  report.heading(1, "Birds{cite("who")}")
+  report.note("who", "By Ann.")
+  html = numbered.to_html(numbered.assemble(report), top_rank: 4).into_text()
+  expect html.contains(">Contents</h4>") and html.contains(">Notes</h4>")
+}
+
 test "a reference to a paragraph leads to it, and not to its heading" {
   var report = Piece.new()
   report.heading(1, "Birds")

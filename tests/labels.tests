@@ -50,3 +50,12 @@ test "interpolated text is never taken for a reference" {
   typed = `{ref("methods")}`
   expect reading_of(methods(), "{typed}") == typed
 }
+
+test "text that was built at run time is shown as it is, even if it's a label" (more: Text) {
+  built: Text = each("methods", `{ref("methods")}`, "[1]") + more
+  var report = methods()
+  report.paragraph("{built}", label: "typed")
+  document = numbered.assemble(report)
+  some(:paragraph(line)) = document.find("typed")?.content else panic("it's a paragraph")
+  expect line.all(run => run is :words(_)) and document.text_of(line) == built
+}

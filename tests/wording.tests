@@ -65,3 +65,25 @@ test "the words can be in another language" {
   expect reading_of(report(), "{refs(["s1.1", "s1.2", "s1.3", "s3"])}", options)
     == "Abschnitte 1.1 bis 1.3 und 3"
 }
+
+test "every word that the package adds can be changed" {
+  var piece = Piece.new()
+  piece.heading(1, "Oiseaux", label: "birds")
+  piece.note("who", "Anne")
+  piece.paragraph("{refs(["birds", "who"])}")
+  wording = Wording {
+    section: Noun { one: "partie", many: "parties" },
+    note: Noun { one: "renvoi", many: "renvois" },
+    contents_title: "Sommaire",
+    notes_title: "Renvois",
+    and_word: "et",
+  }
+
+  document = numbered.assemble(piece, Options { wording })
+  text = numbered.to_text(document)
+  expect text.starts_with("Sommaire\n")
+  expect text.contains("\npartie 1 et renvoi 1\n\nRenvois\n")
+
+  html = numbered.to_html(document).into_text()
+  expect html.contains(">Sommaire</h2>") and html.contains(">Renvois</h2>")
+}

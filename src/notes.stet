@@ -42,11 +42,8 @@ fn notes_mentioned(block: Block, blocks: [Block], positions: Map<Text, Size>) ->
   claim every at in result { at < blocks.size and blocks[at].is_note() }
   claim result == notes_in(block, blocks, positions)
 
-  labels = block.mentions()
   var notes = List<Size>()
-  for done, label in labels {
-    invariant notes == notes_among(labels[..done], blocks, positions)
-
+  for label in block.mentions() {
     at = positions[label]
     if blocks[at].is_note() { notes.push(at) }
   }

@@ -60,7 +60,6 @@ fn in_roman(count: Int) -> Text {
 
   var text = "", left = count
   for at, (value, symbol) in roman_symbols {
-    invariant if count >= 0 { 0 <= left and (at == 0 or left < roman_symbols[at - 1].0) }
     invariant if count >= 0 { text.bytes + roman_for(left) == roman_for(count) }
 
     if count >= 0 {

@@ -11,12 +11,10 @@ internal fn Block.mentions(self) -> List<Text> {
 
   words = @content.words()
   if @content is :item(_, caption, :grid(rows)) {
-    prove words == [caption] + rows.flat_map(row => row)
     proof flat_map_join([caption], rows.flat_map(row => row), prose => labels_in_prose(prose))
     proof cells_are_read_by_row(rows)
   }
 
-  prove words.flat_map(prose => labels_in_prose(prose)) == labels_in(self)
   words.flat_map(prose => prose.mentions())
 }
 
@@ -128,7 +126,6 @@ proof fn cells_are_read_by_row(rows: [List<Prose>]) {
   if rows.last() is some(last) {
     before = rows[..rows.size - 1]
     cells_are_read_by_row(before)
-    flat_map_join(before.flat_map(row => row), last, cell => labels_in_prose(cell))
   }
 }
 

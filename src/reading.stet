@@ -198,8 +198,9 @@ internal proof fn joining_keeps_meaning(
     before = joined(parts, before_last, size - 1)
     joint = Run.words(if size == parts.size { before_last } else { ", " })
     joining_keeps_meaning(parts, before_last, size - 1, labels, targets)
+
+    // What either side named is still named, and the joint between them makes no new range.
     names_in_either(before, [joint], targets)
-    names_in_either(before + [joint], parts[size - 1], targets)
     ranges_stay_full(before, joint, parts[size - 1], labels, targets)
   }
 }
@@ -207,16 +208,6 @@ internal proof fn joining_keeps_meaning(
 internal proof fn names_in_either(a: [Run], b: [Run], targets: Targets) {
   claim every number: Number {
     if names(a, number, targets) or names(b, number, targets) { names(a + b, number, targets) }
-  }
-
-  prove every at in 0..a.size {
-    if range_at(a, at, targets) is not none {
-      range_at(a + b, at, targets) == range_at(a, at, targets)
-    }
-  }
-
-  prove every at in 0..b.size {
-    range_at(a + b, a.size + at, targets) == range_at(b, at, targets)
   }
 }
 
@@ -235,20 +226,10 @@ internal proof fn ranges_stay_full(
     or not is_to(joint, targets)
     or targets.options.wording.and_word == targets.options.wording.to_word
   claim has_full_ranges(a + [joint] + b, labels, targets)
-
-  prove every at in 0..a.size - 2 {
-    range_at(a + [joint] + b, at, targets) == range_at(a, at, targets)
-  }
-
-  prove every at in a.size + 1..a.size + 1 + b.size {
-    range_at(a + [joint] + b, at, targets) == range_at(b, at - a.size - 1, targets)
-  }
 }
 
 internal proof fn reads_on(line: [Run], more: [Run], spans: [Span], done: Int, targets: Targets) {
   require 0 <= done < spans.size
   require is_reading(line, spans[..done], targets), reads_as(more, spans[done], targets)
   claim is_reading(line + more, spans[..done + 1], targets)
-
-  prove (line + more)[..line.size] == line and (line + more)[line.size..] == more
 }

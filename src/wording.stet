@@ -34,6 +34,7 @@ fn Targets.line(self, prose: Prose) -> Line fails Problem {
 
   var line = Line()
   for at, span in prose.spans {
+    // Each span adds to the line, and leaves what the earlier ones read as.
     invariant is_reading(line, prose.spans[..at], self)
 
     spec before = line
@@ -172,7 +173,7 @@ fn Targets.find(self, label: Str) -> Target fails Problem {
   Target { at, number: @numbers[at] else fail :outside_any_section(label) }
 }
 
-// Three or more numbers in a row become a range.
+// Three or more numbers in a row become a range. `labels` is the list that asked for the targets.
 fn Targets.parts(self, targets: [Target], labels: ProofOnly<[Text]>) -> List<Line> {
   proved require every target in targets { @is_asked_for(target, labels) }
   claim every part in result {
@@ -196,25 +197,18 @@ fn Targets.parts(self, targets: [Target], labels: ProofOnly<[Text]>) -> List<Lin
       any part in parts { names(part, target.number, self) }
     }
 
-    invariant if targets.size == 1 { parts.size == done and done <= 1 }
-
     if end - start >= 3 {
       range = @from_to(targets[start], targets[end - 1])
       proof stretch_is_a_range(self, range, targets, start, end, labels)
       parts.push(range)
     } else {
       for at in start..end {
-        invariant every part in parts {
-          links_only_to(part, labels, self) and has_full_ranges(part, labels, self)
-        }
-
         invariant every target in targets[..at] {
           any part in parts { names(part, target.number, self) }
         }
 
         invariant if targets.size == 1 { parts.size == at }
 
-        prove names([:link(targets[at].at)], targets[at].number, self)
         parts.push([:link(targets[at].at)])
       }
     }
@@ -242,7 +236,6 @@ proof fn stretch_is_a_range(
 
   spec first = targets[start].number
   spec last = targets[end - 1].number
-  prove reading.range_at(range, 0, all) == (first, last)
   prove every count in first.count..=last.count {
     any label in labels {
       number_for(label, all) is some(number)
@@ -322,8 +315,6 @@ fn listed(parts: [Line], before_last: Str) -> Line {
 
   var line = Line()
   for at, part in parts {
-    invariant line == reading.joined(parts, before_last, at)
-
     if at > 0 {
       line.push(:words(if at == parts.size - 1 { before_last } else { ", " }))
     }

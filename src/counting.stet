@@ -19,7 +19,7 @@ pub data Number { scope: Scope, count: Int, text: Text }
 pub fn number_blocks(blocks: [Block], notes: [Size], options: Options) -> List<Number?>
     fails Problem {
   proved require skips_no_depth(blocks)
-  proved require every at in notes { at < blocks.size and blocks[at].is_note() }
+  proved require every at in notes { at < blocks.size and blocks[at].content is :note(_) }
 
   proved require every at in notes { notes.count_of(at) == 1 }
 
@@ -285,19 +285,19 @@ spec fn is_scope_of(found: Scope?, block: Block, before: [Block], options: Optio
 }
 
 // Whether the block at `at` should have this number, unless it's a note.
-spec fn is_number_of(number: Number?, blocks: [Block], at: Int, options: Options) -> Bool {
+pub spec fn is_number_of(number: Number?, blocks: [Block], at: Int, options: Options) -> Bool {
   block = blocks.get(at) else return false
   if block.content is :note(_) { return true }
+
+  // A paragraph has all of its heading's number, so that a list takes the two for one.
+  owner =
+    (if is_counted(block) { some(at) } else { section_of(blocks[..at]) }) else return number is none
   text_of(number) == number_of(blocks, at, options)
-    and if is_counted(block) {
-      is_scope_of(number?.scope, block, blocks[..at], options)
-        and number?.count == count_at(blocks, at, options)
-    } else {
-      number is none or number?.scope.series == :section
-    }
+    and is_scope_of(number?.scope, blocks[owner], blocks[..owner], options)
+    and number?.count == count_at(blocks, owner, options)
 }
 
-spec fn is_note_number(found: Number?, count: Int) -> Bool {
+pub spec fn is_note_number(found: Number?, count: Int) -> Bool {
   found is some(number)
     and number.scope == Scope { series: :note, parent: none }
     and number.count == count

@@ -22,6 +22,7 @@ pub type Document {
   pub readonly notes: List<Size>,
   pub readonly options: Options,
   positions: Map<Text, Size>,
+  // Each element's scope and count, which say what a range such as "2.1 to 2.3" takes in.
   numbers: ProofOnly<List<Number?>>,
 }
   claim every at, element in @elements {
@@ -143,18 +144,23 @@ pub spec fn Document.finds_labels_of(self, blocks: [Block]) -> Bool {
 
 // Each heading, item and paragraph shows the number that its place among the blocks gives it.
 pub spec fn Document.has_numbers_of(self, blocks: [Block], options: Options) -> Bool {
-  @elements.size == blocks.size and every at, block in blocks {
-    block.content is :note(_)
-      or @elements[at].number.bytes == counting.number_of(blocks, at, options)
+  @elements.size == blocks.size == @numbers.size and every at, block in blocks {
+    if block.content is not :note(_) {
+      @elements[at].number.bytes == counting.number_of(blocks, at, options)
+        and counting.is_number_of(@numbers[at], blocks, at, options)
+    }
   }
 }
 
 // The notes are listed once each, by first mention, and show 1, 2, 3 and so on in that order.
 pub spec fn Document.has_notes_of(self, blocks: [Block]) -> Bool {
-  @elements.size == blocks.size
+  @elements.size == blocks.size == @numbers.size
     and footnotes.has_each_note_once(@notes, blocks)
     and footnotes.are_by_first_mention(@notes, blocks, @positions)
-    and every place, at in @notes { @elements[at].number.bytes == signed_decimal(place + 1) }
+    and every place, at in @notes {
+      @elements[at].number.bytes == signed_decimal(place + 1)
+        and counting.is_note_number(@numbers[at], place + 1)
+    }
 }
 
 // Each element has its block's content, and each reference in it leads to its label's element.

@@ -39,7 +39,7 @@ pub fn in_order(blocks: [Block], positions: Map<Text, Size>) -> List<Size> fails
 }
 
 fn notes_mentioned(block: Block, blocks: [Block], positions: Map<Text, Size>) -> List<Size> {
-  claim every at in result { at < blocks.size and blocks[at].is_note() }
+  claim every at in result { at < blocks.size and blocks[at].content is :note(_) }
   claim result == notes_in(block, blocks, positions)
 
   var notes = List<Size>()

@@ -68,14 +68,22 @@ A counter restarts `within` the `:document` (never), a `:section(depth)`, or an 
 - `document.find(label)` returns an element, with its `number` and `anchor`. To write another format, use the document's `elements`, `notes` and `contents()`.
 
 ## What's proved
-- No heading is more than one level deeper than the one before it, however pieces are nested.
-- A document is only assembled if no label is declared twice and every mentioned label is declared. The check of labels refuses nothing else, and each label leads to the block that declared it. Listing the labels that a block mentions is only tested.
-- The headings and items in each scope count 1, 2, 3 and so on. A heading's scope is the section above it, and an item's is the document or the section that its counter names. Which item another is counted under is only tested.
-- Every note is in the list of notes exactly once, and the mentions that were collected put that list in the order of first mention. Collecting them, and numbering the notes from the list, are only tested.
-- The stretches that a list of references is cut into cover all of it, and each has only consecutive numbers of one scope. Sorting the list and wording it are only tested.
-- No two elements of a document have the same anchor. Ids inside a `:custom` body are the caller's to keep apart.
+These hold for every `Document` that `assemble` returns. The proofs start from a piece's `blocks`, and end at the document's `elements` and `notes`, `find` and `text_of`.
+
+- **References.** A `ref` or a `cite` leads to the element that has its label, and `text_of` shows that element's own number. A `ref_range` shows the numbers of its two ends, or one number if they're the same. A list shows each number that was asked for, by itself or within a range, and no other. (If the wording has one word for both "and" and "to", what a range takes in isn't covered.) The nouns, the punctuation, the order, dropping repeats and when to use a range are only tested.
+- **Labels.** No label is declared twice, and every label that's written anywhere, even in a grid's cell, is declared. `:duplicate_label` and `:unknown_label` only come when there is such a label. `find` returns the element that declared a label, or none if none did.
+- **Counters.** The headings and items in each scope count 1, 2, 3 and so on. An element's `number` is its parent's number and then that count, spelled in its counter's numerals. A heading's parent is the section above it. An item's is the latest heading down to its counter's depth, or the latest item of the kind that its counter names. A paragraph has its section's number. Refusing an item whose parent's counter has since restarted is only tested.
+- **Footnotes.** Every note is in `notes` exactly once, and they show 1, 2, 3 and so on. That's the order in which their labels are first written, going through the body and then through the notes as they're printed.
+- **Headings.** No heading is more than one level deeper than the one before it, however pieces are nested. Just which level it gets is only tested.
+- **Text.** Each element has its block's text, unchanged and in order, and assembling never turns any of it into a reference or a mark.
+- **Anchors.** No two elements have the same anchor. Ids inside a `:custom` body are the caller's to keep apart.
 
 ## What's only tested
-Writing a count as "2.1a", the contents list and both renderers are only tested, and so is the rule that a printed reference shows its target's number. Random documents of nested pieces are compared with a slow, independent model, and their HTML is read back to check each id and link. Escaping is left to Stet's `Html` type.
+- That a sound document is accepted. The proofs are about the documents that are, and about the two refusals above.
+- Writing a piece: that a literal, `ref`, `include` and the other calls add the blocks and spans that they should.
+- `to_text` and `to_html`, so that the page has each number, id and link where it belongs, and that a note leads back to the right place. Escaping is left to Stet's `Html` type.
+- The contents list, an element's `noun`, and which anchor it gets.
+
+Random documents of nested pieces are compared with a slow, independent model (tests/model.tests). They have every kind of body, reference and numeral, unlabelled blocks, and text that looks like markup. Their HTML is read back to check its text and each id and link (tests/model_html.tests).
 
 test/large.stet renders 400,000 blocks both ways, which takes about a second and 350 MB. Indexes and lookups that aren't proved are checked at run time.

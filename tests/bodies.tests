@@ -33,6 +33,20 @@ test "a picture goes above its caption, and can't run a script" {
   expect not html_of(:picture("javascript:alert(1)", "")).contains("javascript")
 }
 
+test "a picture that a page can't show stops the HTML, and not the plain text" {
+  address = each(
+    "data:image/svg+xml;base64,PHN2Zy8+",
+    "file:///reports/tern.png",
+    `figures\tern.png`,
+    "plot-2027-01-06T12:30.png",
+    "//example.org/tern.png",
+  )
+
+  body: Body<Prose> = :picture(address, "A tern")
+  expect text_of(with_body(body)) == "[A tern: {address}]\nFigure 1: Terns\n"
+  expect html_of(body) fails _
+}
+
 test "a custom body is shown as it's given" {
   body: Body<Prose> = :custom("-----", "<hr>")
   expect text_of(with_body(body)) == "-----\nFigure 1: Terns\n"

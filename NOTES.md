@@ -12,6 +12,7 @@
 5. A piece's headings fit where the piece is put: no level is ever skipped.
 6. No two places in the HTML share an anchor, and every link leads to one.
 7. An author's text never turns into markup or into a reference.
+8. A picture is never left out of the HTML silently.
 
 ## Other rules
 - Labels are compared exactly, so "Methods" and "methods" differ. Notes share them with everything else.

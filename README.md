@@ -65,6 +65,7 @@ A counter restarts `within` the `:document` (never), a `:section(depth)`, or an 
 ## Rendering
 - `to_text(document)` returns plain text, with paragraphs left unwrapped.
 - `to_html(document)` returns an `Html` to put in a page. Its top headings are `<h2>`, unless you pass `top_rank`. It has no styles, only the classes `contents`, `notes` and `number`.
+- A picture's address has to be a relative one, an `http:` or `https:` one, or a base64 `data:` one of a PNG, a JPEG or the like. Otherwise `to_html` fails with `:unusable_address`, rather than leave the picture out. Write `/` and not `\`, put `./` before a file name that has a colon, and give an SVG as a file or as a `:custom` body.
 - `document.find(label)` returns an element, with its `number` and `anchor`. To write another format, use the document's `elements`, `notes` and `contents()`.
 
 ## What's proved

@@ -84,5 +84,7 @@ pub fn assemble(whole: Piece, options: Options = Options {}) -> Document fails P
 pub fn to_text(assembled: Document) -> Text { plain.render(assembled) }
 
 // Renders the same as HTML, to go inside a page. The top headings are <h2> by default, which leaves
-// <h1> for the page's title.
-pub fn to_html(assembled: Document, top_rank: Rank = 2) -> Html { web.render(assembled, top_rank) }
+// <h1> for the page's title. It fails if a picture has an address that a page can't safely load.
+pub fn to_html(assembled: Document, top_rank: Rank = 2) -> Html fails Problem {
+  web.render(assembled, top_rank)
+}

@@ -1,4 +1,4 @@
-// A document whose numbers have all been worked out, so that rendering it can't fail.
+// A document whose numbers have all been worked out.
 
 import ./anchors { Wish, slug }
 import ./content { Content, Depth }

@@ -1,4 +1,4 @@
-// Why a document can't be assembled.
+// Why a document can't be assembled, or made into HTML.
 
 pub type Problem =
   | duplicate_label(Text)
@@ -12,6 +12,7 @@ pub type Problem =
   | no_parent_item(kind: Text, parent: Text)
   | duplicate_counter(kind: Text)
   | parent_not_listed_first(kind: Text, parent: Text)
+  | unusable_address(Text)
 
 Problem is Shown {
   fn text(self) -> Text {
@@ -33,6 +34,9 @@ Problem is Shown {
       :duplicate_counter(kind) => "the options have more than one counter for \"{kind}\""
       :parent_not_listed_first(kind, parent) => {
         "the counter for \"{kind}\" restarts under \"{parent}\", which isn't listed before it"
+      }
+      :unusable_address(address) => {
+        "a web page can't safely load a picture from the address \"{address}\""
       }
     }
   }

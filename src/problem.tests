@@ -1,4 +1,4 @@
-test "a message names the label or the kind that's at fault" {
+test "a message names the label, the kind or the address that's at fault" {
   problem = each(
     Problem.duplicate_label("culprit"),
     Problem.unknown_label("culprit"),
@@ -10,6 +10,7 @@ test "a message names the label or the kind that's at fault" {
     Problem.no_parent_item("culprit", "other"),
     Problem.duplicate_counter("culprit"),
     Problem.parent_not_listed_first("culprit", "other"),
+    Problem.unusable_address("culprit"),
   )
 
   expect "{problem}".contains(`"culprit"`)

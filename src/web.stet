@@ -3,18 +3,19 @@
 import markup
 import ./content { Body }
 import ./document { Document, Element, Entry }
+import ./problem { Problem }
 import ./wording { Line }
 
 // The N of an <hN> tag.
 pub type Rank = Int where 1 <= it <= 6
 
-pub fn render(document: Document, top_rank: Rank) -> Html {
+pub fn render(document: Document, top_rank: Rank) -> Html fails Problem {
   blocks = document.elements.filter_map(element => block_html(document, element, top_rank))
   "{contents_html(document, top_rank)}{blocks}{notes_html(document, top_rank)}"
 }
 
 // This is none for a note, which is shown at the end.
-fn block_html(document: Document, element: Element, top_rank: Rank) -> Html? {
+fn block_html(document: Document, element: Element, top_rank: Rank) -> Html? fails Problem {
   id = element.anchor
   html: Html = match element.content {
     :heading(depth, title) => {
@@ -53,15 +54,23 @@ fn caption_html(document: Document, element: Element, caption: Line) -> Html {
   "<figcaption>{name}{colon}{line_html(document, caption)}</figcaption>"
 }
 
-fn body_html(document: Document, body: Body<Line>) -> Html {
+fn body_html(document: Document, body: Body<Line>) -> Html fails Problem {
   match body {
     :empty => ""
     :text(line) => "<p>{line_html(document, line)}</p>"
     :verbatim(text) => "<pre><code>{text}</code></pre>"
     :grid(rows) => grid_html(document, rows)
-    :picture(address, description) => "<img src='{address}' alt='{description}'>"
+    :picture(address, description) => picture_html(address, description)
     :custom(_, html) => html
   }
+}
+
+// Html silently puts about:invalid in place of an address that it doesn't trust. This looks for
+// that, since `safe_href` and `Url.picture` would also refuse some addresses that Html accepts.
+fn picture_html(address: Str, description: Str) -> Html fails Problem {
+  html: Html = "<img src='{address}' alt='{description}'>"
+  if html.text().contains("src='about:invalid'") { fail :unusable_address(address) }
+  html
 }
 
 fn grid_html(document: Document, rows: [List<Line>]) -> Html {

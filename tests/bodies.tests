@@ -30,7 +30,7 @@ test "a picture goes above its caption, and can't run a script" {
   body: Body<Prose> = :picture("tern.png", "A tern")
   expect text_of(with_body(body)) == "[A tern: tern.png]\nFigure 1: Terns\n"
   expect html_of(body) == "<img src='tern.png' alt='A tern'>CAPTION"
-  expect not html_of(:picture("javascript:alert(1)", "")).contains("javascript")
+  expect html_of(:picture("javascript:alert(1)", "")) fails :unusable_address(_)
 }
 
 test "a picture that a page can't show stops the HTML, and not the plain text" {
@@ -44,7 +44,7 @@ test "a picture that a page can't show stops the HTML, and not the plain text" {
 
   body: Body<Prose> = :picture(address, "A tern")
   expect text_of(with_body(body)) == "[A tern: {address}]\nFigure 1: Terns\n"
-  expect html_of(body) fails _
+  expect html_of(body) fails :unusable_address(refused) and refused == address
 }
 
 test "a custom body is shown as it's given" {

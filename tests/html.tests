@@ -104,14 +104,14 @@ test "a note leads back to the body, even if an earlier note cites it too" {
 
 // Puts the text everywhere that an author or a program can, and returns each tag with the names of
 // its attributes.
-fn tags_with(text: Str) -> List<Text> {
+fn tags_with(text: Str, address: Str) -> List<Text> {
   var report = Piece.new()
   report.heading(1, "{text}", label: "1{text}")
   report.paragraph("{text}{refs(["1{text}", "2{text}", "3{text}"])}{cite("4{text}")}")
   report.item(text, "{text}", :text("{text}"), label: "2{text}")
   report.item(text, "", :verbatim(text))
   report.item(text, "", :grid([["{text}"], ["{text}"]]))
-  report.item(text, "", :picture(text, text), label: "3{text}")
+  report.item(text, "", :picture(address, text), label: "3{text}")
   report.note("4{text}", "{text}{ref_range("2{text}", "3{text}")}{ref("4{text}")}")
 
   noun = Noun { one: text, many: text }
@@ -143,5 +143,9 @@ fn tags_with(text: Str) -> List<Text> {
 
 test "no text changes the page's tags, wherever it's put" (before: Text, after: Text) {
   attack = each("", "<b>", "' id='", `" id="`, "</code></pre>", "<!--")
-  expect tags_with("{before}{attack}{after}") == tags_with("plain")
+  text = "{before}{attack}{after}"
+
+  // Text that's refused as an address still has to be tried everywhere else.
+  tags = tags_with(text, address: text) catch :unusable_address(_) { tags_with(text, "plain") }
+  expect tags == tags_with("plain", "plain")
 }

@@ -14,14 +14,17 @@ fn loaded_from(address: Str) -> Text {
   panic("a picture has an address")
 }
 
-// A browser ignores whitespace around an address, and takes a space in one for %20.
-fn as_requested(address: Str) -> Text { address.trim().replace(" ", "%20") }
+// A browser ignores whitespace around an address, and takes a space in one for %20. It reads a NUL
+// anywhere in an attribute as U+FFFD.
+fn as_requested(address: Str) -> Text {
+  address.trim().replace(" ", "%20").replace("\u{0}", "\u{FFFD}")
+}
 
 test "a page is never made with a picture's address changed" (middle: Text) {
   start =
     each("", "./", "//", `C:\`, "https://", "file:///", "data:image/png;base64,", "data:image/")
   address = "{start}{middle}{each("", ".png", ":30.png", `\tern.png`)}"
-  source = loaded_from(address) catch _ { return }
+  source = loaded_from(address) catch :unusable_address(_) { return }
   expect as_requested(source) == as_requested(address)
 }
 
@@ -29,6 +32,12 @@ test "an ordinary address is accepted, whatever the file is called" (name: Text)
   folder = each("", "../figures/", "/", "./12:30 é ", "https://example.org/", "http://[::1]:8/?")
   address = "{folder}{name.percent_encode()}.png"
   expect as_requested(loaded_from(address)) == as_requested(address)
+}
+
+test "a description can't get its picture refused" {
+  var piece = Piece.new()
+  piece.item("figure", "", :picture("tern.png", "<img src='about:invalid'>"))
+  expect numbered.to_html(numbered.assemble(piece)) succeeds
 }
 
 test "a picture can be written out in its address, on one line or several" {

@@ -28,3 +28,13 @@ test "a mark in a title keeps the words beside it apart" {
   report.note("n", "")
   expect anchors_in(report) == "sea-birds n"
 }
+
+test "an emoji or an invisible character leaves nothing in an anchor" {
+  var report = Piece.new()
+  report.heading(1, "⚠\u{FE0F} Warning")
+  report.heading(1, "Done ✔\u{FE0F}")
+  report.heading(1, "❤\u{FE0F}")
+  report.heading(1, "1\u{FE0F}\u{20E3} Setup")
+  report.heading(1, "Daten\u{AD}schutz")
+  expect anchors_in(report) == "warning done section-3 1-setup datenschutz"
+}

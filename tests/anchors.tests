@@ -1,4 +1,5 @@
 import numbered { Options, Piece, cite }
+import unicode
 
 fn anchors_in(piece: Piece, options: Options = Options {}) -> Text {
   numbered.assemble(piece, options).elements.map(element => element.anchor).join(" ")
@@ -37,4 +38,66 @@ test "an emoji or an invisible character leaves nothing in an anchor" {
   report.heading(1, "1\u{FE0F}\u{20E3} Setup")
   report.heading(1, "Daten\u{AD}schutz")
   expect anchors_in(report) == "warning done section-3 1-setup datenschutz"
+}
+
+// The anchors that the text gives as a title, and as a label.
+fn anchors_from(text: Str) -> List<Text> {
+  var titled = Piece.new(), labelled = Piece.new()
+  titled.heading(1, "{text}")
+  labelled.heading(1, "", label: text)
+  [anchors_in(titled), anchors_in(labelled)]
+}
+
+table Word | written: Str        | in_anchor: Str {
+  english  | "Tern"              | "tern"
+  year     | "2027"              | "2027"
+  french   | "E\u{301}te\u{301}" | "été"
+  hindi    | "हिन्दी"             | "हिन्दी"
+  thai     | "น้ำ"                | "น้ำ"
+  stacked  | "q\u{323}\u{307}"   | "q\u{323}\u{307}"
+  japanese | "海鳥"              | "海鳥"
+  keycap   | "7\u{FE0F}\u{20E3}" | "7"
+}
+
+table Gap | text: Str {
+  space   | " "
+  dash    | " – "
+  warning | "⚠\u{FE0F}"
+  keycap  | "#\u{FE0F}\u{20E3}"
+  rainbow | "🏳\u{FE0F}\u{200D}🌈"
+  accent  | " \u{301}\u{302}"
+  vector  | "→\u{20D7}"
+}
+
+table Unseen  | text: Str {
+  nothing     | ""
+  soft_hyphen | "\u{AD}"
+  joiner      | "\u{200D}"
+  direction   | "\u{200F}"
+  variation   | "\u{E0100}"
+  filler      | "\u{3164}"
+}
+
+test "an anchor has the words that a reader sees, and nothing else" (
+  first: Gap?,
+  parts: List<(Word, Unseen, Gap)>,
+) {
+  var text = copy first?.text else ""
+  for (word, unseen, gap) in parts {
+    for c in word.written.chars { text.add("{c}{unseen.text}") }
+    text.add(gap.text)
+  }
+
+  words = parts.map(part => copy part.0.in_anchor).join("-")
+  expected: Text = if parts.is_empty() { "section-1" } else { words }
+  expect anchors_from(text) == [expected, expected]
+}
+
+test "any text gives an anchor of visible words" (before: Text, unseen: Unseen, after: Text) {
+  for anchor in anchors_from("{before}{unseen.text}{after}") {
+    expect not anchor.char_list().any(unicode.is_default_ignorable)
+    for word in anchor.split('-') {
+      expect word.char_list().first() is some(c) and (unicode.is_letter(c) or unicode.is_digit(c))
+    }
+  }
 }

@@ -27,5 +27,5 @@
 - A caption is read before its item's body, and the notes after the whole document. So a note that's only mentioned in another note comes after all that the body mentions.
 - The contents list leaves footnote marks out of its titles, and is left out if there are no headings.
 - A picture or a custom body goes above its caption, and any other body goes below.
-- An anchor is made from the label, or else a heading's title, or else the number: its letters and digits in lower case, with hyphens between. A clash adds "-2", "-3" and so on, and labels have first choice.
+- An anchor is made from the label, or else a heading's title, or else the number: its letters and digits in lower case, with hyphens between. A letter keeps its accents and vowel signs, and invisible characters are ignored. A clash adds "-2", "-3" and so on, and labels have first choice.
 - In HTML, a note links back to the first block that links to it, reading the body and then the notes. One that's only in the middle of "notes 1 to 3" has no link back. A heading deeper than `<h6>` is an `<h6>` with an `aria-level`.

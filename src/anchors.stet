@@ -40,12 +40,15 @@ pub fn unique(wishes: [Wish]) -> List<Text> {
 // Keeps the letters and digits of any script, in lower case, with one hyphen for each gap. This
 // returns none if there aren't any.
 pub fn slug(text: Str) -> Text? {
-  lower = unicode.nfc(unicode.lower(text))
-  words = unicode.split_where(lower, c => not is_in_word(c)).filter(word => not word.is_empty())
-  if words.is_empty() { none } else { words.join("-") }
+  visible = unicode.split_where(text, unicode.is_default_ignorable).join("")
+  var spaced = "", is_on_letter = false
+  for c in unicode.nfc(unicode.lower(visible)).chars {
+    // Many scripts write their vowels as marks, but a mark on anything else is no part of a word.
+    is_on_letter = unicode.is_letter(c) or (is_on_letter and is_mark(c))
+    spaced.push_char(if is_on_letter or unicode.is_digit(c) { c } else { ' ' })
+  }
+
+  if spaced.is_blank() { none } else { spaced.words().list().join("-") }
 }
 
-// Many scripts write their vowels as marks.
-fn is_in_word(c: Char) -> Bool {
-  unicode.is_letter(c) or unicode.is_digit(c) or unicode.category(c).label.starts_with("M")
-}
+fn is_mark(c: Char) -> Bool { unicode.category(c).label.starts_with("M") }

@@ -80,3 +80,9 @@ test "an unknown label in a body stops rendering" {
   body = each(Body<Prose>.text(lost), Body<Prose>.grid([[], [lost]]))
   expect text_of(with_body(body)) fails :unknown_label("lost")
 }
+
+test "a cell keeps its marks of direction, and any line break in it becomes a space" {
+  rows: List<List<Prose>> = [["\u{2068}Dana\u{2069}", "\u{200E}-5"], ["Bass\u{B}Rock", "9"]]
+  expect text_of(with_body(:grid(rows)))
+    == "Figure 1: Terns\n\u{2068}Dana\u{2069}       \u{200E}-5\nBass Rock  9\n"
+}

@@ -26,6 +26,7 @@
 - A reference to a note, as in "note 3", counts as a mention. A list mentions its labels in the order that they're written. A range mentions only its two ends, also as they're written, and the contents list mentions nothing.
 - A caption is read before its item's body, and the notes after the whole document. So a note that's only mentioned in another note comes after all that the body mentions.
 - The contents list leaves footnote marks out of its titles, and is left out if there are no headings.
+- In plain text, a title or a grid's cell is put on one line, with one space for each run of spaces, tabs and line breaks. No other character is changed anywhere, not even a control character.
 - A picture or a custom body goes above its caption, and any other body goes below.
 - An anchor is made from the label, or else a heading's title, or else the number: its letters and digits in lower case, with hyphens between. A letter keeps its accents and vowel signs, and invisible characters are ignored. A clash adds "-2", "-3" and so on, and labels have first choice.
 - In HTML, a note links back to the first block that links to it, reading the body and then the notes. One that's only in the middle of "notes 1 to 3" has no link back. A heading deeper than `<h6>` is an `<h6>` with an `aria-level`.

@@ -57,14 +57,30 @@ fn body_text(document: Document, body: Body<Line>) -> Text? {
     :empty => ""
     :text(line) => document.text_of(line)
     :verbatim(given) | :custom(given, _) => copy given
-    :grid(rows) => {
-      cells = rows.map(row => row.map(cell => on_one_line(document.text_of(cell))))
-      unicode.format_table(cells, [])
-    }
+    :grid(rows) => in_columns(rows.map(row => row.map(cell => on_one_line(document.text_of(cell)))))
     :picture(address, description) => "[{description}: {address}]"
   }
 
   if text.is_empty() { none } else { copy text.trim_suffix("\n") }
+}
+
+// `unicode.format_table` would drop or replace some of a cell's characters.
+fn in_columns(rows: [List<Text>]) -> Text {
+  var widths = List<Int>()
+  for row in rows {
+    widths.grow_to(row.size, 0)
+    for column, cell in row {
+      widths[column] = max(widths[column], unicode.display_width(cell))
+    }
+  }
+
+  var text = ""
+  for row in rows {
+    padded = List.filled_by(row.size, column => unicode.pad_end(row[column], widths[column]))
+    text.add("{padded.join("  ").trim_end()}\n")
+  }
+
+  text
 }
 
 fn underlined(title: Str, rule: Str) -> Text {
@@ -72,4 +88,9 @@ fn underlined(title: Str, rule: Str) -> Text {
   "{line}\n{rule.repeat(unicode.display_width(line))}"
 }
 
-fn on_one_line(text: Str) -> Text { text.words().list().join(" ") }
+fn on_one_line(text: Str) -> Text {
+  unicode.split_where(text, is_gap).filter(word => not word.is_empty()).join(" ")
+}
+
+// A space, a tab or any line break. Other spaces, such as a no-break one, are the author's choice.
+fn is_gap(c: Char) -> Bool { c is ' ' | '\t'..='\r' | '\u{85}' | '\u{2028}' | '\u{2029}' }

@@ -86,3 +86,9 @@ test "a cell keeps its marks of direction, and any line break in it becomes a sp
   expect text_of(with_body(:grid(rows)))
     == "Figure 1: Terns\n\u{2068}Dana\u{2069}       \u{200E}-5\nBass Rock  9\n"
 }
+
+test "a grid's columns line up, even with wide, empty or missing cells" {
+  rows: List<List<Prose>> = [["海鳥", "a", "b"], ["", "c"], [], ["e\u{301}", "d", ""]]
+  expect text_of(with_body(:grid(rows)))
+    == "Figure 1: Terns\n海鳥  a  b\n      c\n\ne\u{301}     d\n"
+}

@@ -101,3 +101,10 @@ test "any text gives an anchor of visible words" (before: Text, unseen: Unseen, 
     }
   }
 }
+
+test "a reference leads to its section, and not into a drawing that has the same id" {
+  var report = Piece.new()
+  report.item("figure", "", :custom("", "<svg><g id='legend'></g></svg>"))
+  report.heading(1, "Legend", label: "legend")
+  expect anchors_in(report) == "figure-1 legend-2"
+}

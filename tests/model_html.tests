@@ -1,6 +1,7 @@
 // Reads the HTML of random documents back, as a browser would.
 
 import html
+import markup
 import numbered
 import ./model { Mention, Model, Seen, Shape, Step, Style, build, listed, with_capital }
 
@@ -49,14 +50,19 @@ fn tokens_of(piece: numbered.Piece, style: Style) -> List<html.Token> {
 
 fn id_in(href: Str) -> Text { href.strip_prefix("#")?.percent_decode() else "" }
 
-// Returns a line for each block and each entry of the contents, with its tag and its text. A link
-// is written «2|text», where 2 is how many ids come before the one that it leads to.
-fn transcript(tokens: [html.Token]) -> List<Text> {
+fn ids_in(tokens: [html.Token]) -> List<Text> {
   var ids = List<Text>()
   for token in tokens {
     if token is :start(tag) and tag.get("id") is some(id) { ids.push(id) }
   }
 
+  ids
+}
+
+// Returns a line for each block and each entry of the contents, with its tag and its text. A link
+// is written «2|text», where 2 is how many ids come before the one that it leads to.
+fn transcript(tokens: [html.Token]) -> List<Text> {
+  ids = ids_in(tokens)
   var text = "", nesting = 0
   for token in tokens {
     match token {
@@ -207,4 +213,25 @@ test "going down the page, a reader never meets a note's number early" (
   }
 
   expect highest == notes.size
+}
+
+test "ids stay unique when a custom body has those that the elements would get" (
+  steps: List<Step>,
+  style: Style,
+) {
+  (_, whole) = build(steps, style)
+  var piece = whole
+
+  // The second drawing takes the anchors that the elements fall back on.
+  for _ in 0..2 {
+    var shapes = List<Html>()
+    for element in numbered.assemble(piece, style.options()).elements {
+      shapes.push("<g id=\"{element.anchor}\"></g>")
+    }
+
+    piece.item("plate", "", :custom("", "<svg>{shapes}</svg>"))
+  }
+
+  ids = ids_in(tokens_of(piece, style))
+  expect Set.of(ids).size == ids.size
 }

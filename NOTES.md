@@ -10,7 +10,7 @@
 3. Counters never skip or repeat within their scope.
 4. Footnotes are numbered by first mention, and a note cited twice appears once.
 5. A piece's headings fit where the piece is put: no level is ever skipped.
-6. No two places in the HTML share an anchor, and every link leads to one.
+6. Nothing else in the HTML has an element's anchor, and every link leads to one.
 7. An author's text never turns into markup or into a reference.
 8. A picture is never left out of the HTML silently.
 
@@ -28,5 +28,5 @@
 - The contents list leaves footnote marks out of its titles, and is left out if there are no headings.
 - In plain text, a title or a grid's cell is put on one line, with one space for each run of spaces, tabs and line breaks. No other character is changed anywhere, not even a control character.
 - A picture or a custom body goes above its caption, and any other body goes below.
-- An anchor is made from the label, or else a heading's title, or else the number: its letters and digits in lower case, with hyphens between. A letter keeps its accents and vowel signs, and invisible characters are ignored. A clash adds "-2", "-3" and so on, and labels have first choice.
+- An anchor is made from the label, or else a heading's title, or else the number: its letters and digits in lower case, with hyphens between. A letter keeps its accents and vowel signs, and invisible characters are ignored. A clash adds "-2", "-3" and so on, and labels have first choice, after the ids inside custom bodies.
 - In HTML, a note links back to the first block that links to it, reading the body and then the notes. One that's only in the middle of "notes 1 to 3" has no link back. A heading deeper than `<h6>` is an `<h6>` with an `aria-level`.

@@ -66,6 +66,7 @@ A counter restarts `within` the `:document` (never), a `:section(depth)`, or an 
 - `to_text(document)` returns plain text, with paragraphs left unwrapped.
 - `to_html(document)` returns an `Html` to put in a page. Its top headings are `<h2>`, unless you pass `top_rank`. It has no styles, only the classes `contents`, `notes` and `number`.
 - A picture's address has to be a relative one, an `http:` or `https:` one, or a base64 `data:` one of a PNG, a JPEG or the like. Otherwise `to_html` fails with `:unusable_address`, rather than leave the picture out. Write `/` and not `\`, put `./` before a file name that has a colon, and give an SVG as a file or as a `:custom` body.
+- A `:custom` body keeps its ids, and anchors make way for them. Keeping two such bodies' ids apart is up to you.
 - `document.find(label)` returns an element, with its `number` and `anchor`. To write another format, use the document's `elements`, `notes` and `contents()`.
 
 ## What's proved
@@ -77,13 +78,13 @@ These hold for every `Document` that `assemble` returns. The proofs start from a
 - **Footnotes.** Every note is in `notes` exactly once, and they show 1, 2, 3 and so on. That's the order in which their labels are first written, going through the body and then through the notes as they're printed.
 - **Headings.** No heading is more than one level deeper than the one before it, however pieces are nested. Just which level it gets is only tested.
 - **Text.** Each element has its block's text, unchanged and in order, and assembling never turns any of it into a reference or a mark.
-- **Anchors.** No two elements have the same anchor. Ids inside a `:custom` body are the caller's to keep apart.
+- **Anchors.** No two elements have the same anchor.
 
 ## What's only tested
 - That a sound document is accepted. The proofs are about the documents that are, and about the two refusals above.
 - Writing a piece: that a literal, `ref`, `include` and the other calls add the blocks and spans that they should.
 - `to_text` and `to_html`, so that the page has each number, id and link where it belongs, and that a note leads back to the right place. Escaping is left to Stet's `Html` type.
-- The contents list, an element's `noun`, and which anchor it gets.
+- The contents list, an element's `noun`, and which anchor it gets, including that it's never an id from a `:custom` body.
 
 Random documents of nested pieces are compared with a slow, independent model (tests/model.tests). They have every kind of body, reference and numeral, unlabelled blocks, and text that looks like markup. Their HTML is read back to check its text and each id and link (tests/model_html.tests).
 

@@ -6,10 +6,12 @@ import unicode
 // link from outside still works after someone adds a heading with the same words.
 pub data Wish { name: Text, is_label: Bool }
 
-// Grants each wish if it can, and otherwise adds "-2", "-3" and so on.
-pub fn unique(wishes: [Wish]) -> List<Text> {
+// Grants each wish if it can, and otherwise adds "-2", "-3" and so on. `in_use` has the ids that
+// are on the page already.
+pub fn unique(wishes: [Wish], in_use: Set<Text>) -> List<Text> {
   claim result.size == wishes.size
   claim every at, anchor in result { not result[..at].has(anchor) }
+  claim every anchor in result { not in_use.has(anchor) }
 
   var reserved = Set<Text>()
   for wish in wishes {
@@ -18,9 +20,10 @@ pub fn unique(wishes: [Wish]) -> List<Text> {
 
   // Each name's search carries on where it left off, or many equal titles would take quadratic
   // time.
-  var anchors = List<Text>(), taken = Set<Text>(), last_suffix = Map<Text, Int>()
+  var anchors = List<Text>(), taken = copy in_use, last_suffix = Map<Text, Int>()
   for wish in wishes {
-    invariant every anchor in anchors { taken.has(anchor) }
+    invariant every anchor in anchors { taken.has(anchor) and not in_use.has(anchor) }
+    invariant every id in in_use { taken.has(id) }
 
     var anchor = copy wish.name, has_first_choice = wish.is_label
     while taken.has(anchor) or (reserved.has(anchor) and not has_first_choice) {

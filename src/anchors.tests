@@ -9,7 +9,7 @@ test slug {
 // A name that starts with * comes from a label.
 fn granted(names: Str) -> Text {
   wishes = names.words().map(name => Wish { name: name.trim_prefix("*"), is_label: name[0] == '*' })
-  unique(wishes).join(" ")
+  unique(wishes, Set()).join(" ")
 }
 
 test granted {

@@ -1,6 +1,7 @@
 // What a block of a document holds. `Words` is Prose as an author writes it, and a Line once the
 // document has been assembled.
 
+import html as page
 import markup
 
 // 1 for a heading at the top of its piece, 2 for one below that, and so on.
@@ -52,6 +53,17 @@ fn Body.convert<Words: Owned, Other: Owned, E>(
 // Only a body that has no words of its own can go above its caption, or the footnotes in the two
 // would be out of order.
 internal fn Body.is_above_caption(self) -> Bool { self is :picture(..) | :custom(..) }
+
+// The ids that a custom body brings to the page.
+internal fn Content.custom_ids(self) -> List<Text> {
+  :item(_, _, :custom(_, html)) = self else return []
+  var ids = List<Text>()
+  for token in page.tokenizer(html.text()) {
+    if token is :start(tag) and tag.get("id") is some(id) { ids.push(id) }
+  }
+
+  ids
+}
 
 // Each stretch of words, in the order that they're read.
 internal fn Content.words<Words: Owned + Copy>(self) -> List<Words> {

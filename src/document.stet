@@ -84,7 +84,8 @@ pub fn assemble(piece: Piece, options: Options) -> Document fails Problem {
   numbers = counting.number_blocks(piece.blocks, notes, options)
   targets = Targets { positions, numbers, options }
   names = anchors.unique(
-    List.filled_by(piece.blocks.size, at => wish(piece.blocks[at], numbers[at], options))
+    List.filled_by(piece.blocks.size, at => wish(piece.blocks[at], numbers[at], options)),
+    Set.of(piece.blocks.flat_map(block => block.content.custom_ids())),
   )
   var elements = List<Element>()
   for at, block in piece.blocks {

@@ -1,0 +1,25 @@
+// Checks that the HTML of a large document doesn't take far longer than its plain text.
+
+import numbered { Options, Piece }
+
+data TooSlow { shape: Text, as_text: Duration, as_html: Duration }
+
+// The two take about as long as each other, so this leaves plenty of room for a busy machine.
+fn check(shape: Str, piece: Piece) {
+  document = numbered.assemble(piece, Options { contents_depth: piece.blocks.size })
+  start = Clock.monotonic()
+  text = numbered.to_text(document)
+  as_text = Clock.monotonic() - start
+  html = numbered.to_html(document)
+  as_html = Clock.monotonic() - start - as_text
+  Console.print("{shape}: {text.size} bytes in {as_text}, and {html.text().size} in {as_html}")
+  if as_html > as_text * 10 + 3s { fail TooSlow { shape, as_text, as_html } }
+}
+
+fn headings(count: Size, deepest: Int) -> Piece {
+  var piece = Piece.new()
+  for at in 0..count { piece.heading(at % deepest, "Title") }
+  piece
+}
+
+fn main() { check("deep headings", headings(4_000, deepest: 4_000)) }

@@ -1,6 +1,6 @@
 // Checks that the HTML of a large document doesn't take far longer than its plain text.
 
-import numbered { Options, Piece }
+import numbered { Options, Piece, Prose, cite }
 
 data TooSlow { shape: Text, as_text: Duration, as_html: Duration }
 
@@ -22,4 +22,25 @@ fn headings(count: Size, deepest: Int) -> Piece {
   piece
 }
 
-fn main() { check("deep headings", headings(4_000, deepest: 4_000)) }
+fn grid(rows: Size, columns: Size) -> Piece {
+  cell: Prose = "A cell"
+  var piece = Piece.new()
+  piece.item("table", "", :grid(List.filled(rows, List.filled(columns, cell))))
+  piece
+}
+
+fn notes(count: Size) -> Piece {
+  var piece = Piece.new()
+  piece.paragraph(Prose.of(List.filled_by(count, at => cite("{at}"))))
+  for at in 0..count { piece.note("{at}", "A note") }
+  piece
+}
+
+// There's one for each thing that the HTML nests or repeats.
+fn main() {
+  check("deep headings", headings(4_000, deepest: 4_000))
+  check("many headings", headings(100_000, deepest: 3))
+  check("many rows", grid(rows: 200_000, columns: 1))
+  check("many columns", grid(rows: 1, columns: 200_000))
+  check("many marks and notes", notes(100_000))
+}

@@ -235,3 +235,14 @@ test "ids stay unique when a custom body has those that the elements would get" 
   ids = ids_in(tokens_of(piece, style))
   expect Set.of(ids).size == ids.size
 }
+
+test "every tag is closed, innermost first" (steps: List<Step>, style: Style) {
+  (_, piece) = build(steps, style)
+  var open = List<Text>()
+  for token in tokens_of(piece, style) {
+    if token is :start(tag) and not html.is_void(tag.name) { open.push(tag.name) }
+    if token is :end(name) { expect open.pop() == name }
+  }
+
+  expect open.is_empty()
+}

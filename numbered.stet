@@ -56,13 +56,13 @@ pub fn cite(label: Str) -> Span { :cite(label) }
 
 // Works out every number in the piece, taking it as a whole document.
 pub fn assemble(whole: Piece, options: Options = Options {}) -> Document fails Problem {
-  // An unknown or duplicate label stops it, and it never complains of one that isn't there.
+  // An unknown or duplicate label stops it, and the label that it complains of is at fault.
   claim if succeeds {
     labels.are_distinct(whole.blocks) and labels.are_all_declared(whole.blocks)
   }
 
-  claim if fails :duplicate_label(_) { not labels.are_distinct(whole.blocks) }
-  claim if fails :unknown_label(_) { not labels.are_all_declared(whole.blocks) }
+  claim if fails :duplicate_label(label) { labels.is_duplicate(label, whole.blocks) }
+  claim if fails :unknown_label(label) { labels.is_unknown(label, whole.blocks) }
 
   // Each label leads to its own element, and every reference shows the same number as its target.
   claim if succeeds {

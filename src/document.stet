@@ -70,8 +70,8 @@ pub fn assemble(piece: Piece, options: Options) -> Document fails Problem {
     labels.are_distinct(piece.blocks) and labels.are_all_declared(piece.blocks)
   }
 
-  claim if fails :duplicate_label(_) { not labels.are_distinct(piece.blocks) }
-  claim if fails :unknown_label(_) { not labels.are_all_declared(piece.blocks) }
+  claim if fails :duplicate_label(label) { labels.is_duplicate(label, piece.blocks) }
+  claim if fails :unknown_label(label) { labels.is_unknown(label, piece.blocks) }
   claim if succeeds { result.finds_labels_of(piece.blocks) }
   claim if succeeds { result.has_numbers_of(piece.blocks, options) }
   claim if succeeds { result.has_notes_of(piece.blocks) }

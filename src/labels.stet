@@ -6,8 +6,8 @@ import ./problem { Problem }
 // Returns the position of each label's block.
 pub fn locate(blocks: [Block]) -> Map<Text, Size> fails Problem {
   claim succeeds == (are_distinct(blocks) and are_all_declared(blocks))
-  claim if fails :duplicate_label(_) { not are_distinct(blocks) }
-  claim if fails :unknown_label(_) { not are_all_declared(blocks) }
+  claim if fails :duplicate_label(label) { is_duplicate(label, blocks) }
+  claim if fails :unknown_label(label) { is_unknown(label, blocks) }
   claim if succeeds { is_index_of(result, blocks) }
 
   positions = index(blocks)
@@ -23,6 +23,7 @@ pub fn locate(blocks: [Block]) -> Map<Text, Size> fails Problem {
 fn index(blocks: [Block]) -> Map<Text, Size> fails Problem {
   claim succeeds == are_distinct(blocks)
   claim succeeds or fails :duplicate_label(_)
+  claim if fails :duplicate_label(label) { is_duplicate(label, blocks) }
   claim if succeeds { is_index_of(result, blocks) }
 
   var positions = Map<Text, Size>()
@@ -51,6 +52,19 @@ pub spec fn are_all_declared(blocks: [Block]) -> Bool {
       any target in blocks { target.label == label }
     }
   }
+}
+
+// Two blocks have this label.
+pub spec fn is_duplicate(label: Text, blocks: [Block]) -> Bool {
+  any at, block in blocks {
+    block.label == label and any before in 0..at { blocks[before].label == label }
+  }
+}
+
+// This label is mentioned, and no block has it.
+pub spec fn is_unknown(label: Text, blocks: [Block]) -> Bool {
+  (any block in blocks { labels_in(block).has(label) })
+    and every block in blocks { block.label != label }
 }
 
 // Each label leads to the block that has it, and nothing else leads anywhere.

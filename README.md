@@ -56,7 +56,7 @@ Titles, captions, paragraphs, notes and a grid's cells are `Prose`. Write a stri
 | Option | What it sets |
 |-|-|
 | `counters` | The kinds of item. By default there are "figure" and "table", which restart in each top section. |
-| `contents_depth` | How deep the contents list goes. The default is 3, and 0 leaves it out. |
+| `contents_depth` | How deep the contents list goes. The default is 3, and 0 leaves it out. A list that's thousands of levels deep makes `to_html` slow. |
 | `anchor_prefix` | Text to put before every anchor, to keep them apart from a page's other ids. |
 | `wording` | The words "section", "note", "Contents", "Notes", "and" and "to". |
 

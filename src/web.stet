@@ -115,19 +115,23 @@ fn contents_html(document: Document, rank: Rank) -> Html {
   "<nav class='contents' role='doc-toc'>\n{title}{nested_list(document, entries)}\n</nav>\n"
 }
 
-// An entry is left open until its children have been added, so that nothing is copied for each
-// level. No entry is more than one deeper than the one before it.
+// This goes from the last entry to the first, so that each one's children are ready when it's
+// reached. `waiting` has the list items at each depth whose parent hasn't been, last first.
+// Each level copies those below it, since a package can't write a start tag without its end tag.
 fn nested_list(document: Document, entries: [Entry]) -> Html {
-  var items: Html = ""
-  for at, entry in entries {
+  var waiting = Map<Int, List<Html>>()
+  for entry in reverse entries {
+    children = list_html(waiting.swap_remove(entry.depth + 1) else [])
     number: Html = "<span class='number'>{entry.number}</span>"
-    items.add("<li><a href='#{document.elements[entry.at].anchor}'>{number} {entry.title}</a>")
-    next_depth = entries.get(at + 1)?.depth else 1
-    items.add(if next_depth > entry.depth { "<ul>\n" } else { "</li>\n" })
-    for _ in next_depth..entry.depth { items.add("</ul></li>\n") }
+    link: Html = "<a href='#{document.elements[entry.at].anchor}'>{number} {entry.title}</a>"
+    waiting.get_or_insert(entry.depth, []).push("<li>{link}{children}</li>\n")
   }
 
-  "<ul>\n{items}</ul>"
+  list_html(waiting[1])
+}
+
+fn list_html(last_first: [Html]) -> Html {
+  if last_first.is_empty() { "" } else { "<ul>\n{last_first.reversed()}</ul>" }
 }
 
 fn notes_html(document: Document, rank: Rank) -> Html {

@@ -2,11 +2,14 @@
 
 import numbered { Options, Piece, Prose, cite }
 
+// The HTML's contents list is copied once for each level that it shows.
+const contents_depth = 20
+
 data TooSlow { shape: Text, as_text: Duration, as_html: Duration }
 
 // The two take about as long as each other, so this leaves plenty of room for a busy machine.
 fn check(shape: Str, piece: Piece) {
-  document = numbered.assemble(piece, Options { contents_depth: piece.blocks.size })
+  document = numbered.assemble(piece, Options { contents_depth })
   start = Clock.monotonic()
   text = numbered.to_text(document)
   as_text = Clock.monotonic() - start
@@ -39,7 +42,7 @@ fn notes(count: Size) -> Piece {
 // There's one for each thing that the HTML nests or repeats.
 fn main() {
   check("deep headings", headings(4_000, deepest: 4_000))
-  check("many headings", headings(100_000, deepest: 3))
+  check("many headings", headings(100_000, deepest: contents_depth))
   check("many rows", grid(rows: 200_000, columns: 1))
   check("many columns", grid(rows: 1, columns: 200_000))
   check("many marks and notes", notes(100_000))

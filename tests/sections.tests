@@ -42,3 +42,9 @@ test "plain text underlines each heading, on one line" {
 test "an empty piece is an empty document" {
   expect numbered.to_text(numbered.assemble(Piece.new())) == ""
 }
+
+test "only a top heading is underlined with =" {
+  var report = Piece.new()
+  for level in 1..=3 { report.heading(level, "") }
+  expect text_of(report) == "1\n=\n\n1.1\n---\n\n1.1.1\n-----\n"
+}

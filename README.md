@@ -63,9 +63,9 @@ Titles, captions, paragraphs, notes and a grid's cells are `Prose`. Write a stri
 A counter restarts `within` the `:document` (never), a `:section(depth)`, or an `:item(kind)` whose counter is listed before it. It counts in `:digits`, `:letters` or `:roman`. So `Counter("panel", "panels", within: :item("figure"), numerals: :letters)` gives "Panel 2.1a".
 
 ## Rendering
-- `to_text(document)` returns plain text, with paragraphs left unwrapped.
+- `to_text(document)` returns plain text, with paragraphs left unwrapped. It doesn't filter control characters.
 - `to_html(document)` returns an `Html` to put in a page. Its top headings are `<h2>`, unless you pass `top_rank`. It has no styles, only the classes `contents`, `notes` and `number`.
-- A picture's address has to be a relative one, an `http:` or `https:` one, or a base64 `data:` one of a PNG, a JPEG or the like. Otherwise `to_html` fails with `:unusable_address`, rather than leave the picture out. Write `/` and not `\`, put `./` before a file name that has a colon, and give an SVG as a file or as a `:custom` body.
+- A picture's address can be a path, an `http:` or `https:` one, or a base64 `data:` one of a PNG, a JPEG or the like. For one that Stet's `Html` doesn't trust, such as `file:` or `//host/`, `to_html` fails with `:unusable_address`. It doesn't check that an address leads to a picture. Write `/` and not `\`, put `./` before a file name that has a colon, and give an SVG as a file or as a `:custom` body.
 - A `:custom` body keeps its ids, and anchors make way for them. Keeping two such bodies' ids apart is up to you.
 - `document.find(label)` returns an element, with its `number` and `anchor`. To write another format, use the document's `elements`, `notes` and `contents()`.
 
@@ -73,7 +73,7 @@ A counter restarts `within` the `:document` (never), a `:section(depth)`, or an 
 These hold for every `Document` that `assemble` returns. The proofs start from a piece's `blocks`, and end at the document's `elements` and `notes`, `find` and `text_of`.
 
 - **References.** A `ref` or a `cite` leads to the element that has its label, and `text_of` shows that element's own number. A `ref_range` shows the numbers of its two ends, or one number if they're the same. A list shows each number that was asked for, by itself or within a range, and no other. (If the wording has one word for both "and" and "to", what a range takes in isn't covered.) The nouns, the punctuation, the order, dropping repeats and when to use a range are only tested.
-- **Labels.** No label is declared twice, and every label that's written anywhere, even in a grid's cell, is declared. `:duplicate_label` and `:unknown_label` only come when there is such a label. `find` returns the element that declared a label, or none if none did.
+- **Labels.** No label is declared twice, and every label that's written anywhere, even in a grid's cell, is declared. `:duplicate_label` and `:unknown_label` only ever name such a label. `find` returns the element that declared a label, or none if none did.
 - **Counters.** The headings and items in each scope count 1, 2, 3 and so on. An element's `number` is its parent's number and then that count, spelled in its counter's numerals. A heading's parent is the section above it. An item's is the latest heading down to its counter's depth, or the latest item of the kind that its counter names. A paragraph has its section's number. Refusing an item whose parent's counter has since restarted is only tested.
 - **Footnotes.** Every note is in `notes` exactly once, and they show 1, 2, 3 and so on. That's the order in which their labels are first written, going through the body and then through the notes as they're printed.
 - **Headings.** No heading is more than one level deeper than the one before it, however pieces are nested. Just which level it gets is only tested.

@@ -199,8 +199,10 @@ internal proof fn joining_keeps_meaning(
     joint = Run.words(if size == parts.size { before_last } else { ", " })
     joining_keeps_meaning(parts, before_last, size - 1, labels, targets)
 
-    // What either side named is still named, and the joint between them makes no new range.
+    // What either side named is still named.
     names_in_either(before, [joint], targets)
+
+    // The joint between them makes no new range.
     ranges_stay_full(before, joint, parts[size - 1], labels, targets)
   }
 }

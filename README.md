@@ -88,6 +88,6 @@ These hold for every `Document` that `assemble` returns. The proofs start from a
 
 Random documents of nested pieces are compared with a slow, independent model (tests/model.tests). They have every kind of body, reference and numeral, unlabelled blocks, and text that looks like markup. Their HTML is read back to check its text and each id and link (tests/model_html.tests).
 
-test/large.stet renders 400,000 blocks both ways, which takes about a second and 350 MB. Indexes and lookups that aren't proved are checked at run time.
+test/large.stet renders 400,000 blocks both ways, which takes one to three seconds and 350 MB. Indexes and lookups that aren't proved are checked at run time.
 
-The first `stet prove` of a program that imports the package goes over these proofs too, which takes under a minute. Builds don't wait for them.
+The first `stet prove` of a program that imports the package goes over these proofs too, which can take a minute or two. Builds don't wait for them.

@@ -1,11 +1,8 @@
 # Notes
 
 ## Open questions
-- **What should happen to a note that nothing mentions?** It has no first mention, so it has no number. It stops rendering, since leaving it out would lose someone's words silently.
-- **Should footnotes start again in each chapter?** They run through the whole document, since a note that two chapters cite has to have one number.
 - **Should a `ref_range` of notes be refused if it's their first mention?** It mentions only its two ends, so from "a" to "c" it reads "notes 1 to 2", and a "b" that's cited later is note 3.
 - **Should two counters with one noun be refused, or share a count?** Each counts by itself, so a document can have two items called "Figure 1".
-- **Should text after an included piece go back to the outer section?** It's in that piece's last section until the next heading, since that's where a reader sees it. A reference to it shows that section's number.
 
 ## Rules that must always hold
 1. Every reference shows the same number as its target.
@@ -20,15 +17,20 @@
 ## Other rules
 - Labels are compared exactly, so "Methods" and "methods" differ. Notes share them with everything else.
 - Assembly stops at the first problem that it finds.
+- Text after an included piece is in that piece's last section, until the next heading.
 - A number leaves out the sections that don't exist, and never has a 0. A figure before the first heading is "Figure 1", and one that's counted within subsections is "Figure 3.1" until section 3.1 starts.
 - An item that's counted under another stops rendering if there's no such item since that one's counter last restarted.
 - A reference to a paragraph before the first heading stops rendering, since there's no number to show. So do a list of no labels, a range between different kinds, and citing something that isn't a note.
 - A list of references names each kind once, in the order that it first mentions them. Within a kind it's in the document's order, without repeats. Three or more consecutive numbers under one parent become a range, unless the list also names a subsection between them.
 - The ends of a `ref_range` are put in the document's order.
 - A reference to a note, as in "note 3", counts as a mention. A list mentions its labels in the order that they're written. A range mentions only its two ends, also as they're written, and the contents list mentions nothing.
+- A note that nothing mentions stops rendering, since it has no number, and leaving it out would lose someone's words.
+- Footnotes run through the whole document, and don't start again in each chapter.
 - A caption is read before its item's body, and the notes after the whole document. So a note that's only mentioned in another note comes after all that the body mentions.
 - The contents list leaves footnote marks out of its titles, and is left out if there are no headings.
+- The contents list's nesting isn't capped, though thousands of levels make the HTML slow.
 - In plain text, a title or a grid's cell is put on one line, with one space for each run of spaces, tabs and line breaks. No other character is changed anywhere, not even a control character.
 - A picture or a custom body goes above its caption, and any other body goes below.
 - An anchor is made from the label, or else a heading's title, or else the number: its letters and digits in lower case, with hyphens between. A letter keeps its accents and vowel signs, and invisible characters are ignored. A clash adds "-2", "-3" and so on, and labels have first choice, after the ids inside custom bodies.
 - In HTML, a note links back to the first block that links to it, reading the body and then the notes. One that's only in the middle of "notes 1 to 3" has no link back. A heading deeper than `<h6>` is an `<h6>` with an `aria-level`.
+- Two custom bodies that share an id, and a picture address that's empty or `mailto:`, aren't refused. They're up to the caller.

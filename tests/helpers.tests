@@ -12,3 +12,9 @@ pub fn reading_of(take piece: Piece, text: Prose, options: Options = Options {})
 pub fn text_of(piece: Piece) -> Text {
   numbered.to_text(numbered.assemble(piece, Options { contents_depth: 0 }))
 }
+
+// Returns the message that the piece is refused with, or "accepted".
+pub fn verdict(piece: Piece, options: Options = Options {}) -> Text {
+  _ = numbered.assemble(piece, options) catch problem { return "{problem}" }
+  "accepted"
+}

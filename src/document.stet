@@ -28,6 +28,7 @@ pub type Document {
   claim every at, element in @elements {
     every before in 0..at { @elements[before].anchor != element.anchor }
   }
+  claim have_distinct_names(@elements)
 
 // Returns the element that has this label.
 pub fn Document.find(self, label: Str) -> read Element? { @elements[try @positions.get(label)] }
@@ -129,6 +130,15 @@ fn wish(block: Block, number: Number?, options: Options) -> Wish {
   Wish {
     name: options.anchor_prefix + (name else panic("a number has a letter or a digit")),
     is_label: false,
+  }
+}
+
+// No two elements show both the same noun and the same number, unless one is a paragraph.
+spec fn have_distinct_names(elements: [Element]) -> Bool {
+  every at, element in elements {
+    element.content is :paragraph(_) or every other in elements[..at] {
+      other.content is :paragraph(_) or other.noun != element.noun or other.number != element.number
+    }
   }
 }
 

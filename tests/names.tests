@@ -1,5 +1,6 @@
 import numbered { Counter, Noun, Options, Piece, Wording, cite }
 import ./helpers { verdict }
+import ./model { Step, Style, build }
 
 const figure = Noun { one: "figure", many: "figures" }
 
@@ -73,4 +74,51 @@ test "an item can't have a section's name, but a paragraph only borrows it" {
   report.item("section", "")
   expect verdict(report, options)
     == `"Section 1" would name both a section and an item of the kind "section"`
+}
+
+table Word | written: Str | in_caption: Str {
+  figure   | "figure"     | "Figure"
+  capital  | "Figure"     | "Figure"
+  shouted  | "FIGURE"     | "FIGURE"
+  french   | "épure"      | "Épure"
+  accented | "Épure"      | "Épure"
+  numbered | "figure 1"   | "Figure 1"
+  empty    | ""           | ""
+}
+
+const kinds: List<Text> = ["section", "note", "figure", "panel", "inset", "plate"]
+
+fn described(kind: Str) -> Text {
+  match kind {
+    "section" => "a section"
+    "note" => "a footnote"
+    else => "an item of the kind \"{kind}\""
+  }
+}
+
+// `words` has a singular noun for each of the kinds. Their plurals all differ.
+test "a document is refused just when a name repeats, whatever the nouns are" (
+  steps: List<Step>,
+  style: Style,
+  words: [Word; 6],
+) {
+  (model, piece) = build(steps, style)
+  word_for = Map.of_pairs(List.filled_by(kinds.size, at => (kinds[at], words[at])))
+  var options = style.options()
+  options.wording.section.one = word_for["section"].written
+  options.wording.note.one = word_for["note"].written
+  for edit counter in options.counters { counter.noun.one = word_for[counter.kind].written }
+
+  things = model.blocks.filter(block => block.step is not :paragraph(_))
+  names = things.map(thing => "{word_for[thing.noun].in_caption} {thing.number.text}")
+  for at, name in names {
+    first = names[..at].find(name) else continue
+    both = "{described(things[first].noun)} and {described(things[at].noun)}"
+    expect verdict(piece, options) == "\"{name}\" would name both {both}"
+    return
+  }
+
+  elements = numbered.assemble(piece, options).elements
+  shown = elements.filter(element => element.content is not :paragraph(_))
+  expect shown.map(element => "{element.noun} {element.number}") == names
 }

@@ -2,7 +2,6 @@
 
 ## Open questions
 - **Should a `ref_range` of notes be refused if it's their first mention?** It mentions only its two ends, so from "a" to "c" it reads "notes 1 to 2", and a "b" that's cited later is note 3.
-- **Should two counters with one noun be refused, or share a count?** Each counts by itself, so a document can have two items called "Figure 1".
 
 ## Rules that must always hold
 1. Every reference shows the same number as its target.
@@ -13,9 +12,11 @@
 6. Nothing else in the HTML has an element's anchor, and every link leads to one.
 7. An author's text never turns into markup or into a reference.
 8. A picture's address reaches the HTML, or else `to_html` fails.
+9. No two numbered things in a document have the same name.
 
 ## Other rules
 - Labels are compared exactly, so "Methods" and "methods" differ. Notes share them with everything else.
+- Names are compared exactly, as a caption shows them. So the nouns "figure" and "Figure" give the same names, and "FIGURE" gives others.
 - Assembly stops at the first problem that it finds.
 - Text after an included piece is in that piece's last section, until the next heading.
 - A number leaves out the sections that don't exist, and never has a 0. A figure before the first heading is "Figure 1", and one that's counted within subsections is "Figure 3.1" until section 3.1 starts.

@@ -62,6 +62,8 @@ Titles, captions, paragraphs, notes and a grid's cells are `Prose`. Write a stri
 
 A counter restarts `within` the `:document` (never), a `:section(depth)`, or an `:item(kind)` whose counter is listed before it. It counts in `:digits`, `:letters` or `:roman`. So `Counter("panel", "panels", within: :item("figure"), numerals: :letters)` gives "Panel 2.1a".
 
+A numbered thing's name is its capitalized noun and its number, and sections and footnotes have names too. Counters can share a noun, as in "Figure 2.1" and "Figure 2.1a", but they don't share a count. If two things would have one name, `assemble` fails with `:duplicate_name`, which has the name and each one's `Series`: `:section`, `:note` or `:item(kind)`.
+
 ## Rendering
 - `to_text(document)` returns plain text, with paragraphs left unwrapped. It doesn't filter control characters.
 - `to_html(document)` returns an `Html` to put in a page. Its top headings are `<h2>`, unless you pass `top_rank`. It has no styles, only the classes `contents`, `notes` and `number`.
@@ -75,6 +77,7 @@ These hold for every `Document` that `assemble` returns. The proofs start from a
 - **References.** A `ref` or a `cite` leads to the element that has its label, and `text_of` shows that element's own number. A `ref_range` shows the numbers of its two ends, or one number if they're the same. A list shows each number that was asked for, by itself or within a range, and no other. (If the wording has one word for both "and" and "to", what a range takes in isn't covered.) The nouns, the punctuation, the order, dropping repeats and when to use a range are only tested.
 - **Labels.** No label is declared twice, and every label that's written anywhere, even in a grid's cell, is declared. `:duplicate_label` and `:unknown_label` only ever name such a label. `find` returns the element that declared a label, or none if none did.
 - **Counters.** The headings and items in each scope count 1, 2, 3 and so on. An element's `number` is its parent's number and then that count, spelled in its counter's numerals. A heading's parent is the section above it. An item's is the latest heading down to its counter's depth, or the latest item of the kind that its counter names. A paragraph has its section's number. Refusing an item whose parent's counter has since restarted is only tested.
+- **Names.** No two headings, items or notes have both the same `noun` and the same `number`. That's checked on every call, and the check is proved to refuse just the elements that clash. What the problem says of them is only tested.
 - **Footnotes.** Every note is in `notes` exactly once, and they show 1, 2, 3 and so on. That's the order in which their labels are first written, going through the body and then through the notes as they're printed.
 - **Headings.** No heading is more than one level deeper than the one before it, however pieces are nested. Just which level it gets is only tested.
 - **Text.** Each element has its block's text, unchanged and in order, and assembling never turns any of it into a reference or a mark.

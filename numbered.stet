@@ -4,6 +4,7 @@ pub module
 
 import markup
 import ./src/content
+import ./src/counting
 import ./src/document
 import ./src/labels
 import ./src/numerals
@@ -41,6 +42,7 @@ pub type Entry = document.Entry
 pub type Line = wording.Line
 pub type Run = wording.Run
 pub type Problem = problem.Problem
+pub type Series = counting.Series
 
 // Refers to a label in any piece, before or after this one, as in "section 2.1".
 pub fn ref(label: Str, form: Form = :lower) -> Span { :reference([label], form) }

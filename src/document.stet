@@ -2,7 +2,7 @@
 
 import ./anchors { Wish, slug }
 import ./content { Content, Depth }
-import ./counting { Number }
+import ./counting { Number, Series }
 import ./labels
 import ./notes as footnotes
 import ./options { Options, capitalized }
@@ -109,7 +109,34 @@ pub fn assemble(piece: Piece, options: Options) -> Document fails Problem {
     })
   }
 
+  check_names(elements)
   Document { elements, notes, options, positions, numbers: proof_only(numbers) }
+}
+
+// Kinds can share a noun, so a count that's new in its scope can still give a name that's taken.
+fn check_names(elements: [Element]) fails Problem {
+  claim succeeds == have_distinct_names(elements)
+  claim succeeds or fails :duplicate_name(..)
+
+  var owners = Map<(Str, Str), Series>()
+  for at, element in elements {
+    invariant every name, _ in owners {
+      any other in elements[..at] {
+        other.content is not :paragraph(_) and other.noun == name.0 and other.number == name.1
+      }
+    }
+
+    series: Series = match element.content {
+      :heading(..) => :section
+      :item(kind, ..) => :item(kind)
+      :note(_) => :note
+      :paragraph(_) => continue
+    }
+
+    if owners.put((element.noun, element.number), series) is some(first) {
+      fail :duplicate_name("{element.noun} {element.number}", first, series)
+    }
+  }
 }
 
 // An anchor comes from the block's label, or else from a heading's words, so that it outlasts a

@@ -1,5 +1,7 @@
 // Why a document can't be assembled, or made into HTML.
 
+import ./counting { Series }
+
 pub type Problem =
   | duplicate_label(Text)
   | unknown_label(Text)
@@ -13,6 +15,7 @@ pub type Problem =
   | duplicate_counter(kind: Text)
   | parent_not_listed_first(kind: Text, parent: Text)
   | unusable_address(Text)
+  | duplicate_name(name: Text, first: Series, second: Series)
 
 Problem is Shown {
   fn text(self) -> Text {
@@ -38,6 +41,18 @@ Problem is Shown {
       :unusable_address(address) => {
         "a web page can't safely load a picture from the address \"{address}\""
       }
+      :duplicate_name(name, first, second) => {
+        "\"{name}\" would name both {one_of(first)} and {one_of(second)}"
+      }
     }
+  }
+}
+
+// An item's kind can itself be "section" or "note", so the kind alone wouldn't tell them apart.
+fn one_of(series: Series) -> Text {
+  match series {
+    :section => "a section"
+    :note => "a footnote"
+    :item(kind) => "an item of the kind \"{kind}\""
   }
 }

@@ -114,13 +114,12 @@ fn tags_with(text: Str, address: Str) -> List<Text> {
   report.item(text, "", :picture(address, text), label: "3{text}")
   report.note("4{text}", "{text}{ref_range("2{text}", "3{text}")}{ref("4{text}")}")
 
-  noun = Noun { one: text, many: text }
   options = Options {
     counters: [Counter(text, text)],
     anchor_prefix: text,
     wording: Wording {
-      section: noun,
-      note: noun,
+      section: Noun { one: "1{text}", many: text },
+      note: Noun { one: "2{text}", many: text },
       contents_title: text,
       notes_title: text,
       and_word: text,

@@ -23,6 +23,11 @@ test "two items can't have one name, even if nothing refers to them" {
   report.heading(1, "Terns")
   report.item("chart", "")
   report.item("photo", "")
+  expect numbered.assemble(report, charts_and_photos()) fails :duplicate_name(
+    "Figure 1.1",
+    :item("chart"),
+    :item("photo"),
+  )
   expect verdict(report, charts_and_photos())
     == `"Figure 1.1" would name both an item of the kind "chart" and an item of the kind "photo"`
 }

@@ -1,5 +1,5 @@
-import numbered { Piece, cite, ref, ref_range, refs }
-import ./helpers { reading_of, text_of }
+import numbered { Piece, Prose, cite, ref, ref_range, refs }
+import ./helpers { reading_of, text_of, verdict }
 
 fn with_notes(labels: Str) -> Piece {
   var piece = Piece.new()
@@ -70,14 +70,56 @@ test "a list mentions its notes in the order that it's written" {
   expect note_order(report) == "b c a"
 }
 
-test "a range mentions its first end and then its second, and nothing between" {
-  var report = with_notes("a b c")
-  report.paragraph("{ref_range("c", "a")}{cite("b")}")
-  expect note_order(report) == "c a b"
-}
-
 test "a caption is read before its item's text" {
   var report = with_notes("a b")
   report.item("figure", "{cite("b")}", :text("{cite("a")}"))
   expect note_order(report) == "b a"
+}
+
+// The summary is followed by a paragraph that cites a, b and c.
+fn with_summary(take summary: Prose) -> Piece {
+  var report = with_notes("a b c")
+  report.paragraph(summary)
+  report.paragraph("{cite("a")}{cite("b")}{cite("c")}")
+  report
+}
+
+test "a range can't be the first mention of either of its notes" {
+  before = Prose.of(each([], [cite("a")], [cite("c")]))
+  report = with_summary("{before}{ref_range("a", "c")}")
+  expect verdict(report)
+    == `the range from "a" to "c" is the first mention of one of those notes, so nothing says `
+      + "what lies between them; list the notes instead"
+}
+
+test "a list can be the first mention of its notes" {
+  expect text_of(with_summary("{refs(["a", "b", "c"])}")).starts_with("notes 1 to 3\n\n[1][2][3]\n")
+}
+
+test "a range can follow its notes' marks in the same paragraph" {
+  text = reading_of(with_notes("a b c"), "{cite("a")}{cite("b")}{cite("c")} {ref_range("c", "a")}")
+  expect text == "[1][2][3] notes 1 to 3"
+}
+
+test "a range from a note to itself can be its only mention" {
+  expect reading_of(with_notes("a"), "{ref_range("a", "a")}") == "note 1"
+}
+
+test "a range in a note is read after the body, wherever the note is declared" {
+  var report = Piece.new()
+  report.note("n", "{ref_range("a", "c")}")
+  report.include(with_notes("a b c"))
+  report.paragraph("{cite("n")}{cite("a")}{cite("b")}{cite("c")}")
+  expect text_of(report).contains("\n[1] notes 2 to 4\n")
+}
+
+test "a range that has only one note, or that no reader reaches, has another problem" {
+  var report = with_notes("a")
+  report.heading(1, "", label: "top")
+  expect reading_of(report, "{ref_range("a", "top")}") fails :mixed_range("a", "top")
+
+  var unread = Piece.new()
+  unread.note("n", "{ref_range("a", "c")}")
+  unread.include(with_notes("a c"))
+  expect text_of(unread) fails :unmentioned_note("n")
 }

@@ -74,7 +74,8 @@ pub fn assemble(whole: Piece, options: Options = Options {}) -> Document fails P
   // Counters never skip or repeat within their scope.
   claim if succeeds { result.has_numbers_of(whole.blocks, options) }
 
-  // Footnotes are numbered by first mention, and a note cited twice appears once.
+  // Footnotes are numbered by first mention, and a note cited twice appears once. A range between
+  // two different notes never changes any note's number.
   claim if succeeds { result.has_notes_of(whole.blocks) }
 
   claim if succeeds { identical(result.options, options) }

@@ -191,10 +191,12 @@ pub spec fn Document.has_numbers_of(self, blocks: [Block], options: Options) -> 
 }
 
 // The notes are listed once each, by first mention, and show 1, 2, 3 and so on in that order.
+// No range between two different notes has a say in it.
 pub spec fn Document.has_notes_of(self, blocks: [Block]) -> Bool {
   @elements.size == blocks.size == @numbers.size
     and footnotes.has_each_note_once(@notes, blocks)
     and footnotes.are_by_first_mention(@notes, blocks, @positions)
+    and footnotes.owe_nothing_to_ranges(@notes, blocks, @positions)
     and every place, at in @notes {
       @elements[at].number.bytes == signed_decimal(place + 1)
         and counting.is_note_number(@numbers[at], place + 1)

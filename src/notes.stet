@@ -1,17 +1,23 @@
 // Puts footnotes in the order that a reader meets them.
 
-import ./piece { Block, labels_in }
+import ./piece { Block, spans_in }
 import ./problem { Problem }
+import ./prose { Span, labels_in_span }
+
+// If the note is mentioned as an end of a range between two different notes, `range` has the
+// positions of both ends, as they're written.
+data Mention { note: Size, range: (Size, Size)? = none }
 
 // Returns the position of each note, in the order of first mention. The notes are printed last, so
 // one that's only mentioned in another note comes after all that the body mentions.
 pub fn in_order(blocks: [Block], positions: Map<Text, Size>) -> List<Size> fails Problem {
   claim if succeeds { has_each_note_once(result, blocks) }
   claim if succeeds { are_by_first_mention(result, blocks, positions) }
+  claim if succeeds { owe_nothing_to_ranges(result, blocks, positions) }
 
   mentions = blocks.map(block => notes_mentioned(block, blocks, positions))
   prove every at, block in blocks { mentions[at] == notes_in(block, blocks, positions) }
-  var in_body = List<Size>()
+  var in_body = List<Mention>()
   for at, block in blocks {
     invariant in_body == notes_in_body(blocks[..at], blocks, positions)
 
@@ -25,6 +31,8 @@ pub fn in_order(blocks: [Block], positions: Map<Text, Size>) -> List<Size> fails
   }
 
   prove are_by_first_mention(order, blocks, positions)
+  proof late_ranges_add_nothing(in_body + order.flat_map(note => mentions[note]))
+  prove owe_nothing_to_ranges(order, blocks, positions)
   prove every at in order { blocks[at].is_note() }
   prove every at in 0..blocks.size { order.count_of(at) <= 1 }
 
@@ -38,51 +46,73 @@ pub fn in_order(blocks: [Block], positions: Map<Text, Size>) -> List<Size> fails
   order
 }
 
-fn notes_mentioned(block: Block, blocks: [Block], positions: Map<Text, Size>) -> List<Size> {
-  claim every at in result { at < blocks.size and blocks[at].content is :note(_) }
+fn notes_mentioned(block: Block, blocks: [Block], positions: Map<Text, Size>) -> List<Mention> {
+  claim every mention in result {
+    mention.note < blocks.size and blocks[mention.note].is_note()
+  }
+
   claim result == notes_in(block, blocks, positions)
 
+  block.spans().flat_map(span => mentioned_by(span, blocks, positions))
+}
+
+fn mentioned_by(span: Span, blocks: [Block], positions: Map<Text, Size>) -> List<Mention> {
+  claim every mention in result {
+    mention.note < blocks.size and blocks[mention.note].is_note()
+  }
+
+  claim result == notes_in_span(span, blocks, positions)
+
   var notes = List<Size>()
-  for label in block.mentions() {
+  for label in span.mentions() {
     at = positions[label]
     if blocks[at].is_note() { notes.push(at) }
   }
 
-  notes
+  range = if span is :range(..) and notes is [from, to] and from != to {
+    some((from, to))
+  } else {
+    none
+  }
+
+  notes.map(note => Mention { note, range })
 }
 
 // `in_body` has the notes that the body mentions, and `in_note` those that each note does.
-fn first_mentions(in_body: [Size], in_note: [List<Size>]) -> List<Size> {
-  proved require every note in in_body { note < in_note.size }
-  proved require every notes in in_note {
-    every note in notes { note < in_note.size }
+fn first_mentions(in_body: [Mention], in_note: [List<Mention>]) -> List<Size> {
+  proved require every mention in in_body { mention.note < in_note.size }
+  proved require every mentions in in_note {
+    every mention in mentions { mention.note < in_note.size }
   }
 
   claim every note in result { note < in_note.size }
   claim every note in result {
-    in_body.has(note) or any notes in in_note { notes.has(note) }
+    is_among(note, in_body) or any mentions in in_note { is_among(note, mentions) }
   }
 
   // This is what a reader gets by going through the body, and then the notes as they're printed.
   claim result == first_of_each(in_body + result.flat_map(note => in_note[note]))
   claim every place, note in result {
-    (in_body + result[..place].flat_map(before => in_note[before])).has(note)
+    is_among(note, in_body + result[..place].flat_map(before => in_note[before]))
   }
+
+  claim has_no_early_range(in_body + result.flat_map(note => in_note[note]))
 
   // The mentions that have been read, and then those that are waiting to be.
   var mentions = copy in_body, at = 0
   var order = List<Size>(), is_seen = List.filled(in_note.size, false)
   while at < mentions.size {
-    invariant every note, seen in is_seen { seen == mentions[..at].has(note) }
+    invariant every note, seen in is_seen { seen == is_among(note, mentions[..at]) }
     invariant order == first_of_each(mentions[..at])
+    invariant has_no_early_range(mentions[..at])
     invariant mentions == in_body + order.flat_map(note => in_note[note])
     invariant every place, note in order {
-      (in_body + order[..place].flat_map(before => in_note[before])).has(note)
+      is_among(note, in_body + order[..place].flat_map(before => in_note[before]))
     }
 
     decreases (is_seen.count(seen => not seen), mentions.size - at)
 
-    note = mentions[at]
+    note = mentions[at].note
     if not is_seen[note] {
       is_seen[note] = true
       order.push(note)
@@ -113,11 +143,26 @@ pub spec fn are_by_first_mention(
   in_body = notes_in_body(blocks, blocks, positions)
   notes == first_of_each(in_body + notes_in_notes(notes, blocks, positions))
     and every at, note in notes {
-      (in_body + notes_in_notes(notes[..at], blocks, positions)).has(note)
+      is_among(note, in_body + notes_in_notes(notes[..at], blocks, positions))
     }
 }
 
-spec fn notes_in_body(read: [Block], blocks: [Block], positions: Map<Text, Size>) -> [Size] {
+// That reader has met both ends of each range between two different notes before reaching it, and
+// would meet the notes in the same order if those ranges weren't there.
+pub spec fn owe_nothing_to_ranges(
+  notes: [Size],
+  blocks: [Block],
+  positions: Map<Text, Size>,
+) -> Bool {
+  read = notes_in_body(blocks, blocks, positions) + notes_in_notes(notes, blocks, positions)
+  has_no_early_range(read) and notes == first_of_each(read.filter(mention => mention.range is none))
+}
+
+spec fn has_no_early_range(read: [Mention]) -> Bool {
+  every at, mention in read { mention.range is none or is_among(mention.note, read[..at]) }
+}
+
+spec fn notes_in_body(read: [Block], blocks: [Block], positions: Map<Text, Size>) -> [Mention] {
   read.flat_map(block => if block.content is :note(_) {
     []
   } else {
@@ -125,12 +170,22 @@ spec fn notes_in_body(read: [Block], blocks: [Block], positions: Map<Text, Size>
   })
 }
 
-spec fn notes_in_notes(read: [Size], blocks: [Block], positions: Map<Text, Size>) -> [Size] {
+spec fn notes_in_notes(read: [Size], blocks: [Block], positions: Map<Text, Size>) -> [Mention] {
   read.flat_map(at => if at < blocks.size { notes_in(blocks[at], blocks, positions) } else { [] })
 }
 
-spec fn notes_in(block: Block, blocks: [Block], positions: Map<Text, Size>) -> [Size] {
-  notes_among(labels_in(block), blocks, positions)
+spec fn notes_in(block: Block, blocks: [Block], positions: Map<Text, Size>) -> [Mention] {
+  spans_in(block).flat_map(span => notes_in_span(span, blocks, positions))
+}
+
+spec fn notes_in_span(span: Span, blocks: [Block], positions: Map<Text, Size>) -> [Mention] {
+  match (span, notes_among(labels_in_span(span), blocks, positions)) {
+    (:range(..), [from, to]) if from != to => [
+      Mention { note: from, range: (from, to) },
+      Mention { note: to, range: (from, to) },
+    ]
+    (_, notes) => notes.map(note => Mention { note })
+  }
 }
 
 // The position of each label that's a note's.
@@ -144,13 +199,24 @@ spec fn notes_among(labels: [Text], blocks: [Block], positions: Map<Text, Size>)
   })
 }
 
-// The list without its repeats.
-spec fn first_of_each(notes: [Size]) -> [Size] {
+spec fn is_among(note: Size, mentions: [Mention]) -> Bool {
+  any mention in mentions { mention.note == note }
+}
+
+// The notes that are mentioned, without repeats.
+spec fn first_of_each(mentions: [Mention]) -> [Size] {
   claim every note: Size {
-    result.count_of(note) == if notes.has(note) { 1 } else { 0 }
+    result.count_of(note) == if is_among(note, mentions) { 1 } else { 0 }
   }
 
-  last = notes.last() else return []
-  before = notes[..notes.size - 1]
-  first_of_each(before) + if before.has(last) { [] } else { [last] }
+  last = mentions.last() else return []
+  before = mentions[..mentions.size - 1]
+  first_of_each(before) + if is_among(last.note, before) { [] } else { [last.note] }
+}
+
+proof fn late_ranges_add_nothing(read: [Mention]) {
+  require has_no_early_range(read)
+  claim first_of_each(read.filter(mention => mention.range is none)) == first_of_each(read)
+
+  if not read.is_empty() { late_ranges_add_nothing(read[..read.size - 1]) }
 }

@@ -1,21 +1,28 @@
 // A piece of a document, which is written without knowing where it will be put.
 
 import ./content { Body, Content, Depth }
-import ./prose { Prose, labels_in_prose }
+import ./prose { Prose, Span, into_spans, labels_in_span }
 
 pub data Block { label: Text?, content: Content<Prose> }
+
+// All of its spans, in the order that they're read.
+internal fn Block.spans(self) -> List<Span> {
+  claim result == spans_in(self)
+
+  words = @content.words()
+  if @content is :item(_, caption, :grid(rows)) {
+    proof flat_map_join([caption], rows.flat_map(row => row), prose => prose.spans)
+    proof cells_are_read_by_row(rows)
+  }
+
+  into_spans(words)
+}
 
 // The labels that it mentions, in the order that they're read.
 internal fn Block.mentions(self) -> List<Text> {
   claim result == labels_in(self)
 
-  words = @content.words()
-  if @content is :item(_, caption, :grid(rows)) {
-    proof flat_map_join([caption], rows.flat_map(row => row), prose => labels_in_prose(prose))
-    proof cells_are_read_by_row(rows)
-  }
-
-  words.flat_map(prose => prose.mentions())
+  @spans().flat_map(span => span.mentions())
 }
 
 internal fn Block.is_note(self) -> Bool { @content is :note(_) }
@@ -102,26 +109,30 @@ spec fn are_notes_labelled(blocks: [Block]) -> Bool {
   every block in blocks { block.content is not :note(_) or block.label is not none }
 }
 
-// Every label that's written in a block. A caption comes before its item's body, and a grid is read
-// row by row.
+// Every label that's written in a block.
 pub spec fn labels_in(block: Block) -> [Text] {
+  spans_in(block).flat_map(span => labels_in_span(span))
+}
+
+// A caption comes before its item's body, and a grid is read row by row.
+pub spec fn spans_in(block: Block) -> [Span] {
   match block.content {
-    :heading(_, text) | :paragraph(text) | :note(text) => labels_in_prose(text)
-    :item(_, caption, body) => labels_in_prose(caption) + labels_in_body(body)
+    :heading(_, text) | :paragraph(text) | :note(text) => text.spans
+    :item(_, caption, body) => caption.spans + spans_in_body(body)
   }
 }
 
-spec fn labels_in_body(body: Body<Prose>) -> [Text] {
+spec fn spans_in_body(body: Body<Prose>) -> [Span] {
   match body {
-    :text(text) => labels_in_prose(text)
-    :grid(rows) => rows.flat_map(row => row.flat_map(cell => labels_in_prose(cell)))
+    :text(text) => text.spans
+    :grid(rows) => rows.flat_map(row => row.flat_map(cell => cell.spans))
     :empty | :verbatim(_) | :picture(..) | :custom(..) => []
   }
 }
 
 proof fn cells_are_read_by_row(rows: [List<Prose>]) {
-  claim rows.flat_map(row => row).flat_map(cell => labels_in_prose(cell))
-    == rows.flat_map(row => row.flat_map(cell => labels_in_prose(cell)))
+  claim rows.flat_map(row => row).flat_map(cell => cell.spans)
+    == rows.flat_map(row => row.flat_map(cell => cell.spans))
 
   if rows.last() is some(last) {
     before = rows[..rows.size - 1]

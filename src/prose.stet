@@ -13,7 +13,7 @@ pub type Span =
 pub type Form = lower | capital | number_only
 
 // The labels that it mentions, in the order that they're written.
-fn Span.mentions(self) -> List<Text> {
+internal fn Span.mentions(self) -> List<Text> {
   claim result == labels_in_span(self)
 
   match self {
@@ -31,10 +31,13 @@ pub type Prose { pub readonly spans: List<Span> }
 // For prose whose shape is only known at run time, such as what a parser has read.
 pub fn Prose.of(take spans: List<Span>) -> Prose { Prose { spans } }
 
-internal fn Prose.mentions(self) -> List<Text> {
-  claim result == labels_in_prose(self)
+// This moves the spans, where a `flat_map` would copy all of their text.
+internal fn into_spans(take words: List<Prose>) -> List<Span> {
+  claim result == (old words).flat_map(prose => prose.spans)
 
-  @spans.flat_map(span => span.mentions())
+  var spans = List<Span>()
+  for prose in take words { spans.append(take prose.spans) }
+  spans
 }
 
 // Its text, with a space in place of each reference and mark.
@@ -79,11 +82,7 @@ pub Prose is FromLiteral<any record of InProse> {
   }
 }
 
-// Every label that's written in the prose, from left to right.
-pub spec fn labels_in_prose(prose: Prose) -> [Text] {
-  prose.spans.flat_map(span => labels_in_span(span))
-}
-
+// Every label that's written in the span, from left to right.
 pub spec fn labels_in_span(span: Span) -> [Text] {
   match span {
     :cite(label) => [label]

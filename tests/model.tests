@@ -4,6 +4,7 @@
 import numbered {
   Body, Counter, Form, Numerals, Options, Parent, Piece, Prose, Span, cite, ref, ref_range, refs,
 }
+import ./helpers { verdict }
 
 pub type Level = Int where 0 <= it <= 3
 pub type Kind = figure | panel | inset | plate
@@ -102,6 +103,8 @@ pub data Model {
   blocks: List<Expected> = [],
   frames: List<Frame> = [Frame { base: 0 }],
   notes: List<Int> = [],
+  // The ends of the ranges that are written as lists instead.
+  as_lists: List<(Int, Int)> = [],
   sections: List<Int> = [],
   figure: Int = 0,
   panel: Int = 0,
@@ -280,11 +283,12 @@ fn Model.phrases(self, mentions: [Mention]) -> List<Phrase> {
       }
       :range(from, to, form) => {
         first = picked(choices, from)
-        :range(
-          first,
-          picked(choices.filter(at => @blocks[at].noun == @blocks[first].noun), to),
-          form,
-        )
+        last = picked(choices.filter(at => @blocks[at].noun == @blocks[first].noun), to)
+        if @as_lists.has((first, last)) {
+          :list([first, last], form)
+        } else {
+          :range(first, last, form)
+        }
       }
     })
   }
@@ -303,17 +307,16 @@ pub fn Expected.all_mentions(self) -> List<Mention> {
 
 // The blocks that one block mentions, as its author wrote them.
 fn Model.targets(self, block: Expected) -> List<Int> {
-  var targets = List<Int>()
-  for phrase in @phrases(block.all_mentions()) {
-    match phrase {
-      :text(_) => {}
-      :cite(at) => targets.push(at)
-      :list(positions, _) => targets.extend(positions)
-      :range(from, to, _) => targets.extend([from, to])
-    }
-  }
+  @phrases(block.all_mentions()).flat_map(phrase => phrase.targets())
+}
 
-  targets
+fn Phrase.targets(self) -> List<Int> {
+  match self {
+    :text(_) => []
+    :cite(at) => [at]
+    :list(positions, _) => positions
+    :range(from, to, _) => [from, to]
+  }
 }
 
 // The document ends by citing each note that no note before it does, so that all can be reached.
@@ -338,6 +341,24 @@ fn Model.number_notes(edit self) {
     @blocks[next].number = number_under(Number {}, @notes.size, :digits)
     read.extend(@targets(@blocks[next]))
   }
+}
+
+// The ends of each range between two different notes that's the first mention of either one.
+fn Model.early_ranges(self) -> List<(Int, Int)> {
+  in_body = @blocks.filter(block => block.noun != "note").flat_map(block => block.all_mentions())
+  read = @phrases(in_body)
+    + @closing_marks().map(at => Phrase.cite(at))
+    + @phrases(@notes.flat_map(at => @blocks[at].mentions))
+  var early = List<(Int, Int)>(), met = List<Int>()
+  for phrase in read {
+    if phrase is :range(from, to, _) and from != to and @blocks[from].noun == "note" {
+      if not met.has(from) or not met.has(to) { early.push((from, to)) }
+    }
+
+    met.extend(phrase.targets())
+  }
+
+  early
 }
 
 // What a reader sees of some mentions.
@@ -547,8 +568,9 @@ fn Model.write(self, at: Int, edit piece: Piece) {
   }
 }
 
-// Takes the steps in the model, and then takes those that were possible in real pieces.
-pub fn build(steps: [Step], style: Style = Style {}) -> (Model, Piece) {
+// Takes the steps in the model, and then takes those that were possible in real pieces. A range
+// that would be refused is written as a list of its ends, unless `keeps_ranges` is set.
+pub fn build(steps: [Step], style: Style = Style {}, keeps_ranges: Bool = false) -> (Model, Piece) {
   var model = Model { style }, taken = List<Step>()
   for step in steps {
     if model.apply(step) { taken.push(step) }
@@ -556,6 +578,7 @@ pub fn build(steps: [Step], style: Style = Style {}) -> (Model, Piece) {
 
   while model.apply(:end_piece) { taken.push(:end_piece) }
   model.number_notes()
+  if not keeps_ranges { model.as_lists = model.early_ranges() }
 
   var piece = Piece.new(), outer = List<(Piece, Int?)>(), at = 0
   for step in taken {
@@ -612,6 +635,22 @@ test "an item is refused just when it has no parent" (steps: List<Step>, kind: K
     expect lines_of(piece, style) fails :no_parent_item(..)
   } else {
     expect lines_of(piece, style) succeeds
+  }
+}
+
+// The extra notes make it likelier that a range's ends are notes.
+test "a range is refused just when it's a note's first mention" (
+  steps: List<Step>,
+  notes: [Mention?; 4],
+  style: Style,
+) {
+  (model, piece) =
+    build(steps + notes.map(text => Step.note(listed(text))), style, keeps_ranges: true)
+  if model.early_ranges().first() is some((from, to)) {
+    expect verdict(piece, style.options())
+      .starts_with("the range from \"{label(from)}\" to \"{label(to)}\" is the first mention")
+  } else {
+    expect lines_of(piece, style) == model.lines()
   }
 }
 

@@ -1,7 +1,6 @@
 # Notes
 
 ## Open questions
-- **Should a `ref_range` of notes be refused if it's their first mention?** It mentions only its two ends, so from "a" to "c" it reads "notes 1 to 2", and a "b" that's cited later is note 3.
 
 ## Rules that must always hold
 1. Every reference shows the same number as its target.
@@ -13,6 +12,7 @@
 7. An author's text never turns into markup or into a reference.
 8. A picture's address reaches the HTML, or else `to_html` fails.
 9. No two numbered things in a document have the same name.
+10. A range between two different notes never changes any note's number.
 
 ## Other rules
 - Labels are compared exactly, so "Methods" and "methods" differ. Notes share them with everything else.
@@ -24,7 +24,7 @@
 - A reference to a paragraph before the first heading stops rendering, since there's no number to show. So do a list of no labels, a range between different kinds, and citing something that isn't a note.
 - A list of references names each kind once, in the order that it first mentions them. Within a kind it's in the document's order, without repeats. Three or more consecutive numbers under one parent become a range, unless the list also names a subsection between them.
 - The ends of a `ref_range` are put in the document's order.
-- A reference to a note, as in "note 3", counts as a mention. A list mentions its labels in the order that they're written. A range mentions only its two ends, also as they're written, and the contents list mentions nothing.
+- A reference to a note, as in "note 3", counts as a mention. A list mentions its labels in the order that they're written. A range from a note to itself mentions that note, and the contents list mentions nothing.
 - A note that nothing mentions stops rendering, since it has no number, and leaving it out would lose someone's words.
 - Footnotes run through the whole document, and don't start again in each chapter.
 - A caption is read before its item's body, and the notes after the whole document. So a note that's only mentioned in another note comes after all that the body mentions.

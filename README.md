@@ -50,6 +50,8 @@ Titles, captions, paragraphs, notes and a grid's cells are `Prose`. Write a stri
 | `ref_range("a", "z")` | sections 2.1 to 3.4 |
 | `cite("n")` | [1] |
 
+Notes have no order until they're mentioned. So a `ref_range` between two different notes has to come after a mention of each, reading the body and then the notes, or `assemble` fails with `:range_before_mention`. List the notes with `refs` instead.
+
 ## Assembling
 `assemble(piece, options)` returns a `Document`, or fails with a `Problem` that says what's wrong, such as `:unknown_label("a")` or `:duplicate_label("a")`. All the pieces share one set of labels.
 
@@ -78,7 +80,7 @@ These hold for every `Document` that `assemble` returns. The proofs start from a
 - **Labels.** No label is declared twice, and every label that's written anywhere, even in a grid's cell, is declared. `:duplicate_label` and `:unknown_label` only ever name such a label. `find` returns the element that declared a label, or none if none did.
 - **Counters.** The headings and items in each scope count 1, 2, 3 and so on. An element's `number` is its parent's number and then that count, spelled in its counter's numerals. A heading's parent is the section above it. An item's is the latest heading down to its counter's depth, or the latest item of the kind that its counter names. A paragraph has its section's number. Refusing an item whose parent's counter has since restarted is only tested.
 - **Names.** No two headings, items or notes have both the same `noun` and the same `number`. That's checked on every call, and the check is proved to refuse just the elements that clash. What the problem says of them is only tested.
-- **Footnotes.** Every note is in `notes` exactly once, and they show 1, 2, 3 and so on. That's the order in which their labels are first written, going through the body and then through the notes as they're printed.
+- **Footnotes.** Every note is in `notes` exactly once, and they show 1, 2, 3 and so on. That's the order in which their labels are first written, going through the body and then through the notes as they're printed. A `ref_range` between two different notes is never the first mention of either, and the order is the same with all such ranges left out.
 - **Headings.** No heading is more than one level deeper than the one before it, however pieces are nested. Just which level it gets is only tested.
 - **Text.** Each element has its block's text, unchanged and in order, and assembling never turns any of it into a reference or a mark.
 - **Anchors.** No two elements have the same anchor.

@@ -24,7 +24,7 @@ pub fn in_order(blocks: [Block], positions: Map<Text, Size>) -> List<Size> fails
     if not block.is_note() { in_body.extend(mentions[at]) }
   }
 
-  order = first_mentions(in_body, mentions)
+  order = first_mentions(in_body, mentions, blocks)
   prove every size in 0..=order.size {
     order[..size].flat_map(note => mentions[note])
       == notes_in_notes(order[..size], blocks, positions)
@@ -38,9 +38,7 @@ pub fn in_order(blocks: [Block], positions: Map<Text, Size>) -> List<Size> fails
 
   mentioned = Set.of(order)
   for at, block in blocks {
-    if block.is_note() and not mentioned.has(at) {
-      fail :unmentioned_note(block.label else panic("a note has a label"))
-    }
+    if block.is_note() and not mentioned.has(at) { fail :unmentioned_note(note_label(block)) }
   }
 
   order
@@ -79,24 +77,39 @@ fn mentioned_by(span: Span, blocks: [Block], positions: Map<Text, Size>) -> List
 }
 
 // `in_body` has the notes that the body mentions, and `in_note` those that each note does.
-fn first_mentions(in_body: [Mention], in_note: [List<Mention>]) -> List<Size> {
+fn first_mentions(in_body: [Mention], in_note: [List<Mention>], blocks: [Block]) -> List<Size>
+    fails Problem {
   proved require every mention in in_body { mention.note < in_note.size }
   proved require every mentions in in_note {
     every mention in mentions { mention.note < in_note.size }
   }
 
-  claim every note in result { note < in_note.size }
-  claim every note in result {
-    is_among(note, in_body) or any mentions in in_note { is_among(note, mentions) }
+  claim if succeeds {
+    every note in result { note < in_note.size }
+  }
+
+  claim if succeeds {
+    every note in result {
+      is_among(note, in_body) or any mentions in in_note { is_among(note, mentions) }
+    }
   }
 
   // This is what a reader gets by going through the body, and then the notes as they're printed.
-  claim result == first_of_each(in_body + result.flat_map(note => in_note[note]))
-  claim every place, note in result {
-    is_among(note, in_body + result[..place].flat_map(before => in_note[before]))
+  claim if succeeds {
+    result == first_of_each(in_body + result.flat_map(note => in_note[note]))
   }
 
-  claim has_no_early_range(in_body + result.flat_map(note => in_note[note]))
+  claim if succeeds {
+    every place, note in result {
+      is_among(note, in_body + result[..place].flat_map(before => in_note[before]))
+    }
+  }
+
+  claim if succeeds {
+    has_no_early_range(in_body + result.flat_map(note => in_note[note]))
+  }
+
+  claim succeeds or fails :range_before_mention(..)
 
   // The mentions that have been read, and then those that are waiting to be.
   var mentions = copy in_body, at = 0
@@ -112,8 +125,13 @@ fn first_mentions(in_body: [Mention], in_note: [List<Mention>]) -> List<Size> {
 
     decreases (is_seen.count(seen => not seen), mentions.size - at)
 
-    note = mentions[at].note
+    Mention { note, range } = mentions[at]
     if not is_seen[note] {
+      // Notes have no order until they're mentioned, so nothing says what this range takes in.
+      if range is some((from, to)) {
+        fail :range_before_mention(note_label(blocks[from]), note_label(blocks[to]))
+      }
+
       is_seen[note] = true
       order.push(note)
       mentions.extend(in_note[note])
@@ -124,6 +142,8 @@ fn first_mentions(in_body: [Mention], in_note: [List<Mention>]) -> List<Size> {
 
   order
 }
+
+fn note_label(note: Block) -> Text { note.label else panic("a note has a label") }
 
 // Every note is there exactly once, and nothing else is.
 pub spec fn has_each_note_once(notes: [Size], blocks: [Block]) -> Bool {

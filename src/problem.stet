@@ -16,6 +16,7 @@ pub type Problem =
   | parent_not_listed_first(kind: Text, parent: Text)
   | unusable_address(Text)
   | duplicate_name(name: Text, first: Series, second: Series)
+  | range_before_mention(from: Text, to: Text)
 
 Problem is Shown {
   fn text(self) -> Text {
@@ -43,6 +44,10 @@ Problem is Shown {
       }
       :duplicate_name(name, first, second) => {
         "\"{name}\" would name both {one_of(first)} and {one_of(second)}"
+      }
+      :range_before_mention(from, to) => {
+        "the range from \"{from}\" to \"{to}\" is the first mention of one of those notes, "
+          + "so nothing says what lies between them; list the notes instead"
       }
     }
   }

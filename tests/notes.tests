@@ -87,6 +87,7 @@ fn with_summary(take summary: Prose) -> Piece {
 test "a range can't be the first mention of either of its notes" {
   before = Prose.of(each([], [cite("a")], [cite("c")]))
   report = with_summary("{before}{ref_range("a", "c")}")
+  expect numbered.assemble(report) fails :range_before_mention("a", "c")
   expect verdict(report)
     == `the range from "a" to "c" is the first mention of one of those notes, so nothing says `
       + "what lies between them; list the notes instead"

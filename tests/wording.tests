@@ -1,5 +1,5 @@
 import numbered { Form, Noun, Options, Piece, Wording, ref_range, refs }
-import ./helpers { reading_of }
+import ./helpers { reading_of, verdict }
 
 // Each label is an initial and then the number that it should get.
 fn report() -> Piece {
@@ -86,4 +86,15 @@ test "every word that the package adds can be changed" {
 
   html = numbered.to_html(document).into_text()
   expect html.contains(">Sommaire</h2>") and html.contains(">Renvois</h2>")
+}
+
+fn worded_with(and_word: Str, to_word: Str) -> Options {
+  Options { wording: Wording { and_word, to_word } }
+}
+
+test "\"and\" and \"to\" need different words, even in an empty document" {
+  expect verdict(Piece.new(), worded_with("und", "und"))
+    == `the wording has "und" for both "and" and "to", so a range would read as a pair`
+  expect reading_of(report(), "{refs(["s1", "s2", "s3"])}", worded_with("und", "bis"))
+    == "sections 1 bis 3"
 }

@@ -121,11 +121,9 @@ internal spec fn names(runs: [Run], number: Number, targets: Targets) -> Bool {
     }
 }
 
-// Each range stays in one scope, and has only numbers that were asked for. If the wording has one
-// word for both "and" and "to", nobody can tell what's a range.
+// Each range stays in one scope, and has only numbers that were asked for.
 internal spec fn has_full_ranges(runs: [Run], labels: [Text], targets: Targets) -> Bool {
-  wording = targets.options.wording
-  wording.and_word == wording.to_word or every at in 0..runs.size {
+  every at in 0..runs.size {
     if range_at(runs, at, targets) is some((first, last)) { is_full(first, last, labels, targets) }
   }
 }
@@ -185,7 +183,6 @@ internal proof fn joining_keeps_meaning(
   }
 
   require not is_to(:words(before_last), targets)
-    or targets.options.wording.and_word == targets.options.wording.to_word
   claim links_only_to(joined(parts, before_last, size), labels, targets)
   claim has_full_ranges(joined(parts, before_last, size), labels, targets)
   claim every part in parts[..size] {
@@ -224,9 +221,7 @@ internal proof fn ranges_stay_full(
   require joint is :words(_),
     has_full_ranges(a, labels, targets),
     has_full_ranges(b, labels, targets)
-  require a.is_empty()
-    or not is_to(joint, targets)
-    or targets.options.wording.and_word == targets.options.wording.to_word
+  require a.is_empty() or not is_to(joint, targets)
   claim has_full_ranges(a + [joint] + b, labels, targets)
 }
 

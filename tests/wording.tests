@@ -98,3 +98,20 @@ test "\"and\" and \"to\" need different words, even in an empty document" {
   expect reading_of(report(), "{refs(["s1", "s2", "s3"])}", worded_with("und", "bis"))
     == "sections 1 bis 3"
 }
+
+// Two words that are drawn separately are seldom the same, so each is also tried against itself.
+test "a wording is refused just when a range would read as a pair" (and_word: Text, other: Text) {
+  to_word = each(and_word, and_word.upper_ascii(), other)
+  pair = "sections 1 {and_word} 3"
+  all_three = "sections 1 {to_word} 3"
+
+  var piece = Piece.new()
+  for label in ["s1", "s2", "s3"] { piece.heading(1, "", label) }
+  piece.paragraph("{refs(["s1", "s3"])}; {refs(["s1", "s2", "s3"])}")
+  options = worded_with(and_word, to_word)
+  if all_three == pair {
+    expect verdict(piece, options).starts_with("the wording has \"{and_word}\" for both")
+  } else {
+    expect numbered.to_text(numbered.assemble(piece, options)).ends_with("\n{pair}; {all_three}\n")
+  }
+}

@@ -13,10 +13,12 @@
 8. A picture's address reaches the HTML, or else `to_html` fails.
 9. No two numbered things in a document have the same name.
 10. A range between two different notes never changes any note's number.
+11. A range never reads as a pair: the wording's "and" and "to" are different words.
 
 ## Other rules
 - Labels are compared exactly, so "Methods" and "methods" differ. Notes share them with everything else.
 - Names are compared exactly, as a caption shows them. So the nouns "figure" and "Figure" give the same names, and "FIGURE" gives others.
+- The wording's "and" and "to" are compared exactly, so "und" and "Und" differ.
 - Assembly stops at the first problem that it finds.
 - Text after an included piece is in that piece's last section, until the next heading.
 - A number leaves out the sections that don't exist, and never has a 0. A figure before the first heading is "Figure 1", and one that's counted within subsections is "Figure 3.1" until section 3.1 starts.

@@ -60,7 +60,7 @@ Notes have no order until they're mentioned. So a `ref_range` between two differ
 | `counters` | The kinds of item. By default there are "figure" and "table", which restart in each top section. |
 | `contents_depth` | How deep the contents list goes. The default is 3, and 0 leaves it out. A list that's thousands of levels deep makes `to_html` slow. |
 | `anchor_prefix` | Text to put before every anchor, to keep them apart from a page's other ids. |
-| `wording` | The words "section", "note", "Contents", "Notes", "and" and "to". |
+| `wording` | The words "section", "note", "Contents", "Notes", "and" and "to". If the last two are the same, a range would read as a pair, so `assemble` fails with `:ambiguous_wording`. |
 
 A counter restarts `within` the `:document` (never), a `:section(depth)`, or an `:item(kind)` whose counter is listed before it. It counts in `:digits`, `:letters` or `:roman`. So `Counter("panel", "panels", within: :item("figure"), numerals: :letters)` gives "Panel 2.1a".
 
@@ -76,7 +76,7 @@ A numbered thing's name is its capitalized noun and its number, and sections and
 ## What's proved
 These hold for every `Document` that `assemble` returns. The proofs start from a piece's `blocks`, and end at the document's `elements` and `notes`, `find` and `text_of`.
 
-- **References.** A `ref` or a `cite` leads to the element that has its label, and `text_of` shows that element's own number. A `ref_range` shows the numbers of its two ends, or one number if they're the same. A list shows each number that was asked for, by itself or within a range, and no other. (If the wording has one word for both "and" and "to", what a range takes in isn't covered.) The nouns, the punctuation, the order, dropping repeats and when to use a range are only tested.
+- **References.** A `ref` or a `cite` leads to the element that has its label, and `text_of` shows that element's own number. A `ref_range` shows the numbers of its two ends, or one number if they're the same. A list shows each number that was asked for, by itself or within a range, and no other. The nouns, the punctuation, the order, dropping repeats and when to use a range are only tested.
 - **Labels.** No label is declared twice, and every label that's written anywhere, even in a grid's cell, is declared. `:duplicate_label` and `:unknown_label` only ever name such a label. `find` returns the element that declared a label, or none if none did.
 - **Counters.** The headings and items in each scope count 1, 2, 3 and so on. An element's `number` is its parent's number and then that count, spelled in its counter's numerals. A heading's parent is the section above it. An item's is the latest heading down to its counter's depth, or the latest item of the kind that its counter names. A paragraph has its section's number. Refusing an item whose parent's counter has since restarted is only tested.
 - **Names.** No two headings, items or notes have both the same `noun` and the same `number`. That's checked on every call, and the check is proved to refuse just the elements that clash. What the problem says of them is only tested.

@@ -28,6 +28,9 @@ pub data Wording {
   to_word: Text = "to",
 }
 
+// Only these two words tell the range "1 to 3" from the pair "1 and 3".
+internal fn Wording.is_ambiguous(self) -> Bool { @and_word == @to_word }
+
 // What something is called in the middle of a sentence.
 pub data Noun { one: Text, many: Text }
 
@@ -73,6 +76,8 @@ internal fn Options.check(self) fails Problem {
 
     if not kinds.add(counter.kind) { fail :duplicate_counter(counter.kind) }
   }
+
+  if @wording.is_ambiguous() { fail :ambiguous_wording(@wording.and_word) }
 }
 
 internal fn capitalized(word: Str) -> Text {

@@ -17,6 +17,7 @@ pub type Problem =
   | unusable_address(Text)
   | duplicate_name(name: Text, first: Series, second: Series)
   | range_before_mention(from: Text, to: Text)
+  | ambiguous_wording(word: Text)
 
 Problem is Shown {
   fn text(self) -> Text {
@@ -48,6 +49,9 @@ Problem is Shown {
       :range_before_mention(from, to) => {
         "the range from \"{from}\" to \"{to}\" is the first mention of one of those notes, "
           + "so nothing says what lies between them; list the notes instead"
+      }
+      :ambiguous_wording(word) => {
+        "the wording has \"{word}\" for both \"and\" and \"to\", so a range would read as a pair"
       }
     }
   }

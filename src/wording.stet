@@ -22,6 +22,7 @@ data Target { at: Size, number: Number }
 
 // All the labels in the content have to be declared.
 internal fn Targets.resolve(self, content: Content<Prose>) -> Content<Line> fails Problem {
+  proved require not @options.wording.is_ambiguous()
   claim if succeeds { is_resolved(result, content, self) }
   claim never fails :duplicate_label(_) | :unknown_label(_)
 
@@ -29,6 +30,7 @@ internal fn Targets.resolve(self, content: Content<Prose>) -> Content<Line> fail
 }
 
 fn Targets.line(self, prose: Prose) -> Line fails Problem {
+  proved require not @options.wording.is_ambiguous()
   claim if succeeds { is_reading(result, prose.spans, self) }
   claim never fails :duplicate_label(_) | :unknown_label(_)
 
@@ -55,6 +57,7 @@ fn Targets.line(self, prose: Prose) -> Line fails Problem {
 // Each series is named once, in the order that the labels first mention it, as in "sections 1 and
 // 3, and figure 2".
 fn Targets.list(self, labels: [Text], form: Form) -> Line fails Problem {
+  proved require not @options.wording.is_ambiguous()
   claim if succeeds { links_only_to(result, labels, self) }
   claim if succeeds { names_all(result, labels, self) }
   claim if succeeds { has_full_ranges(result, labels, self) }

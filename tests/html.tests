@@ -122,8 +122,8 @@ fn tags_with(text: Str, address: Str) -> List<Text> {
       note: Noun { one: "2{text}", many: text },
       contents_title: text,
       notes_title: text,
-      and_word: text,
-      to_word: text,
+      and_word: "1{text}",
+      to_word: "2{text}",
     },
   }
 

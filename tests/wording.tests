@@ -93,7 +93,9 @@ fn worded_with(and_word: Str, to_word: Str) -> Options {
 }
 
 test "\"and\" and \"to\" need different words, even in an empty document" {
-  expect verdict(Piece.new(), worded_with("und", "und"))
+  options = worded_with("und", "und")
+  expect numbered.assemble(Piece.new(), options) fails :ambiguous_wording("und")
+  expect verdict(Piece.new(), options)
     == `the wording has "und" for both "and" and "to", so a range would read as a pair`
   expect reading_of(report(), "{refs(["s1", "s2", "s3"])}", worded_with("und", "bis"))
     == "sections 1 bis 3"

@@ -117,11 +117,10 @@ fn first_mentions(in_body: [Mention], in_note: [List<Mention>], blocks: [Block])
   while at < mentions.size {
     invariant every note, seen in is_seen { seen == is_among(note, mentions[..at]) }
     invariant order == first_of_each(mentions[..at])
-    invariant has_no_early_range(mentions[..at])
     invariant mentions == in_body + order.flat_map(note => in_note[note])
-    invariant every place, note in order {
-      is_among(note, in_body + order[..place].flat_map(before => in_note[before]))
-    }
+
+    // Reading only gets past an end of a range if that note has been seen.
+    invariant has_no_early_range(mentions[..at])
 
     decreases (is_seen.count(seen => not seen), mentions.size - at)
 

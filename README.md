@@ -86,7 +86,8 @@ These hold for every `Document` that `assemble` returns. The proofs start from a
 - **Anchors.** No two elements have the same anchor.
 
 ## What's only tested
-- That a sound document is accepted. The proofs are about the documents that are, and about the two refusals above.
+- That a sound document is accepted. The proofs are about the documents that are, and about refusing a label or a name.
+- That a range before its notes' first mention, or one word for "and" and "to", gets the problem and the message that it should.
 - Writing a piece: that a literal, `ref`, `include` and the other calls add the blocks and spans that they should.
 - `to_text` and `to_html`, so that the page has each number, id and link where it belongs, and that a note leads back to the right place. Escaping is left to Stet's `Html` type.
 - The contents list, an element's `noun`, and which anchor it gets, including that it's never an id from a `:custom` body.

@@ -50,7 +50,8 @@ pub fn ref(label: Str, form: Form = :lower) -> Span { :reference([label], form) 
 // Refers to several labels, in any order, as in "sections 1 and 2.1 to 2.3, and figure 4".
 pub fn refs(take names: List<Text>, form: Form = :lower) -> Span { :reference(names, form) }
 
-// Refers to two labels of one kind and all that's between them, as in "sections 2.1 to 3.4".
+// Refers to two labels of one kind and all that's between them, as in "sections 2.1 to 3.4". If
+// they're two different notes, both have to have been mentioned already.
 pub fn ref_range(from: Str, to: Str, form: Form = :lower) -> Span { :range(from, to, form) }
 
 // Puts a footnote's mark here.

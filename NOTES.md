@@ -1,6 +1,9 @@
 # Notes
 
 ## Open questions
+- May the message of `:outside_any_section` be reworded? A paragraph that only unnumbered headings contain is like one before the first heading, so a reference to it gets that problem. The message says that the paragraph "comes before the first heading", which misleads for one in an afterword. It's unchanged, since older documents have to get just the problem that they did.
+- Should an appendix under an unnumbered heading be refused? Every heading under an unnumbered one is unnumbered, but an appendix under any other heading stops assembly. It's refused, so that an appendix never loses its letter unless someone includes it as unnumbered.
+- Is "Panel 1.1" all right under an abstract's "Figure 1"? It looks as if it were in section 1, as it already does under a figure that never restarts. It's accepted: rule 13 is taken to be about the numbers that are built on a section's.
 
 ## Rules that must always hold
 1. Every reference shows the same number as its target.
@@ -14,6 +17,9 @@
 9. No two numbered things in a document have the same name.
 10. A range between two different notes never changes any note's number.
 11. A range never reads as a pair: the wording's "and" and "to" are different words.
+12. Sections count 1, 2, 3 and appendices A, B, C, with no gap or repeat, whatever comes between them.
+13. When a number begins with a section's number or an appendix's letter, the thing that has it really is inside that section or appendix.
+14. A piece or a document that has no unnumbered heading or appendix is unaffected by them: it needs no change, and keeps its text, HTML or problem, and its speed.
 
 ## Other rules
 - Labels are compared exactly, so "Methods" and "methods" differ. Notes share them with everything else.
@@ -21,10 +27,17 @@
 - The wording's "and" and "to" are compared exactly, so "und" and "Und" differ.
 - Assembly stops at the first problem that it finds.
 - Text after an included piece is in that piece's last section, until the next heading.
+- An unnumbered heading takes no count, and every heading under it is unnumbered too, whichever piece it comes from. It has no name, so it can't clash with one.
+- A paragraph has the number of the nearest numbered section or appendix that contains it, and takes that one's place in the order of a list or a range.
+- Appendices are lettered with one count for the whole document, and are a kind of their own in lists and ranges. The headings below one are sections.
+- An appendix under any other heading stops rendering. The problem has the words of its title, with one space between them, and without its references and marks.
+- An appendix's heading has no colon if its title is empty. In the contents list, that includes a title that's only a footnote mark.
+- Including a piece as unnumbered makes all its headings so, even appendices. Including it as appendices changes only its top headings, and not the unnumbered ones. Neither moves anything.
+- An item that's counted within sections is counted under the nearest numbered section or appendix that contains it, no deeper than its counter's depth, and that one's count goes on. Items that have none share one count.
 - A number leaves out the sections that don't exist, and never has a 0. A figure before the first heading is "Figure 1", and one that's counted within subsections is "Figure 3.1" until section 3.1 starts.
-- An item that's counted under another stops rendering if there's no such item since that one's counter last restarted.
-- A reference to a paragraph before the first heading stops rendering, since there's no number to show. So do a list of no labels, a range between different kinds, and citing something that isn't a note.
-- A list of references names each kind once, in the order that it first mentions them. Within a kind it's in the document's order, without repeats. Three or more consecutive numbers under one parent become a range, unless the list also names a subsection between them.
+- An item that's counted under another stops rendering if there's no such item since the last heading or item that ends one. An unnumbered heading or an appendix ends an item wherever an ordinary heading of its depth would, even if the count goes on.
+- A reference to an unnumbered heading, or to a paragraph that's in no numbered section or appendix, stops rendering, since there's no number to show. So do a list of no labels, a range between different kinds, and citing something that isn't a note.
+- A list of references names each kind once, in the order that it first mentions them. Within a kind it's in the document's order, without repeats. Three or more consecutive numbers under one parent become a range, unless the list also names another of that kind between them, such as a subsection.
 - The ends of a `ref_range` are put in the document's order.
 - A reference to a note, as in "note 3", counts as a mention. A list mentions its labels in the order that they're written. A range from a note to itself mentions that note, and the contents list mentions nothing.
 - A note that nothing mentions stops rendering, since it has no number, and leaving it out would lose someone's words.
@@ -34,6 +47,6 @@
 - The contents list's nesting isn't capped, though thousands of levels make the HTML slow.
 - In plain text, a title or a grid's cell is put on one line, with one space for each run of spaces, tabs and line breaks. No other character is changed anywhere, not even a control character.
 - A picture or a custom body goes above its caption, and any other body goes below.
-- An anchor is made from the label, or else a heading's title, or else the number: its letters and digits in lower case, with hyphens between. A letter keeps its accents and vowel signs, and invisible characters are ignored. A clash adds "-2", "-3" and so on, and labels have first choice, after the ids inside custom bodies.
+- An anchor is made from the label, or else a heading's title, or else the number, as in "section-2" or "appendix-a", or just "section" for an unnumbered heading: its letters and digits in lower case, with hyphens between. A letter keeps its accents and vowel signs, and invisible characters are ignored. A clash adds "-2", "-3" and so on, and labels have first choice, after the ids inside custom bodies.
 - In HTML, a note links back to the first block that links to it, reading the body and then the notes. One that's only in the middle of "notes 1 to 3" has no link back. A heading deeper than `<h6>` is an `<h6>` with an `aria-level`.
 - Two custom bodies that share an id, and a picture address that's empty or `mailto:`, aren't refused. They're up to the caller.

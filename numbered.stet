@@ -22,6 +22,7 @@ pub type Block = piece.Block
 pub type Content<Words: Owned> = content.Content<Words>
 pub type Body<Words: Owned> = content.Body<Words>
 pub type Depth = content.Depth
+pub type Sort = content.Sort
 pub type Prose = prose.Prose
 pub type Span = prose.Span
 pub type Form = prose.Form

@@ -7,8 +7,11 @@ import markup
 // 1 for a heading at the top of its piece, 2 for one below that, and so on.
 pub type Depth = Int where it >= 1
 
+// An `unnumbered` heading shows only its title, and so does every heading under it.
+pub type Sort = ordinary | unnumbered
+
 pub type Content<Words: Owned> =
-  | heading(depth: Depth, title: Words)
+  | heading(depth: Depth, title: Words, sort: Sort)
   | paragraph(Words)
   | item(kind: Text, caption: Words, body: Body<Words>)
   | note(Words)
@@ -29,7 +32,7 @@ internal fn Content.convert<Words: Owned, Other: Owned, E>(
   change: fn(Words) -> Other fails E,
 ) -> Content<Other> fails E {
   match self {
-    :heading(depth, title) => :heading(depth, change(title))
+    :heading(depth, title, sort) => :heading(depth, change(title), sort)
     :paragraph(text) => :paragraph(change(text))
     :item(kind, caption, body) => :item(kind, change(caption), body.convert(change))
     :note(text) => :note(change(text))
@@ -68,7 +71,7 @@ internal fn Content.custom_ids(self) -> List<Text> {
 // Each stretch of words, in the order that they're read.
 internal fn Content.words<Words: Owned + Copy>(self) -> List<Words> {
   match self {
-    :heading(_, text) | :paragraph(text) | :note(text) => [text]
+    :heading(_, text, _) | :paragraph(text) | :note(text) => [text]
     :item(_, caption, body) => match body {
       :text(text) => [caption, text]
       :grid(rows) => [caption] + rows.flat_map(row => row)

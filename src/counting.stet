@@ -14,8 +14,9 @@ pub data Scope { series: Series, parent: Size? }
 // `text` is the whole number as a reader sees it, such as "2.1", and `count` is its last part.
 pub data Number { scope: Scope, count: Int, text: Text }
 
-// Returns each block's number. A paragraph isn't counted, and has the number of the section that
-// it's in, if any. `notes` has the notes' positions, in the order that they're numbered.
+// Returns each block's number. A paragraph isn't counted, and has the number of the nearest
+// numbered section that it's in, if any. `notes` has the notes' positions, in the order that
+// they're numbered.
 pub fn number_blocks(blocks: [Block], notes: [Size], options: Options) -> List<Number?>
     fails Problem {
   proved require skips_no_depth(blocks)
@@ -34,29 +35,28 @@ pub fn number_blocks(blocks: [Block], notes: [Size], options: Options) -> List<N
 
   claim succeeds or fails :unknown_kind(_) | :no_parent_item(..)
 
-  scopes = find_scopes(blocks, options)
+  (scopes, sections) = find_scopes(blocks, options)
   counts = count_off(scopes)
   prove every at, block in blocks {
-    if is_counted(block) { counts[at] == count_at(blocks, at, options) }
+    if is_counted(blocks, at) { counts[at] == count_at(blocks, at, options) }
   } by {
-    if is_counted(block) { counts_alike(blocks, at, options, scopes, at) }
+    if is_counted(blocks, at) { counts_alike(blocks, at, options, scopes, at) }
   }
 
-  var numbers = List<Number?>(), section: Number? = none
+  var numbers = List<Number?>()
   for at, block in blocks {
     invariant numbers.size == at
     invariant every before, number in numbers { is_number_of(number, blocks, before, options) }
-    invariant section
-      == if section_of(blocks[..at]) is some(heading) { numbers[heading] } else { none }
 
     number = if scopes[at] is some(scope) {
       written(scope, counts[at], numbers, options)
+    } else if sections[at] is some(heading) {
+      numbers[heading]
     } else {
-      section
+      none
     }
 
     prove is_number_of(number, blocks, at, options)
-    if block.content is :heading(_, _) { section = number }
     numbers.push(number)
   }
 
@@ -108,47 +108,71 @@ fn count_off(scopes: [Scope?]) -> List<Int> {
   counts
 }
 
-fn find_scopes(blocks: [Block], options: Options) -> List<Scope?> fails Problem {
+// Returns the scope of each block that's counted, and the section of each paragraph that has one.
+fn find_scopes(blocks: [Block], options: Options) -> (List<Scope?>, List<Size?>) fails Problem {
   proved require skips_no_depth(blocks)
   claim succeeds or fails :unknown_kind(_) | :no_parent_item(..)
   claim if succeeds {
-    result.size == blocks.size
-      and every at, block in blocks { is_scope_of(result[at], block, blocks[..at], options) }
+    result.0.size == blocks.size
+      and every at, scope in result.0 { is_scope_of(scope, blocks, at, options) }
   }
 
-  var scopes = List<Scope?>(), open = List<Size>(), open_items = Map<Text, Size>()
+  claim if succeeds {
+    result.1.size == blocks.size
+      and every at, section in result.1 { section == section_of(blocks, at) }
+  }
+
+  var scopes = List<Scope?>(), sections: List<Size?> = List.filled(blocks.size, none)
+  var open = List<Size>(), open_items = Map<Text, Size>()
   for at, block in blocks {
-    invariant open.size == last_depth(blocks[..at])
+    invariant open.size <= last_depth(blocks[..at])
     invariant every depth: Int {
-      section_at(open, depth) == latest_heading(blocks[..at], depth)
+      is_in_unnumbered(blocks[..at], depth) == (open.size < min(depth, last_depth(blocks[..at])))
+    }
+
+    invariant every depth: Int {
+      section_at(open, depth) == nearest_section(blocks[..at], depth)
     }
 
     invariant every kind, latest in open_items { latest_item(blocks[..at], kind) == latest }
-    invariant scopes.size == at and every before, scope in scopes {
-      is_scope_of(scope, blocks[before], blocks[..before], options)
+    invariant scopes.size == at
+      and every before, scope in scopes { is_scope_of(scope, blocks, before, options) }
+
+    invariant sections.size == blocks.size and every other, section in sections {
+      section == if other < at { section_of(blocks, other) } else { none }
     }
 
     match block.content {
-      :heading(depth, _) => {
-        scopes.push(Scope { series: :section, parent: section_at(open, depth - 1) })
+      :heading(depth, _, sort) => {
         open.truncate(depth - 1)
-        open.push(at)
+
+        // If one of the headings above it isn't in `open`, that one is unnumbered.
+        if sort is :unnumbered or open.size < depth - 1 {
+          scopes.push(none)
+        } else {
+          scopes.push(Scope { series: :section, parent: section_at(open, depth - 1) })
+          open.push(at)
+        }
       }
       :item(kind, ..) => {
         counter = options.counter(kind) else fail :unknown_kind(kind)
         scopes.push(Scope { series: :item(kind), parent: parent_for(counter, open, open_items) })
         open_items[kind] = at
       }
-      :paragraph(_) | :note(_) => scopes.push(none)
+      :paragraph(_) => {
+        scopes.push(none)
+        sections[at] = section_at(open, open.size)
+      }
+      :note(_) => scopes.push(none)
     }
 
     end_items(edit open_items, block, options.counters)
   }
 
-  scopes
+  (scopes, sections)
 }
 
-// `open_items` has the latest item of each kind whose counter hasn't restarted since.
+// `open_items` has the latest item of each kind, unless it has ended.
 fn parent_for(counter: Counter, open: [Size], open_items: Map<Text, Size>) -> Size? fails Problem {
   match counter.within {
     :document => none
@@ -157,26 +181,26 @@ fn parent_for(counter: Counter, open: [Size], open_items: Map<Text, Size>) -> Si
   }
 }
 
-// Forgets the items whose counters restart at this block. Parents are listed first, so one pass
-// reaches their children's children too.
+// Forgets the items that this block ends, which a heading does whether or not it's numbered.
+// Parents are listed first, so one pass reaches their children's children too.
 fn end_items(edit open_items: Map<Text, Size>, block: Block, counters: [Counter]) {
   claim every kind, latest in open_items { (old open_items).get(kind) == latest }
 
   for counter in counters {
-    restarts = match counter.within {
+    ends = match counter.within {
       :document => false
-      :section(deepest) => block.content is :heading(depth, _) and depth <= deepest
+      :section(deepest) => block.content is :heading(depth, ..) and depth <= deepest
       :item(parent) => {
         not open_items.has(parent) or (block.content is :item(kind, ..) and kind == parent)
       }
     }
 
-    if restarts { _ = open_items.swap_remove(counter.kind) }
+    if ends { _ = open_items.swap_remove(counter.kind) }
   }
 }
 
-// `open` has the headings of the sections that haven't ended, outermost first. This returns the
-// innermost one that's no deeper than `depth`.
+// `open` has the headings of the numbered sections that haven't ended, outermost first. This
+// returns the innermost one that's no deeper than `depth`.
 fn section_at(open: [Size], depth: Int) -> Size? {
   if depth <= 0 or open.is_empty() { none } else { open[min(depth, open.size) - 1] }
 }
@@ -188,8 +212,8 @@ pub spec fn number_of(blocks: [Block], at: Int, options: Options) -> [u8] {
   decreases at
 
   if not 0 <= at < blocks.size { return [] }
-  series = series_of(blocks[at]) else {
-    return if section_of(blocks[..at]) is some(heading) {
+  series = series_of(blocks, at) else {
+    return if section_of(blocks, at) is some(heading) {
       number_of(blocks, heading, options)
     } else {
       []
@@ -213,14 +237,16 @@ spec fn count_at(blocks: [Block], at: Int, options: Options) -> Int {
 spec fn are_in_one_scope(blocks: [Block], a: Int, b: Int, options: Options) -> Bool {
   0 <= a < blocks.size
     and 0 <= b < blocks.size
-    and series_of(blocks[a]) == series_of(blocks[b])
+    and series_of(blocks, a) == series_of(blocks, b)
     and parent_of(blocks[a], blocks[..a], options) == parent_of(blocks[b], blocks[..b], options)
 }
 
-// The series that a heading or an item is counted in.
-spec fn series_of(block: Block) -> Series? {
-  match block.content {
-    :heading(..) => :section
+// The series that a numbered heading or an item is counted in.
+spec fn series_of(blocks: [Block], at: Int) -> Series? {
+  match try blocks.get(at)?.content {
+    :heading(depth, ..) if is_in_unnumbered(blocks[..at], depth - 1) => none
+    :heading(_, _, :unnumbered) => none
+    :heading(_, _, :ordinary) => :section
     :item(kind, ..) => :item(kind)
     :paragraph(_) | :note(_) => none
   }
@@ -228,34 +254,48 @@ spec fn series_of(block: Block) -> Series? {
 
 // The position of the block that this one is counted under, if it follows `before`.
 spec fn parent_of(block: Block, before: [Block], options: Options) -> Int? {
-  claim if result is some(at) { 0 <= at < before.size and is_counted(before[at]) }
+  claim if result is some(at) { 0 <= at < before.size }
 
   match block.content {
-    :heading(depth, _) => latest_heading(before, depth - 1)
+    :heading(depth, ..) => nearest_section(before, depth - 1)
     :item(kind, ..) => match try options.counter(kind)?.within {
       :document => none
-      :section(depth) => latest_heading(before, depth)
+      :section(depth) => nearest_section(before, depth)
       :item(parent) => latest_item(before, parent)
     }
     :paragraph(_) | :note(_) => none
   }
 }
 
-// The position of the last heading that's no deeper than `depth`.
-spec fn latest_heading(blocks: [Block], depth: Int) -> Int? {
-  claim if result is some(at) { 0 <= at < blocks.size and blocks[at].content is :heading(..) }
-
-  last = blocks.last() else return none
-  if last.content is :heading(found, _) and found <= depth { return blocks.size - 1 }
-  latest_heading(blocks[..blocks.size - 1], depth)
+// Whether the end of the blocks is under an unnumbered heading that's no deeper than `depth`.
+pub spec fn is_in_unnumbered(blocks: [Block], depth: Int) -> Bool {
+  last = blocks.last() else return false
+  before = blocks[..blocks.size - 1]
+  if last.content is :heading(found, _, sort) and found <= depth {
+    sort is :unnumbered or is_in_unnumbered(before, found - 1)
+  } else {
+    is_in_unnumbered(before, depth)
+  }
 }
 
-// The position of the last heading of any depth.
-spec fn section_of(blocks: [Block]) -> Int? {
+// The position of the nearest numbered heading that the end of the blocks is under, and that's no
+// deeper than `depth`.
+spec fn nearest_section(blocks: [Block], depth: Int) -> Int? {
   claim if result is some(at) { 0 <= at < blocks.size and blocks[at].content is :heading(..) }
 
   last = blocks.last() else return none
-  if last.content is :heading(..) { blocks.size - 1 } else { section_of(blocks[..blocks.size - 1]) }
+  before = blocks[..blocks.size - 1]
+  if last.content is :heading(found, ..) and found <= depth {
+    if is_in_unnumbered(blocks, found) { nearest_section(before, found - 1) } else { before.size }
+  } else {
+    nearest_section(before, depth)
+  }
+}
+
+// If the block at `at` is a paragraph, this is the heading whose number it has, of any depth.
+spec fn section_of(blocks: [Block], at: Int) -> Int? {
+  if blocks.get(at)?.content is not some(:paragraph(_)) { return none }
+  nearest_section(blocks[..at], last_depth(blocks[..at]))
 }
 
 spec fn latest_item(blocks: [Block], kind: Text) -> Int? {
@@ -270,14 +310,15 @@ spec fn numerals_of(series: Series, options: Options) -> Numerals {
   if series is :item(kind) { options.counter(kind)?.numerals else :digits } else { :digits }
 }
 
-spec fn is_counted(block: Block) -> Bool { block.content is :heading(..) | :item(..) }
+spec fn is_counted(blocks: [Block], at: Int) -> Bool { series_of(blocks, at) is not none }
 
-// Whether a block that follows `before` is counted in this scope. An item that's counted under
-// another always has one.
-spec fn is_scope_of(found: Scope?, block: Block, before: [Block], options: Options) -> Bool {
-  scope = found else return not is_counted(block)
-  series_of(block) == scope.series
-    and scope.parent == parent_of(block, before, options)
+// Whether the block at `at` is counted in this scope. An item that's counted under another always
+// has one.
+spec fn is_scope_of(found: Scope?, blocks: [Block], at: Int, options: Options) -> Bool {
+  block = blocks.get(at) else return false
+  scope = found else return not is_counted(blocks, at)
+  series_of(blocks, at) == scope.series
+    and scope.parent == parent_of(block, blocks[..at], options)
     and if block.content is :item(kind, ..) {
       options.counter(kind) is some(counter)
         and (counter.within is not :item(_) or scope.parent is not none)
@@ -290,10 +331,10 @@ pub spec fn is_number_of(number: Number?, blocks: [Block], at: Int, options: Opt
   if block.content is :note(_) { return true }
 
   // A paragraph has all of its heading's number, so that a list takes the two for one.
-  owner =
-    (if is_counted(block) { some(at) } else { section_of(blocks[..at]) }) else return number is none
+  owner = (if is_counted(blocks, at) { some(at) } else { section_of(blocks, at) })
+    else return number is none
   text_of(number) == number_of(blocks, at, options)
-    and is_scope_of(number?.scope, blocks[owner], blocks[..owner], options)
+    and is_scope_of(number?.scope, blocks, owner, options)
     and number?.count == count_at(blocks, owner, options)
 }
 
@@ -309,10 +350,8 @@ pub spec fn text_of(number: Number?) -> [u8] {
 }
 
 proof fn counts_alike(blocks: [Block], at: Int, options: Options, scopes: [Scope?], size: Int) {
-  require 0 <= size <= at < blocks.size, scopes.size == blocks.size, is_counted(blocks[at])
-  require every other, block in blocks {
-    is_scope_of(scopes[other], block, blocks[..other], options)
-  }
+  require 0 <= size <= at < blocks.size, scopes.size == blocks.size, is_counted(blocks, at)
+  require every other, scope in scopes { is_scope_of(scope, blocks, other, options) }
 
   claim range_list(0, size).count(before => are_in_one_scope(blocks, before, at, options))
     == scopes[..size].count_of(scopes[at])

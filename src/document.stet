@@ -1,7 +1,7 @@
 // A document whose numbers have all been worked out.
 
 import ./anchors { Wish, slug }
-import ./content { Content, Depth }
+import ./content { Content, Depth, Sort }
 import ./counting { Number, Series }
 import ./labels
 import ./notes as footnotes
@@ -12,7 +12,8 @@ import ./reading { is_resolved }
 import ./wording { Line, Run, Targets }
 
 // `noun` and `number` are what a reader sees, such as "Figure" and "2.1". A paragraph has its
-// section's, or empty ones if it comes before the first heading.
+// section's. They're empty for an unnumbered heading, and for a paragraph that's in no numbered
+// section. A heading's sort is the one that it ends up with, whatever its author wrote.
 pub data Element { noun: Text, number: Text, anchor: Text, content: Content<Line> }
 
 pub type Document {
@@ -34,16 +35,16 @@ pub type Document {
 pub fn Document.find(self, label: Str) -> read Element? { @elements[try @positions.get(label)] }
 
 // A line of the contents list, for the heading at the position `at`.
-pub data Entry { at: Size, depth: Depth, number: Text, title: Text }
+pub data Entry { at: Size, depth: Depth, number: Text, title: Text, sort: Sort }
 
 // The titles have no links or footnote marks, since each entry is a link itself, and a mark here
 // would come before its note's first mention.
 pub fn Document.contents(self) -> List<Entry> {
   var entries = List<Entry>()
   for at, element in @elements {
-    if element.content is :heading(depth, line) and depth <= @options.contents_depth {
+    if element.content is :heading(depth, line, sort) and depth <= @options.contents_depth {
       title = @text_of(line.filter(run => run is not :mark(_)))
-      entries.push(Entry { at, depth, number: element.number, title })
+      entries.push(Entry { at, depth, number: element.number, title, sort })
     }
   }
 
@@ -83,7 +84,7 @@ pub fn assemble(piece: Piece, options: Options) -> Document fails Problem {
   positions = labels.locate(piece.blocks)
   notes = footnotes.in_order(piece.blocks, positions)
   numbers = counting.number_blocks(piece.blocks, notes, options)
-  targets = Targets { positions, numbers, options }
+  targets = Targets { positions, blocks: piece.blocks, numbers, options }
   names = anchors.unique(
     List.filled_by(piece.blocks.size, at => wish(piece.blocks[at], numbers[at], options)),
     Set.of(piece.blocks.flat_map(block => block.content.custom_ids())),
@@ -97,10 +98,12 @@ pub fn assemble(piece: Piece, options: Options) -> Document fails Problem {
 
     invariant every before, element in elements {
       is_resolved(element.content, piece.blocks[before].content, targets)
+        and has_sort_of(element, piece.blocks, before)
     }
 
     noun = numbers[at].map(number => capitalized(targets.noun(number.scope.series).one))
-    content = targets.resolve(block.content)
+    var content = targets.resolve(block.content)
+    if numbers[at] is none and edit content is :heading(_, _, sort) { sort = :unnumbered }
     elements.push(Element {
       noun: noun else "",
       number: numbers[at]?.text else "",
@@ -122,15 +125,15 @@ fn check_names(elements: [Element]) fails Problem {
   for at, element in elements {
     invariant every name, _ in owners {
       any other in elements[..at] {
-        other.content is not :paragraph(_) and other.noun == name.0 and other.number == name.1
+        has_name(other) and other.noun == name.0 and other.number == name.1
       }
     }
 
     series: Series = match element.content {
-      :heading(..) => :section
+      :heading(_, _, :ordinary) => :section
       :item(kind, ..) => :item(kind)
       :note(_) => :note
-      :paragraph(_) => continue
+      :heading(_, _, :unnumbered) | :paragraph(_) => continue
     }
 
     if owners.put((element.noun, element.number), series) is some(first) {
@@ -148,7 +151,7 @@ fn wish(block: Block, number: Number?, options: Options) -> Wish {
 
   shown = number?.text else ""
   name = match block.content {
-    :heading(_, title) => slug(title.own_text()) else slug("section {shown}")
+    :heading(_, title, _) => slug(title.own_text()) else slug("section {shown}")
     :item(kind, ..) => slug("{kind} {shown}")
     :note(_) => slug("note {shown}")
     :paragraph(_) => slug("p {shown}")
@@ -160,13 +163,24 @@ fn wish(block: Block, number: Number?, options: Options) -> Wish {
   }
 }
 
-// No two elements show both the same noun and the same number, unless one is a paragraph.
+// No two elements show both the same noun and the same number, unless one has no name.
 spec fn have_distinct_names(elements: [Element]) -> Bool {
   every at, element in elements {
-    element.content is :paragraph(_) or every other in elements[..at] {
-      other.content is :paragraph(_) or other.noun != element.noun or other.number != element.number
+    not has_name(element) or every other in elements[..at] {
+      not has_name(other) or other.noun != element.noun or other.number != element.number
     }
   }
+}
+
+spec fn has_name(element: Element) -> Bool {
+  element.content is not (:paragraph(_) | :heading(_, _, :unnumbered))
+}
+
+// A heading is unnumbered if it's written so or is under one that is. Any other keeps its sort.
+spec fn has_sort_of(element: Element, blocks: [Block], at: Int) -> Bool {
+  some(:heading(depth, _, written)) = blocks.get(at)?.content else return true
+  is_under = counting.is_in_unnumbered(blocks[..at], depth - 1)
+  element.content is :heading(_, _, sort) and sort == if is_under { :unnumbered } else { written }
 }
 
 // Each label leads to the element that was made from its block, and nothing else leads anywhere.
@@ -186,6 +200,7 @@ pub spec fn Document.has_numbers_of(self, blocks: [Block], options: Options) -> 
     if block.content is not :note(_) {
       @elements[at].number.bytes == counting.number_of(blocks, at, options)
         and counting.is_number_of(@numbers[at], blocks, at, options)
+        and has_sort_of(@elements[at], blocks, at)
     }
   }
 }
@@ -210,6 +225,7 @@ pub spec fn Document.has_words_of(self, blocks: [Block]) -> Bool {
     and every at, block in blocks {
       is_resolved(@elements[at].content, block.content, Targets {
         positions: @positions,
+        blocks,
         numbers: @numbers,
         options: @options,
       })

@@ -42,8 +42,8 @@ pub data Counter {
   numerals: Numerals = :digits,
 }
 
-// Where a counter starts again: never, at each heading that's no deeper than this, or at each item
-// of this kind. An item's number begins with its parent's.
+// Where a counter starts again: never, in each numbered section that's no deeper than this, or at
+// each item of this kind. An item's number begins with its parent's.
 pub type Parent = document | section(Depth) | item(Text)
 
 // Makes a counter whose kind is also what one of its items is called.

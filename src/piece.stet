@@ -1,6 +1,6 @@
 // A piece of a document, which is written without knowing where it will be put.
 
-import ./content { Body, Content, Depth }
+import ./content { Body, Content, Depth, Sort }
 import ./prose { Prose, Span, into_spans, labels_in_span }
 
 pub data Block { label: Text?, content: Content<Prose> }
@@ -40,9 +40,15 @@ pub fn Piece.new() -> Piece { Piece {} }
 
 // Starts a section, under the nearest earlier heading that has a smaller level. Only the order of
 // the levels matters, so a piece can start at any level and leave gaps.
-pub fn Piece.heading(edit self, level: Int, take title: Prose, label: Str? = none) {
+pub fn Piece.heading(
+  edit self,
+  level: Int,
+  take title: Prose,
+  label: Str? = none,
+  sort: Sort = :ordinary,
+) {
   depth = open_level(edit @open_levels, level)
-  @blocks.push(Block { label, content: :heading(depth, title) })
+  @blocks.push(Block { label, content: :heading(depth, title, sort) })
 }
 
 // A reference to a paragraph's label shows the number of the section that it ends up in.
@@ -70,7 +76,7 @@ pub fn Piece.note(edit self, label: Str, take text: Prose) {
 // piece's top headings go where headings of that level would.
 pub fn Piece.include(edit self, piece: Piece, level: Int? = none) {
   var shift = @open_levels.size
-  if level is some(top) and piece.blocks.any(block => block.content is :heading(_, _)) {
+  if level is some(top) and piece.blocks.any(block => block.content is :heading(..)) {
     shift = open_level(edit @open_levels, top) - 1
   }
 
@@ -101,8 +107,8 @@ fn open_level(edit open_levels: List<Int>, level: Int) -> Depth {
 }
 
 fn shifted(block: Block, shift: Size) -> Block {
-  :heading(depth, title) = block.content else return block
-  Block { label: block.label, content: :heading(depth + shift, title) }
+  :heading(depth, title, sort) = block.content else return block
+  Block { label: block.label, content: :heading(depth + shift, title, sort) }
 }
 
 spec fn are_notes_labelled(blocks: [Block]) -> Bool {
@@ -117,7 +123,7 @@ pub spec fn labels_in(block: Block) -> [Text] {
 // A caption comes before its item's body, and a grid is read row by row.
 pub spec fn spans_in(block: Block) -> [Span] {
   match block.content {
-    :heading(_, text) | :paragraph(text) | :note(text) => text.spans
+    :heading(_, text, _) | :paragraph(text) | :note(text) => text.spans
     :item(_, caption, body) => caption.spans + spans_in_body(body)
   }
 }
@@ -143,15 +149,15 @@ proof fn cells_are_read_by_row(rows: [List<Prose>]) {
 // The depth of the last heading, or 0 if there's none.
 pub spec fn last_depth(blocks: [Block]) -> Int {
   claim result >= 0
-  claim if blocks.any(block => block.content is :heading(_, _)) { result >= 1 }
+  claim if blocks.any(block => block.content is :heading(..)) { result >= 1 }
 
   last = blocks.last() else return 0
-  if last.content is :heading(depth, _) { depth } else { last_depth(blocks[..blocks.size - 1]) }
+  if last.content is :heading(depth, ..) { depth } else { last_depth(blocks[..blocks.size - 1]) }
 }
 
 // No heading is more than one deeper than the one before it, and the first is at the top.
 pub spec fn skips_no_depth(blocks: [Block]) -> Bool {
   every at, block in blocks {
-    if block.content is :heading(depth, _) { depth <= last_depth(blocks[..at]) + 1 }
+    if block.content is :heading(depth, ..) { depth <= last_depth(blocks[..at]) + 1 }
   }
 }

@@ -9,7 +9,7 @@ fn with_levels(levels: [Int]) -> Piece {
 }
 
 fn Piece.depths(self) -> List<Int> {
-  @blocks.filter_map(block => if block.content is :heading(depth, _) {
+  @blocks.filter_map(block => if block.content is :heading(depth, ..) {
     some(Int(depth))
   } else {
     none

@@ -1,7 +1,7 @@
 // Renders a document as plain text.
 
 import unicode
-import ./content { Body }
+import ./content { Body, Sort }
 import ./document { Document, Element, Entry }
 import ./wording { Line }
 
@@ -27,14 +27,21 @@ pub fn render(document: Document) -> Text {
 }
 
 fn entry_text(entry: Entry) -> Text {
-  "  ".repeat(entry.depth - 1) + on_one_line("{entry.number} {entry.title}")
+  "  ".repeat(entry.depth - 1) + on_one_line(heading_text(entry.sort, entry.number, entry.title))
+}
+
+fn heading_text(sort: Sort, number: Str, title: Str) -> Text {
+  match sort {
+    :ordinary => "{number} {title}"
+    :unnumbered => title
+  }
 }
 
 fn element_text(document: Document, element: Element) -> Text {
   match element.content {
-    :heading(depth, title) => {
+    :heading(depth, title, sort) => {
       rule = if depth == 1 { "=" } else { "-" }
-      underlined("{element.number} {document.text_of(title)}", rule)
+      underlined(heading_text(sort, element.number, document.text_of(title)), rule)
     }
     :paragraph(text) => document.text_of(text)
     :item(_, caption, body) => {

@@ -18,6 +18,7 @@ pub type Problem =
   | duplicate_name(name: Text, first: Series, second: Series)
   | range_before_mention(from: Text, to: Text)
   | ambiguous_wording(word: Text)
+  | unnumbered_heading(label: Text)
 
 Problem is Shown {
   fn text(self) -> Text {
@@ -52,6 +53,9 @@ Problem is Shown {
       }
       :ambiguous_wording(word) => {
         "the wording has \"{word}\" for both \"and\" and \"to\", so a range would read as a pair"
+      }
+      :unnumbered_heading(label) => {
+        "the heading \"{label}\" is unnumbered, so it has no number to refer to"
       }
     }
   }

@@ -11,6 +11,7 @@ test "a message names the label, the kind or the address that's at fault" {
     Problem.duplicate_counter("culprit"),
     Problem.parent_not_listed_first("culprit", "other"),
     Problem.unusable_address("culprit"),
+    Problem.unnumbered_heading("culprit"),
   )
 
   expect "{problem}".contains(`"culprit"`)

@@ -6,15 +6,17 @@ import ./counting { Number, Scope }
 import ./prose { Prose, Span }
 import ./wording { Line, Run, Targets }
 
-// The content is as it was written, but for its references.
+// The content is as it was written, but for its references. A heading's sort goes with its number.
 internal spec fn is_resolved(
   shown: Content<Line>,
   written: Content<Prose>,
   targets: Targets,
 ) -> Bool {
   match written {
-    :heading(depth, title) => {
-      shown is :heading(found, line) and found == depth and is_reading(line, title.spans, targets)
+    :heading(depth, title, _) => {
+      shown is :heading(found, line, _)
+        and found == depth
+        and is_reading(line, title.spans, targets)
     }
     :paragraph(text) => shown is :paragraph(line) and is_reading(line, text.spans, targets)
     :note(text) => shown is :note(line) and is_reading(line, text.spans, targets)

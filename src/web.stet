@@ -1,7 +1,7 @@
 // Renders a document as HTML.
 
 import markup
-import ./content { Body }
+import ./content { Body, Sort }
 import ./document { Document, Element, Entry }
 import ./problem { Problem }
 import ./wording { Line }
@@ -18,8 +18,8 @@ pub fn render(document: Document, top_rank: Rank) -> Html fails Problem {
 fn block_html(document: Document, element: Element, top_rank: Rank) -> Html? fails Problem {
   id = element.anchor
   html: Html = match element.content {
-    :heading(depth, title) => {
-      text: Html = "<span class='number'>{element.number}</span> {line_html(document, title)}"
+    :heading(depth, title, sort) => {
+      text = title_html(sort, element.number, line_html(document, title))
       heading_html(top_rank + depth - 1, id, text)
     }
     :paragraph(text) => "<p id='{id}'>{line_html(document, text)}</p>\n"
@@ -33,6 +33,13 @@ fn block_html(document: Document, element: Element, top_rank: Rank) -> Html? fai
   }
 
   html
+}
+
+fn title_html(sort: Sort, number: Str, title: Html) -> Html {
+  match sort {
+    :ordinary => "<span class='number'>{number}</span> {title}"
+    :unnumbered => title
+  }
 }
 
 // HTML has only six ranks, but a screen reader can be told of more.
@@ -122,8 +129,8 @@ fn nested_list(document: Document, entries: [Entry]) -> Html {
   var waiting = Map<Int, List<Html>>()
   for entry in reverse entries {
     children = list_html(waiting.swap_remove(entry.depth + 1) else [])
-    number: Html = "<span class='number'>{entry.number}</span>"
-    link: Html = "<a href='#{document.elements[entry.at].anchor}'>{number} {entry.title}</a>"
+    text = title_html(entry.sort, entry.number, "{entry.title}")
+    link: Html = "<a href='#{document.elements[entry.at].anchor}'>{text}</a>"
     waiting.get_or_insert(entry.depth, []).push("<li>{link}{children}</li>\n")
   }
 

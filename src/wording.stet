@@ -3,6 +3,7 @@
 import ./content { Content }
 import ./counting { Number, Series }
 import ./options { Noun, Options, capitalized }
+import ./piece { Block }
 import ./problem { Problem }
 import ./prose { Form, Prose }
 import ./reading {
@@ -15,8 +16,13 @@ import ./reading {
 pub type Run = words(Text) | link(Size) | mark(Size)
 pub type Line = List<Run>
 
-// Each label's position, and the number of the block at each position.
-internal data Targets { positions: read Map<Text, Size>, numbers: [Number?], options: read Options }
+// Each label's position, and the block and the number at each position.
+internal data Targets {
+  positions: read Map<Text, Size>,
+  blocks: [Block],
+  numbers: [Number?],
+  options: read Options,
+}
 
 data Target { at: Size, number: Number }
 
@@ -173,7 +179,9 @@ fn Targets.mark(self, label: Str) -> Run fails Problem {
 
 fn Targets.find(self, label: Str) -> Target fails Problem {
   at = @positions[label]
-  Target { at, number: @numbers[at] else fail :outside_any_section(label) }
+  if @numbers[at] is some(number) { return Target { at, number } }
+  if @blocks[at].content is :heading(..) { fail :unnumbered_heading(label) }
+  fail :outside_any_section(label)
 }
 
 // Three or more numbers in a row become a range. `labels` is the list that asked for the targets.

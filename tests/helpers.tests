@@ -13,6 +13,18 @@ pub fn text_of(piece: Piece) -> Text {
   numbered.to_text(numbered.assemble(piece, Options { contents_depth: 0 }))
 }
 
+// Returns the lines of the contents list, as the plain text has them.
+pub fn contents_of(piece: Piece, options: Options = Options {}) -> List<Text> {
+  lines = numbered.to_text(numbered.assemble(piece, options)).lines().map(line => copy line)
+  copy lines[3..][..lines[3..].find("") else panic("the body follows the list")]
+}
+
+// Returns each item's name, such as "Figure 1.1".
+pub fn item_names(piece: Piece, options: Options = Options {}) -> List<Text> {
+  elements = numbered.assemble(piece, options).elements
+  elements.filter(element => element.content is :item(..)).map(item => "{item.noun} {item.number}")
+}
+
 // Returns the message that the piece is refused with, or "accepted".
 pub fn verdict(piece: Piece, options: Options = Options {}) -> Text {
   _ = numbered.assemble(piece, options) catch problem { return "{problem}" }

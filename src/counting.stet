@@ -12,7 +12,8 @@ pub type Series = section | note | item(kind: Text)
 pub data Scope { series: Series, parent: Size? }
 
 // `text` is the whole number as a reader sees it, such as "2.1", and `count` is its last part.
-pub data Number { scope: Scope, count: Int, text: Text }
+// `owner` is the position of the block that was counted, which for a paragraph is a heading.
+pub data Number { scope: Scope, count: Int, text: Text, owner: Size }
 
 // Returns each block's number. A paragraph isn't counted, and has the number of the nearest
 // numbered section that it's in, if any. `notes` has the notes' positions, in the order that
@@ -49,7 +50,7 @@ pub fn number_blocks(blocks: [Block], notes: [Size], options: Options) -> List<N
     invariant every before, number in numbers { is_number_of(number, blocks, before, options) }
 
     number = if scopes[at] is some(scope) {
-      written(scope, counts[at], numbers, options)
+      written(at, scope, counts[at], numbers, options)
     } else if sections[at] is some(heading) {
       numbers[heading]
     } else {
@@ -69,14 +70,14 @@ pub fn number_blocks(blocks: [Block], notes: [Size], options: Options) -> List<N
       if notes[place] == at { count_of_repeated(notes, place, before) }
     }
 
-    numbers[at] = written(Scope { series: :note, parent: none }, before + 1, numbers, options)
+    numbers[at] = written(at, Scope { series: :note, parent: none }, before + 1, numbers, options)
   }
 
   numbers
 }
 
-fn written(scope: Scope, count: Int, earlier: [Number?], options: Options) -> Number {
-  claim result.scope == scope and result.count == count
+fn written(owner: Size, scope: Scope, count: Int, earlier: [Number?], options: Options) -> Number {
+  claim result.owner == owner and result.scope == scope and result.count == count
   claim result.text.bytes == numerals.spelled_under(
     if scope.parent is some(parent) { text_of(earlier.get(parent) else none) } else { [] },
     count,
@@ -89,7 +90,7 @@ fn written(scope: Scope, count: Int, earlier: [Number?], options: Options) -> Nu
   }
 
   prefix = scope.parent.map(parent => earlier[parent]?.text else panic("a parent has a number"))
-  Number { scope, count, text: numerals.write(prefix else "", count, style) }
+  Number { scope, count, text: numerals.write(prefix else "", count, style), owner }
 }
 
 fn count_off(scopes: [Scope?]) -> List<Int> {
@@ -336,6 +337,7 @@ pub spec fn is_number_of(number: Number?, blocks: [Block], at: Int, options: Opt
   text_of(number) == number_of(blocks, at, options)
     and is_scope_of(number?.scope, blocks, owner, options)
     and number?.count == count_at(blocks, owner, options)
+    and number?.owner == owner
 }
 
 pub spec fn is_note_number(found: Number?, count: Int) -> Bool {

@@ -262,7 +262,8 @@ fn Targets.from_to(self, first: Target, last: Target) -> Line {
   [:link(first.at), :words(" {@options.wording.to_word} "), :link(last.at)]
 }
 
-// Sorts targets of one series as the document has them, and keeps one for each number.
+// Sorts targets of one series as the document has them, and keeps one for each number. A paragraph
+// goes by its section, since it may come after subsections that have later numbers.
 fn in_order(targets: [Target]) -> List<Target> {
   claim result.size <= targets.size
   claim every target in result { targets.has(target) }
@@ -271,9 +272,9 @@ fn in_order(targets: [Target]) -> List<Target> {
   }
 
   var sorted = targets.sorted_by(target => if target.number.scope.series is :note {
-    target.number.count
+    (target.number.count, target.at)
   } else {
-    target.at
+    (target.number.owner, target.at)
   })
 
   sorted.dedup_by(target => target.number)

@@ -75,6 +75,13 @@ test "a paragraph has the number of the nearest numbered section that contains i
   expect reading_of(report, "{ref("last")}") fails :outside_any_section("last")
 }
 
+test "a paragraph takes its section's place in a list or a range" {
+  expect reading_of(results(), "{refs(["remark", "seals"])}") == "sections 1 and 1.1"
+  expect reading_of(results(), "{refs(["remark", "seals", "results"])}") == "sections 1 and 1.1"
+  expect reading_of(results(), "{ref_range("seals", "remark")}") == "sections 1 to 1.1"
+  expect reading_of(results(), "{ref_range("remark", "results")}") == "section 1"
+}
+
 test "an item under an unnumbered heading goes on with the count of the section around it" {
   expect item_names(results(), figures(:section(2)))
     == ["Figure 1.1", "Figure 1.1.1", "Figure 1.2", "Figure 1.2.1"]

@@ -7,8 +7,9 @@ import markup
 // 1 for a heading at the top of its piece, 2 for one below that, and so on.
 pub type Depth = Int where it >= 1
 
-// An `unnumbered` heading shows only its title, and so does every heading under it.
-pub type Sort = ordinary | unnumbered
+// An `unnumbered` heading shows only its title, and so does every heading under it. An `appendix`
+// has a letter, and has to end up at the top of the document.
+pub type Sort = ordinary | unnumbered | appendix
 
 pub type Content<Words: Owned> =
   | heading(depth: Depth, title: Words, sort: Sort)

@@ -5,7 +5,7 @@ import ./options { Counter, Options }
 import ./piece { Block, skips_no_depth, last_depth }
 import ./problem { Problem }
 
-pub type Series = section | note | item(kind: Text)
+pub type Series = section | appendix | note | item(kind: Text)
 
 // Counting starts from 1 in each scope. `parent` is the position of the block that it restarts
 // under, or none if it runs through the whole document.
@@ -34,7 +34,7 @@ pub fn number_blocks(blocks: [Block], notes: [Size], options: Options) -> List<N
     every place, at in notes { is_note_number(result[at], place + 1) }
   }
 
-  claim succeeds or fails :unknown_kind(_) | :no_parent_item(..)
+  claim succeeds or fails :unknown_kind(_) | :no_parent_item(..) | :nested_appendix(_)
 
   (scopes, sections) = find_scopes(blocks, options)
   counts = count_off(scopes)
@@ -78,14 +78,16 @@ pub fn number_blocks(blocks: [Block], notes: [Size], options: Options) -> List<N
 
 fn written(owner: Size, scope: Scope, count: Int, earlier: [Number?], options: Options) -> Number {
   claim result.owner == owner and result.scope == scope and result.count == count
-  claim result.text.bytes == numerals.spelled_under(
+  claim result.text.bytes == spelled_in(
+    scope.series,
     if scope.parent is some(parent) { text_of(earlier.get(parent) else none) } else { [] },
     count,
-    numerals_of(scope.series, options),
+    options,
   )
 
   style = match scope.series {
     :section | :note => Numerals.digits
+    :appendix => return Number { scope, count, text: numerals.in_capitals(count), owner }
     :item(kind) => options.counter(kind)?.numerals else panic("a counted item has a counter")
   }
 
@@ -112,7 +114,7 @@ fn count_off(scopes: [Scope?]) -> List<Int> {
 // Returns the scope of each block that's counted, and the section of each paragraph that has one.
 fn find_scopes(blocks: [Block], options: Options) -> (List<Scope?>, List<Size?>) fails Problem {
   proved require skips_no_depth(blocks)
-  claim succeeds or fails :unknown_kind(_) | :no_parent_item(..)
+  claim succeeds or fails :unknown_kind(_) | :no_parent_item(..) | :nested_appendix(_)
   claim if succeeds {
     result.0.size == blocks.size
       and every at, scope in result.0 { is_scope_of(scope, blocks, at, options) }
@@ -144,14 +146,19 @@ fn find_scopes(blocks: [Block], options: Options) -> (List<Scope?>, List<Size?>)
     }
 
     match block.content {
-      :heading(depth, _, sort) => {
+      :heading(depth, title, sort) => {
+        if sort is :appendix and depth > 1 {
+          fail :nested_appendix(title.own_text().words().list().join(" "))
+        }
+
         open.truncate(depth - 1)
 
         // If one of the headings above it isn't in `open`, that one is unnumbered.
         if sort is :unnumbered or open.size < depth - 1 {
           scopes.push(none)
         } else {
-          scopes.push(Scope { series: :section, parent: section_at(open, depth - 1) })
+          series: Series = if sort is :appendix { :appendix } else { :section }
+          scopes.push(Scope { series, parent: section_at(open, depth - 1) })
           open.push(at)
         }
       }
@@ -200,8 +207,8 @@ fn end_items(edit open_items: Map<Text, Size>, block: Block, counters: [Counter]
   }
 }
 
-// `open` has the headings of the numbered sections that haven't ended, outermost first. This
-// returns the innermost one that's no deeper than `depth`.
+// `open` has the headings of the numbered sections and appendices that haven't ended, outermost
+// first. This returns the innermost one that's no deeper than `depth`.
 fn section_at(open: [Size], depth: Int) -> Size? {
   if depth <= 0 or open.is_empty() { none } else { open[min(depth, open.size) - 1] }
 }
@@ -227,7 +234,7 @@ pub spec fn number_of(blocks: [Block], at: Int, options: Options) -> [u8] {
     []
   }
 
-  numerals.spelled_under(above, count_at(blocks, at, options), numerals_of(series, options))
+  spelled_in(series, above, count_at(blocks, at, options), options)
 }
 
 // One more than how many blocks before it are in its scope. So a scope never skips or repeats.
@@ -248,6 +255,7 @@ spec fn series_of(blocks: [Block], at: Int) -> Series? {
     :heading(depth, ..) if is_in_unnumbered(blocks[..at], depth - 1) => none
     :heading(_, _, :unnumbered) => none
     :heading(_, _, :ordinary) => :section
+    :heading(_, _, :appendix) => :appendix
     :item(kind, ..) => :item(kind)
     :paragraph(_) | :note(_) => none
   }
@@ -307,8 +315,14 @@ spec fn latest_item(blocks: [Block], kind: Text) -> Int? {
   latest_item(blocks[..blocks.size - 1], kind)
 }
 
-spec fn numerals_of(series: Series, options: Options) -> Numerals {
-  if series is :item(kind) { options.counter(kind)?.numerals else :digits } else { :digits }
+// How a count is written after its parent's number. An appendix has no parent.
+spec fn spelled_in(series: Series, above: [u8], count: Int, options: Options) -> [u8] {
+  match series {
+    :section | :note => numerals.spelled_under(above, count, :digits)
+    :appendix => numerals.letters_for(count, 'A')
+    :item(kind) =>
+      numerals.spelled_under(above, count, options.counter(kind)?.numerals else :digits)
+  }
 }
 
 spec fn is_counted(blocks: [Block], at: Int) -> Bool { series_of(blocks, at) is not none }

@@ -34,7 +34,8 @@ pub type Document {
 // Returns the element that has this label.
 pub fn Document.find(self, label: Str) -> read Element? { @elements[try @positions.get(label)] }
 
-// A line of the contents list, for the heading at the position `at`.
+// A line of the contents list, for the heading at the position `at`. An appendix's `number` is
+// just its letter, and its element has the noun.
 pub data Entry { at: Size, depth: Depth, number: Text, title: Text, sort: Sort }
 
 // The titles have no links or footnote marks, since each entry is a link itself, and a mark here
@@ -131,6 +132,7 @@ fn check_names(elements: [Element]) fails Problem {
 
     series: Series = match element.content {
       :heading(_, _, :ordinary) => :section
+      :heading(_, _, :appendix) => :appendix
       :item(kind, ..) => :item(kind)
       :note(_) => :note
       :heading(_, _, :unnumbered) | :paragraph(_) => continue
@@ -151,6 +153,7 @@ fn wish(block: Block, number: Number?, options: Options) -> Wish {
 
   shown = number?.text else ""
   name = match block.content {
+    :heading(_, title, :appendix) => slug(title.own_text()) else slug("appendix {shown}")
     :heading(_, title, _) => slug(title.own_text()) else slug("section {shown}")
     :item(kind, ..) => slug("{kind} {shown}")
     :note(_) => slug("note {shown}")

@@ -4,6 +4,8 @@
 // has one M for each thousand.
 pub type Numerals = digits | letters | roman
 
+pub type FirstLetter = u8 where it == 'a' or it == 'A'
+
 // Writes a count after its parent's number, which is empty if there's no parent. A letter needs no
 // dot after a digit, as in "2.1a", since it's plain where one ends and the other begins.
 pub fn write(parent: Str, count: Int, numerals: Numerals) -> Text {
@@ -15,24 +17,31 @@ pub fn write(parent: Str, count: Int, numerals: Numerals) -> Text {
   "{parent}{dot}{numeral(count, numerals)}"
 }
 
+// Writes an appendix's count. After "Z" comes "AA".
+pub fn in_capitals(count: Int) -> Text {
+  claim result.bytes == letters_for(count, 'A')
+
+  in_letters(count, 'A')
+}
+
 fn numeral(count: Int, numerals: Numerals) -> Text {
   claim if count >= 1 { result.bytes == spelled(count, numerals) }
 
   match numerals {
     :digits => "{count}"
-    :letters => in_letters(count)
+    :letters => in_letters(count, 'a')
     :roman => in_roman(count)
   }
 }
 
-fn in_letters(count: Int) -> Text {
-  claim result.bytes == letters_for(count)
+fn in_letters(count: Int, first: FirstLetter) -> Text {
+  claim result.bytes == letters_for(count, first)
 
   var text = "", left = count
   while left > 0 {
-    invariant letters_for(left) + text.bytes == letters_for(count)
+    invariant letters_for(left, first) + text.bytes == letters_for(count, first)
 
-    text = "{Char('a' + u8((left - 1) % 26))}{text}"
+    text = "{Char(first + u8((left - 1) % 26))}{text}"
     left = (left - 1) / 26
   }
 
@@ -82,13 +91,17 @@ pub spec fn spelled_under(parent: [u8], count: Int, numerals: Numerals) -> [u8] 
 spec fn spelled(count: Int, numerals: Numerals) -> [u8] {
   match numerals {
     :digits => signed_decimal(count)
-    :letters => letters_for(count)
+    :letters => letters_for(count, 'a')
     :roman => roman_for(count)
   }
 }
 
-spec fn letters_for(count: Int) -> [u8] {
-  if count <= 0 { [] } else { letters_for((count - 1) / 26) + [u8(97 + (count - 1) % 26)] }
+pub spec fn letters_for(count: Int, first: FirstLetter) -> [u8] {
+  if count <= 0 {
+    []
+  } else {
+    letters_for((count - 1) / 26, first) + [u8(Int(first) + (count - 1) % 26)]
+  }
 }
 
 // The thousands, and then the hundreds, the tens and the ones.

@@ -13,6 +13,14 @@ test write {
   "", 4449, :roman   => "MMMMCDXLIX"
 }
 
+test in_capitals {
+  1   => "A"
+  26  => "Z"
+  27  => "AA"
+  702 => "ZZ"
+  703 => "AAA"
+}
+
 test "no two counts are written alike" {
   numerals = each(Numerals.all)
   expect Set.of(List.filled_by(5000, at => write("", at + 1, numerals))).size == 5000

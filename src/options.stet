@@ -21,6 +21,7 @@ pub data Options {
 // The words that the package adds to a document, apart from the counters' nouns.
 pub data Wording {
   section: Noun = Noun { one: "section", many: "sections" },
+  appendix: Noun = Noun { one: "appendix", many: "appendices" },
   note: Noun = Noun { one: "note", many: "notes" },
   contents_title: Text = "Contents",
   notes_title: Text = "Notes",

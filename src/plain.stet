@@ -11,7 +11,7 @@ pub fn render(document: Document) -> Text {
   entries = document.contents()
   if not entries.is_empty() {
     blocks.push(underlined(document.options.wording.contents_title, "="))
-    blocks.push(entries.map(entry_text).join("\n"))
+    blocks.push(entries.map(entry => entry_text(document, entry)).join("\n"))
   }
 
   for element in document.elements {
@@ -26,14 +26,16 @@ pub fn render(document: Document) -> Text {
   blocks.map(block => "{block}\n").join("\n")
 }
 
-fn entry_text(entry: Entry) -> Text {
-  "  ".repeat(entry.depth - 1) + on_one_line(heading_text(entry.sort, entry.number, entry.title))
+fn entry_text(document: Document, entry: Entry) -> Text {
+  text = heading_text(document.elements[entry.at], entry.sort, entry.title)
+  "  ".repeat(entry.depth - 1) + on_one_line(text)
 }
 
-fn heading_text(sort: Sort, number: Str, title: Str) -> Text {
+fn heading_text(heading: Element, sort: Sort, title: Str) -> Text {
   match sort {
-    :ordinary => "{number} {title}"
+    :ordinary => "{heading.number} {title}"
     :unnumbered => title
+    :appendix => after_name(heading, title)
   }
 }
 
@@ -41,11 +43,11 @@ fn element_text(document: Document, element: Element) -> Text {
   match element.content {
     :heading(depth, title, sort) => {
       rule = if depth == 1 { "=" } else { "-" }
-      underlined(heading_text(sort, element.number, document.text_of(title)), rule)
+      underlined(heading_text(element, sort, document.text_of(title)), rule)
     }
     :paragraph(text) => document.text_of(text)
     :item(_, caption, body) => {
-      name = caption_text(document, element, caption)
+      name = after_name(element, document.text_of(caption))
       shown = body_text(document, body) else return name
       if body.is_above_caption() { "{shown}\n{name}" } else { "{name}\n{shown}" }
     }
@@ -53,8 +55,7 @@ fn element_text(document: Document, element: Element) -> Text {
   }
 }
 
-fn caption_text(document: Document, element: Element, caption: Line) -> Text {
-  text = document.text_of(caption)
+fn after_name(element: Element, text: Str) -> Text {
   name = "{element.noun} {element.number}"
   if text.is_empty() { name } else { "{name}: {text}" }
 }

@@ -19,6 +19,7 @@ pub type Problem =
   | range_before_mention(from: Text, to: Text)
   | ambiguous_wording(word: Text)
   | unnumbered_heading(label: Text)
+  | nested_appendix(title: Text)
 
 Problem is Shown {
   fn text(self) -> Text {
@@ -57,6 +58,9 @@ Problem is Shown {
       :unnumbered_heading(label) => {
         "the heading \"{label}\" is unnumbered, so it has no number to refer to"
       }
+      :nested_appendix(title) => {
+        "the appendix \"{title}\" is under another heading, but has to be at the top"
+      }
     }
   }
 }
@@ -65,6 +69,7 @@ Problem is Shown {
 fn one_of(series: Series) -> Text {
   match series {
     :section => "a section"
+    :appendix => "an appendix"
     :note => "a footnote"
     :item(kind) => "an item of the kind \"{kind}\""
   }

@@ -1,4 +1,4 @@
-test "a message names the label, the kind or the address that's at fault" {
+test "a message names the label, the kind, the address or the title that's at fault" {
   problem = each(
     Problem.duplicate_label("culprit"),
     Problem.unknown_label("culprit"),
@@ -12,6 +12,7 @@ test "a message names the label, the kind or the address that's at fault" {
     Problem.parent_not_listed_first("culprit", "other"),
     Problem.unusable_address("culprit"),
     Problem.unnumbered_heading("culprit"),
+    Problem.nested_appendix("culprit"),
   )
 
   expect "{problem}".contains(`"culprit"`)

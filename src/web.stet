@@ -19,12 +19,12 @@ fn block_html(document: Document, element: Element, top_rank: Rank) -> Html? fai
   id = element.anchor
   html: Html = match element.content {
     :heading(depth, title, sort) => {
-      text = title_html(sort, element.number, line_html(document, title))
+      text = title_html(document, element, sort, title)
       heading_html(top_rank + depth - 1, id, text)
     }
     :paragraph(text) => "<p id='{id}'>{line_html(document, text)}</p>\n"
     :item(_, caption, body) => {
-      name = caption_html(document, element, caption)
+      name: Html = "<figcaption>{after_name(document, element, caption)}</figcaption>"
       shown = body_html(document, body)
       both: Html = if body.is_above_caption() { "{shown}{name}" } else { "{name}{shown}" }
       "<figure id='{id}'>{both}</figure>\n"
@@ -35,10 +35,11 @@ fn block_html(document: Document, element: Element, top_rank: Rank) -> Html? fai
   html
 }
 
-fn title_html(sort: Sort, number: Str, title: Html) -> Html {
+fn title_html(document: Document, heading: Element, sort: Sort, title: Line) -> Html {
   match sort {
-    :ordinary => "<span class='number'>{number}</span> {title}"
-    :unnumbered => title
+    :ordinary => "<span class='number'>{heading.number}</span> {line_html(document, title)}"
+    :unnumbered => line_html(document, title)
+    :appendix => after_name(document, heading, title)
   }
 }
 
@@ -55,10 +56,10 @@ fn heading_html(rank: Int, id: Str?, text: Html) -> Html {
   }
 }
 
-fn caption_html(document: Document, element: Element, caption: Line) -> Html {
+fn after_name(document: Document, element: Element, line: Line) -> Html {
   name: Html = "<span class='number'>{element.noun} {element.number}</span>"
-  colon = if document.text_of(caption).is_empty() { "" } else { ": " }
-  "<figcaption>{name}{colon}{line_html(document, caption)}</figcaption>"
+  colon = if document.text_of(line).is_empty() { "" } else { ": " }
+  "{name}{colon}{line_html(document, line)}"
 }
 
 fn body_html(document: Document, body: Body<Line>) -> Html fails Problem {
@@ -129,8 +130,9 @@ fn nested_list(document: Document, entries: [Entry]) -> Html {
   var waiting = Map<Int, List<Html>>()
   for entry in reverse entries {
     children = list_html(waiting.swap_remove(entry.depth + 1) else [])
-    text = title_html(entry.sort, entry.number, "{entry.title}")
-    link: Html = "<a href='#{document.elements[entry.at].anchor}'>{text}</a>"
+    heading = document.elements[entry.at]
+    text = title_html(document, heading, entry.sort, [:words(entry.title)])
+    link: Html = "<a href='#{heading.anchor}'>{text}</a>"
     waiting.get_or_insert(entry.depth, []).push("<li>{link}{children}</li>\n")
   }
 

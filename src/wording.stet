@@ -340,6 +340,7 @@ fn listed(parts: [Line], before_last: Str) -> Line {
 internal fn Targets.noun(self, series: Series) -> Noun {
   match series {
     :section => @options.wording.section
+    :appendix => @options.wording.appendix
     :note => @options.wording.note
     :item(kind) => @options.counter(kind)?.noun else panic("a counted item has a counter")
   }

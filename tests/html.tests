@@ -112,6 +112,8 @@ fn tags_with(text: Str, address: Str) -> List<Text> {
   report.item(text, "", :verbatim(text))
   report.item(text, "", :grid([["{text}"], ["{text}"]]))
   report.item(text, "", :picture(address, text), label: "3{text}")
+  report.heading(1, "{text}", sort: :unnumbered)
+  report.heading(1, "{text}", sort: :appendix)
   report.note("4{text}", "{text}{ref_range("2{text}", "3{text}")}{ref("4{text}")}")
 
   options = Options {
@@ -119,6 +121,7 @@ fn tags_with(text: Str, address: Str) -> List<Text> {
     anchor_prefix: text,
     wording: Wording {
       section: Noun { one: "1{text}", many: text },
+      appendix: Noun { one: text, many: text },
       note: Noun { one: "2{text}", many: text },
       contents_title: text,
       notes_title: text,

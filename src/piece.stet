@@ -73,17 +73,18 @@ pub fn Piece.note(edit self, label: Str, take text: Prose) {
 }
 
 // Adds a piece under this one's latest heading, or at the top if there's none. With a `level`, the
-// piece's top headings go where headings of that level would.
-pub fn Piece.include(edit self, piece: Piece, level: Int? = none) {
+// piece's top headings go where headings of that level would. With a `sort`, all of its headings
+// become unnumbered, or its top ones become appendices unless they're unnumbered.
+pub fn Piece.include(edit self, piece: Piece, level: Int? = none, sort: Sort = :ordinary) {
   var shift = @open_levels.size
   if level is some(top) and piece.blocks.any(block => block.content is :heading(..)) {
     shift = open_level(edit @open_levels, top) - 1
   }
 
-  append_shifted(edit @blocks, piece.blocks, shift)
+  append_shifted(edit @blocks, piece.blocks, shift, sort)
 }
 
-fn append_shifted(edit blocks: List<Block>, more: [Block], shift: Size) {
+fn append_shifted(edit blocks: List<Block>, more: [Block], shift: Size, included_as: Sort) {
   proved require skips_no_depth(blocks) and skips_no_depth(more) and shift <= last_depth(blocks)
   claim skips_no_depth(blocks) and last_depth(blocks) >= last_depth(more) + shift
   claim if are_notes_labelled(old blocks) and are_notes_labelled(more) {
@@ -93,7 +94,7 @@ fn append_shifted(edit blocks: List<Block>, more: [Block], shift: Size) {
   for at, block in more {
     invariant skips_no_depth(blocks) and last_depth(blocks) >= last_depth(more[..at]) + shift
 
-    blocks.push(shifted(block, shift))
+    blocks.push(shifted(block, shift, included_as))
   }
 }
 
@@ -106,9 +107,17 @@ fn open_level(edit open_levels: List<Int>, level: Int) -> Depth {
   open_levels.size
 }
 
-fn shifted(block: Block, shift: Size) -> Block {
+fn shifted(block: Block, shift: Size, included_as: Sort) -> Block {
   :heading(depth, title, sort) = block.content else return block
-  Block { label: block.label, content: :heading(depth + shift, title, sort) }
+  content: Content<Prose> = :heading(depth + shift, title, sort_after(included_as, sort, depth))
+  Block { label: block.label, content }
+}
+
+// A heading's sort once its piece has been included. `depth` is its depth in that piece.
+table sort_after(included_as: Sort, written: Sort, depth: Depth) -> Sort {
+  :unnumbered | _         | _ => :unnumbered
+  :appendix   | :ordinary | 1 => :appendix
+  _           | _         | _ => written
 }
 
 spec fn are_notes_labelled(blocks: [Block]) -> Bool {

@@ -1,8 +1,9 @@
 // Builds random documents out of nested pieces, and compares what's rendered with a slow model that
-// numbers things as a person would, with a row of counters that are set back to zero.
+// numbers things as a person would, with a tally for each heading that the text is still under.
 
 import numbered {
-  Body, Counter, Form, Numerals, Options, Parent, Piece, Prose, Span, cite, ref, ref_range, refs,
+  Body, Counter, Form, Numerals, Options, Parent, Piece, Prose, Sort, Span, cite, ref, ref_range,
+  refs,
 }
 import ./helpers { verdict }
 
@@ -44,13 +45,14 @@ pub type Shape =
   | picture(Snippet)
   | custom
 
+// With no sort, a heading or a piece is ordinary, which makes that the commonest.
 pub type Step =
-  | heading(Level, Mention?)
+  | heading(Level, Mention?, Sort?)
   | item(Kind, Mention?, Shape)
   | paragraph(List<Mention>)
   | note(List<Mention>)
   | drop_label
-  | start_piece(Level?)
+  | start_piece(Level?, Sort?)
   | end_piece
 
 // The options that vary. Figures restart at the headings down to `figure_depth`, and each kind of
@@ -87,7 +89,16 @@ pub data Expected {
   noun: Text,
   number: Number,
   depth: Int = 0,
+  sort: Sort = :ordinary,
   mentions: List<Mention>,
+}
+
+// A heading that the text is still under, or the whole document, with what's been counted in it.
+pub data Tally {
+  sort: Sort = :ordinary,
+  number: Number = Number {},
+  sections: Int = 0,
+  figures: Int = 0,
 }
 
 // A piece that's being written, with the level and the final depth of each heading so far.
@@ -96,6 +107,7 @@ pub data Frame {
   headings: List<(Int, Int)> = [],
   is_headed: Bool = false,
   level: Int? = none,
+  sort: Sort? = none,
 }
 
 pub data Model {
@@ -105,8 +117,11 @@ pub data Model {
   notes: List<Int> = [],
   // The ends of the ranges that are written as lists instead.
   as_lists: List<(Int, Int)> = [],
-  sections: List<Int> = [],
-  figure: Int = 0,
+  // The whole document, and then a heading of each depth.
+  tallies: List<Tally> = [Tally {}],
+  appendices: Int = 0,
+  // The latest figure, unless it has ended.
+  figure: Number? = none,
   panel: Int = 0,
   inset: Int = 0,
   plate: Int = 0,
@@ -116,10 +131,45 @@ fn Frame.depth_above(self, level: Int?) -> Int {
   @headings.last_where(heading => level is none or heading.0 < (level else 0))?.1 else @base
 }
 
-fn section_number(counts: [Int]) -> Number {
-  var number = Number {}
-  for count in counts { number = number_under(number, count, :digits) }
-  number
+fn Tally.noun(self) -> Str {
+  if @sort is :appendix { "appendix" } else { "section" }
+}
+
+// The position in `tallies` of the nearest numbered heading down to this depth, or else 0.
+fn Model.nearest(self, depth: Int) -> Int {
+  @tallies.first_items(depth + 1).find_last_where(tally => tally.number.count > 0) else 0
+}
+
+// What a heading becomes as each piece that it's in is included, from the innermost outward.
+fn Model.sort_once_included(self, written: Sort?, depth: Int) -> Sort {
+  var sort = written else :ordinary
+  for frame in reverse @frames {
+    if frame.sort == :unnumbered { sort = :unnumbered }
+    if frame.sort == :appendix and depth == frame.base + 1 and sort != :unnumbered {
+      sort = :appendix
+    }
+  }
+
+  sort
+}
+
+fn Model.count_heading(edit self, sort: Sort, depth: Int) -> Tally {
+  @tallies.truncate(depth)
+  if sort is :appendix {
+    @appendices += 1
+    return Tally {
+      sort,
+      number: Number { count: @appendices, text: in_letters(@appendices).upper_ascii() },
+    }
+  }
+
+  if sort is :unnumbered or @tallies.any(above => above.sort is :unnumbered) {
+    return Tally { sort: :unnumbered }
+  }
+
+  edit above = @tallies[depth - 1]
+  above.sections += 1
+  Tally { number: number_under(above.number, above.sections, :digits) }
 }
 
 fn number_under(above: Number, count: Int, numerals: Numerals) -> Number {
@@ -163,32 +213,39 @@ fn in_roman(count: Int) -> Text {
 fn Model.apply(edit self, step: Step) -> Bool {
   top = @frames.size - 1
   match step {
-    :heading(level, mention) => {
+    :heading(level, mention, written) => {
       depth = @frames[top].depth_above(level) + 1
+      sort = @sort_once_included(written, depth)
+      if sort is :appendix and depth > 1 { return false }
+
       @frames[top].headings.push((level, depth))
       for edit frame in @frames { frame.is_headed = true }
-      @sections.grow_to(depth, 0)
-      @sections.truncate(depth)
-      @sections[depth - 1] += 1
+      tally = @count_heading(sort, depth)
+      @tallies.push(tally)
       if depth <= @style.figure_depth {
-        @figure = 0
+        @figure = none
         @panel = 0
         @inset = 0
       }
 
-      @add(step, "section", section_number(@sections), listed(mention), depth)
+      @add(step, tally.noun(), tally.number, listed(mention), depth, tally.sort)
     }
     :item(kind, mention, _) => {
       number = @count(kind) else return false
       @add(step, kind.name, number, listed(mention))
     }
-    :paragraph(mentions) => @add(step, "section", section_number(@sections), mentions)
+    :paragraph(mentions) => {
+      around = copy @tallies[@nearest(@tallies.size)]
+      @add(step, around.noun(), around.number, mentions)
+    }
     :note(mentions) => @add(step, "note", Number {}, mentions)
     :drop_label => {
       if @blocks.is_empty() or @blocks[@blocks.size - 1].noun == "note" { return false }
       @blocks[@blocks.size - 1].label = none
     }
-    :start_piece(level) => @frames.push(Frame { base: @frames[top].depth_above(level), level })
+    :start_piece(level, sort) => {
+      @frames.push(Frame { base: @frames[top].depth_above(level), level, sort })
+    }
     :end_piece => {
       if top == 0 { return false }
       done = @frames.remove(top)
@@ -212,8 +269,9 @@ fn Model.add(
   number: Number,
   mentions: [Mention],
   depth: Int = 0,
+  sort: Sort = :ordinary,
 ) {
-  @blocks.push(Expected { step, label: label(@blocks.size), noun, number, depth, mentions })
+  @blocks.push(Expected { step, label: label(@blocks.size), noun, number, depth, sort, mentions })
 }
 
 fn Model.count(edit self, kind: Kind) -> Number? {
@@ -223,13 +281,15 @@ fn Model.count(edit self, kind: Kind) -> Number? {
       number_under(Number {}, @plate, @style.plate)
     }
     :figure => {
-      @figure += 1
+      at = @nearest(@style.figure_depth)
+      @tallies[at].figures += 1
+      @figure = number_under(@tallies[at].number, @tallies[at].figures, @style.figure)
       @panel = 0
       @inset = 0
-      @figure_number()
+      @figure
     }
     :panel => {
-      if @figure == 0 { return none }
+      if @figure is none { return none }
       @panel += 1
       @inset = 0
       @panel_number()
@@ -237,18 +297,15 @@ fn Model.count(edit self, kind: Kind) -> Number? {
     :inset => {
       if @panel == 0 { return none }
       @inset += 1
-      number_under(@panel_number(), @inset, @style.inset)
+      number_under(try @panel_number(), @inset, @style.inset)
     }
   }
 }
 
-fn Model.figure_number(self) -> Number {
-  number_under(section_number(@sections.first_items(@style.figure_depth)), @figure, @style.figure)
-}
+fn Model.panel_number(self) -> Number? { number_under(try @figure, @panel, @style.panel) }
 
-fn Model.panel_number(self) -> Number { number_under(@figure_number(), @panel, @style.panel) }
-
-// The blocks that can be mentioned. A paragraph outside any section has no number, so it can't.
+// The blocks that can be mentioned. An unnumbered heading has no number, so it can't, and nor can a
+// paragraph outside any numbered section.
 fn Model.mentionable(self) -> List<Int> {
   List.filled_by(@blocks.size, at => Int(at)).filter(at => {
     @blocks[at].label is not none and (@blocks[at].noun == "note" or @blocks[at].number.count > 0)
@@ -403,12 +460,15 @@ pub fn Model.reading_order(self) -> List<Int> {
   List.filled_by(@blocks.size, at => Int(at)).filter(at => @blocks[at].noun != "note") + @notes
 }
 
-// Goes through the document for these blocks of one kind, and keeps the first with each number.
+// Goes through the document for the numbers of these blocks, which are of one kind, and keeps the
+// first block that has each.
 fn Model.as_printed(self, positions: [Int]) -> List<Int> {
   var kept = List<Int>()
   for at in @reading_order() {
-    is_new = kept.all(other => @blocks[other].number.text != @blocks[at].number.text)
-    if positions.has(at) and is_new { kept.push(at) }
+    printed = @blocks[at]
+    if printed.step is :paragraph(_) or printed.noun != @blocks[positions[0]].noun { continue }
+    alike = positions.filter(other => @blocks[other].number.text == printed.number.text)
+    if alike.min() is some(first) { kept.push(first) }
   }
 
   kept
@@ -449,7 +509,8 @@ fn joined(parts: [List<Seen>], last_joint: Str) -> List<Seen> {
 }
 
 fn lead(noun: Str, count: Int, form: Form) -> Seen {
-  word = if count == 1 { "{noun} " } else { "{noun}s " }
+  plural: Text = if noun == "appendix" { "appendices" } else { "{noun}s" }
+  word = if count == 1 { "{noun} " } else { "{plural} " }
   match form {
     :lower => :words(word)
     :capital => :words(with_capital(word))
@@ -472,21 +533,30 @@ pub fn Model.words(self, mentions: [Mention], with_marks: Bool = true) -> Text {
   text
 }
 
+// What goes before a heading's title, which is never empty here.
+pub fn Expected.before_title(self) -> Text {
+  match @sort {
+    :ordinary => "{@number.text} "
+    :unnumbered => ""
+    :appendix => "Appendix {@number.text}: "
+  }
+}
+
 // The lines of the plain text, apart from blank ones and underlines.
 fn Model.lines(self) -> List<Text> {
   var lines = List<Text>()
-  if not @sections.is_empty() and @style.contents_depth > 0 { lines.push("Contents") }
+  if @tallies.size > 1 and @style.contents_depth > 0 { lines.push("Contents") }
   for block in @blocks {
     if 1 <= block.depth <= @style.contents_depth {
       title = @words(block.mentions, with_marks: false)
-      lines.push("{"  ".repeat(block.depth - 1)}{block.number.text} {title}")
+      lines.push("{"  ".repeat(block.depth - 1)}{block.before_title()}{title}")
     }
   }
 
   for block in @blocks {
     number = block.number.text
     words = @words(block.mentions)
-    if block.step is :heading(..) { lines.push("{number} {words}") }
+    if block.step is :heading(..) { lines.push("{block.before_title()}{words}") }
     if block.step is :item(_, _, shape) {
       lines.extend(@item_lines("{with_capital(block.noun)} {number}: {words}", shape))
     }
@@ -560,11 +630,11 @@ fn Model.write(self, at: Int, edit piece: Piece) {
   block = @blocks[at]
   prose = @prose(block.mentions)
   match block.step {
-    :heading(level, _) => piece.heading(level, prose, block.label)
+    :heading(level, _, sort) => piece.heading(level, prose, block.label, sort else :ordinary)
     :item(kind, _, shape) => piece.item(kind.name, prose, @body(shape), block.label)
     :paragraph(_) => piece.paragraph(prose, block.label)
     :note(_) => piece.note(label(at), prose)
-    :drop_label | :start_piece(_) | :end_piece => panic("a block's step adds a block")
+    :drop_label | :start_piece(..) | :end_piece => panic("a block's step adds a block")
   }
 }
 
@@ -580,7 +650,7 @@ pub fn build(steps: [Step], style: Style = Style {}, keeps_ranges: Bool = false)
   model.number_notes()
   if not keeps_ranges { model.as_lists = model.early_ranges() }
 
-  var piece = Piece.new(), outer = List<(Piece, Int?)>(), at = 0
+  var piece = Piece.new(), outer = List<(Piece, Int?, Sort?)>(), at = 0
   for step in taken {
     match step {
       :heading(..) | :item(..) | :paragraph(_) | :note(_) => {
@@ -588,11 +658,11 @@ pub fn build(steps: [Step], style: Style = Style {}, keeps_ranges: Bool = false)
         at += 1
       }
       :drop_label => {}
-      :start_piece(level) => outer.push((replace(edit piece, Piece.new()), level))
+      :start_piece(level, sort) => outer.push((replace(edit piece, Piece.new()), level, sort))
       :end_piece => {
-        (parent, level) = outer.pop() else panic("a piece was started")
+        (parent, level, sort) = outer.pop() else panic("a piece was started")
         inner = replace(edit piece, parent)
-        piece.include(inner, level)
+        piece.include(inner, level, sort else :ordinary)
       }
     }
   }
@@ -617,7 +687,8 @@ test "no two things of one kind show the same number" (steps: List<Step>, style:
   (_, piece) = build(steps, style)
   var shown = Set<(Text, Text)>()
   for element in numbered.assemble(piece, style.options()).elements {
-    if element.content is not :paragraph(_) { expect shown.add((element.noun, element.number)) }
+    if element.content is :paragraph(_) | :heading(_, _, :unnumbered) { continue }
+    expect shown.add((element.noun, element.number))
   }
 }
 
@@ -635,6 +706,42 @@ test "an item is refused just when it has no parent" (steps: List<Step>, kind: K
     expect lines_of(piece, style) fails :no_parent_item(..)
   } else {
     expect lines_of(piece, style) succeeds
+  }
+}
+
+test "a heading is refused just when it ends up as an appendix under another" (
+  steps: List<Step>,
+  level: Level?,
+  written: Sort,
+  included_as: Sort,
+) {
+  (built, whole) = build(steps)
+  var model = built, piece = whole, inner = Piece.new()
+  inner.heading(1, "Last", sort: written)
+  piece.include(inner, level, included_as)
+  if model.apply(:start_piece(level, included_as)) and model.apply(:heading(1, none, written)) {
+    expect lines_of(piece) succeeds
+  } else {
+    expect lines_of(piece) fails :nested_appendix("Last")
+  }
+}
+
+test "a reference is refused just when its target has no number" (steps: List<Step>, pick: u8) {
+  (model, whole) = build(steps)
+  block = model.blocks.get(Int(pick) % max(model.blocks.size, 1)) else return
+  name = block.label else return
+  var piece = whole
+  piece.paragraph("{ref(name)}")
+  if block.step is :note(_) {
+    // The reference is a mention, which can change the note's number.
+    document = numbered.assemble(piece, model.style.options())
+    expect lines_of(piece).has("note {document.find(name)?.number else ""}")
+  } else if block.number.count > 0 {
+    expect lines_of(piece).has("{block.noun} {block.number.text}")
+  } else if block.step is :heading(..) {
+    expect lines_of(piece) fails :unnumbered_heading(_)
+  } else {
+    expect lines_of(piece) fails :outside_any_section(_)
   }
 }
 
@@ -660,7 +767,7 @@ test "a list of references names all that was asked for, and nothing else" (
 ) {
   if picks.is_empty() { return }
 
-  (model, whole) = build(([0] + levels).map(level => Step.heading(level, none)))
+  (model, whole) = build(([0] + levels).map(level => Step.heading(level, none, none)))
   chosen = picks.map(pick => Int(pick) % model.blocks.size)
   var piece = whole
   piece.paragraph("{refs(chosen.map(label), :number_only)}")

@@ -14,7 +14,7 @@ test "in the HTML, ids are unique and each link shows its target's number" (
   tokens = html.tokens(numbered.to_html(document).text())
 
   // A paragraph doesn't show its number, so that comes from the model.
-  var shown = Map<Text, Text>()
+  var shown = Map<Text, Text>(), unnumbered = Set<Text>()
   for at, token in tokens {
     if token is :start(tag) and tag.get("id") is some(id) {
       expect not shown.has(id)
@@ -26,14 +26,26 @@ test "in the HTML, ids are unique and each link shows its target's number" (
     anchor = document.elements[at].anchor
     if block.label is some(name) { expect document.find(name)?.anchor == anchor }
     if block.step is :paragraph(_) { shown[anchor] = block.number.text }
-    expect shown.get(anchor) == block.number.text
+    if block.sort is :unnumbered {
+      expect shown.has(anchor) and unnumbered.add(anchor)
+    } else {
+      expect shown.get(anchor) == block.number.text
+    }
   }
 
   for at, token in tokens {
     if token is :start(tag) and tag.get("href") is some(href) {
       target = shown.get(href[1..].percent_decode() else "")
       expect target is not none
-      if tag.get("role") != "doc-backlink" { expect target == number_after(tokens[at..]) }
+      if tag.get("role") == "doc-backlink" { continue }
+      if unnumbered.has(id_in(href)) {
+        // Only the contents list links to one, and shows its title, which the model starts with
+        // "x".
+        expect tokens[at - 1] is :start(item) and item.name == "li"
+        expect tokens[at + 1] is :text(title) and title.starts_with("x")
+      } else {
+        expect target == number_after(tokens[at..])
+      }
     }
   }
 }
@@ -114,7 +126,7 @@ fn expected_transcript(model: Model) -> List<Text> {
   for at, block in model.blocks {
     if not 1 <= block.depth <= model.style.contents_depth { continue }
     if lines.is_empty() { lines.push("h2 Contents") }
-    title = "{block.number.text} {model.words(block.mentions, with_marks: false)}"
+    title = "{block.before_title()}{model.words(block.mentions, with_marks: false)}"
     lines.push("li{block.depth} {link_to(model, at, title)}")
   }
 
@@ -135,7 +147,7 @@ fn expected_line(model: Model, at: Int) -> Text {
   number = block.number.text
   words = with_links(model, model.seen(block.mentions))
   match block.step {
-    :heading(..) => "h{block.depth + 1} {number} {words}"
+    :heading(..) => "h{block.depth + 1} {block.before_title()}{words}"
     :item(_, _, shape) => {
       "figure {figure(model, "<figcaption>{with_capital(block.noun)} {number}: {words}", shape)}"
     }

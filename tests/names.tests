@@ -91,11 +91,12 @@ table Word | written: Str | in_caption: Str {
   empty    | ""           | ""
 }
 
-const kinds: List<Text> = ["section", "note", "figure", "panel", "inset", "plate"]
+const kinds: List<Text> = ["section", "appendix", "note", "figure", "panel", "inset", "plate"]
 
 fn described(kind: Str) -> Text {
   match kind {
     "section" => "a section"
+    "appendix" => "an appendix"
     "note" => "a footnote"
     else => "an item of the kind \"{kind}\""
   }
@@ -105,16 +106,18 @@ fn described(kind: Str) -> Text {
 test "a document is refused just when a name repeats, whatever the nouns are" (
   steps: List<Step>,
   style: Style,
-  words: [Word; 6],
+  words: [Word; 7],
 ) {
   (model, piece) = build(steps, style)
   word_for = Map.of_pairs(List.filled_by(kinds.size, at => (kinds[at], words[at])))
   var options = style.options()
   options.wording.section.one = word_for["section"].written
+  options.wording.appendix.one = word_for["appendix"].written
   options.wording.note.one = word_for["note"].written
   for edit counter in options.counters { counter.noun.one = word_for[counter.kind].written }
 
-  things = model.blocks.filter(block => block.step is not :paragraph(_))
+  things =
+    model.blocks.filter(block => block.step is not :paragraph(_) and block.sort != :unnumbered)
   names = things.map(thing => "{word_for[thing.noun].in_caption} {thing.number.text}")
   for at, name in names {
     first = names[..at].find(name) else continue
@@ -124,6 +127,7 @@ test "a document is refused just when a name repeats, whatever the nouns are" (
   }
 
   elements = numbered.assemble(piece, options).elements
-  shown = elements.filter(element => element.content is not :paragraph(_))
+  shown =
+    elements.filter(element => element.content is not (:paragraph(_) | :heading(_, _, :unnumbered)))
   expect shown.map(element => "{element.noun} {element.number}") == names
 }

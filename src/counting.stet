@@ -38,14 +38,14 @@ pub fn number_blocks(blocks: [Block], notes: [Size], options: Options) -> List<N
 
   (scopes, sections) = find_scopes(blocks, options)
   counts = count_off(scopes)
-  prove every at, block in blocks {
+  prove every at in 0..blocks.size {
     if is_counted(blocks, at) { counts[at] == count_at(blocks, at, options) }
   } by {
     if is_counted(blocks, at) { counts_alike(blocks, at, options, scopes, at) }
   }
 
   var numbers = List<Number?>()
-  for at, block in blocks {
+  for at in 0..blocks.size {
     invariant numbers.size == at
     invariant every before, number in numbers { is_number_of(number, blocks, before, options) }
 
@@ -291,6 +291,7 @@ pub spec fn is_in_unnumbered(blocks: [Block], depth: Int) -> Bool {
 // deeper than `depth`.
 spec fn nearest_section(blocks: [Block], depth: Int) -> Int? {
   claim if result is some(at) { 0 <= at < blocks.size and blocks[at].content is :heading(..) }
+  claim if result is some(at) { is_counted(blocks, at) }
 
   last = blocks.last() else return none
   before = blocks[..blocks.size - 1]
@@ -303,6 +304,8 @@ spec fn nearest_section(blocks: [Block], depth: Int) -> Int? {
 
 // If the block at `at` is a paragraph, this is the heading whose number it has, of any depth.
 spec fn section_of(blocks: [Block], at: Int) -> Int? {
+  claim if result is some(heading) { 0 <= heading < at and is_counted(blocks, heading) }
+
   if blocks.get(at)?.content is not some(:paragraph(_)) { return none }
   nearest_section(blocks[..at], last_depth(blocks[..at]))
 }

@@ -14,6 +14,7 @@ pub fn in_order(blocks: [Block], positions: Map<Text, Size>) -> List<Size> fails
   claim if succeeds { has_each_note_once(result, blocks) }
   claim if succeeds { are_by_first_mention(result, blocks, positions) }
   claim if succeeds { owe_nothing_to_ranges(result, blocks, positions) }
+  claim succeeds or fails :range_before_mention(..) | :unmentioned_note(_)
 
   mentions = blocks.map(block => notes_mentioned(block, blocks, positions))
   prove every at, block in blocks { mentions[at] == notes_in(block, blocks, positions) }

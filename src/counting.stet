@@ -1,5 +1,6 @@
 // Works out the number of each block: first the scope that it's counted in, and then its count.
 
+import ./content { Sort }
 import ./numerals { Numerals }
 import ./options { Counter, Options }
 import ./piece { Block, skips_no_depth, last_depth }
@@ -278,6 +279,8 @@ spec fn parent_of(block: Block, before: [Block], options: Options) -> Int? {
 
 // Whether the end of the blocks is under an unnumbered heading that's no deeper than `depth`.
 pub spec fn is_in_unnumbered(blocks: [Block], depth: Int) -> Bool {
+  claim if result { depth >= 1 }
+
   last = blocks.last() else return false
   before = blocks[..blocks.size - 1]
   if last.content is :heading(found, _, sort) and found <= depth {
@@ -290,8 +293,10 @@ pub spec fn is_in_unnumbered(blocks: [Block], depth: Int) -> Bool {
 // The position of the nearest numbered heading that the end of the blocks is under, and that's no
 // deeper than `depth`.
 spec fn nearest_section(blocks: [Block], depth: Int) -> Int? {
-  claim if result is some(at) { 0 <= at < blocks.size and blocks[at].content is :heading(..) }
   claim if result is some(at) { is_counted(blocks, at) }
+  claim if result is some(at) {
+    is_open(blocks, at) and blocks[at].content is :heading(found, ..) and found <= depth
+  }
 
   last = blocks.last() else return none
   before = blocks[..blocks.size - 1]
@@ -366,6 +371,67 @@ pub spec fn is_note_number(found: Number?, count: Int) -> Bool {
 
 pub spec fn text_of(number: Number?) -> [u8] {
   if number is some(found) { found.text.bytes } else { [] }
+}
+
+// The section or appendix that a block takes its number from, or is counted under, hasn't ended.
+pub proof fn is_inside_its_section(blocks: [Block], at: Int, options: Options) {
+  require 0 <= at < blocks.size
+  claim if section_of(blocks, at) is some(heading) { is_open(blocks[..at + 1], heading) }
+  claim if parent_of(blocks[at], blocks[..at], options) is some(parent) {
+    blocks[parent].content is :item(..) or is_open(blocks[..at + 1], parent)
+  }
+}
+
+// There's a heading at `at`, and every later one is deeper.
+spec fn is_open(blocks: [Block], at: Int) -> Bool {
+  0 <= at < blocks.size
+    and blocks[at].content is :heading(depth, ..)
+    and every later in at + 1..blocks.size {
+      if blocks[later].content is :heading(found, ..) { found > depth }
+    }
+}
+
+// Top sections count 1, 2, 3 and appendices A, B, C, whatever comes between them.
+pub proof fn top_headings_have_no_gaps(blocks: [Block], at: Int, options: Options) {
+  require skips_no_depth(blocks), 0 <= at < blocks.size
+  claim if blocks[at].content is :heading(1, _, :ordinary) {
+    number_of(blocks, at, options) == signed_decimal(tops_in(blocks[..at], :ordinary) + 1)
+  }
+
+  claim if blocks[at].content is :heading(1, _, :appendix) {
+    number_of(blocks, at, options)
+      == numerals.letters_for(tops_in(blocks[..at], :appendix) + 1, 'A')
+  }
+
+  if blocks[at].content is :heading(1, _, sort) and sort is not :unnumbered {
+    tops_share_a_scope(blocks, at, sort, options, at)
+  }
+}
+
+spec fn tops_in(blocks: [Block], sort: Sort) -> Int {
+  blocks.count(block => block.content is :heading(1, _, found) and found == sort)
+}
+
+proof fn tops_share_a_scope(blocks: [Block], at: Int, sort: Sort, options: Options, size: Int) {
+  require skips_no_depth(blocks), 0 <= size <= at < blocks.size, sort is not :unnumbered
+  require blocks[at].content is :heading(1, _, found) and found == sort
+  claim range_list(0, size).count(before => are_in_one_scope(blocks, before, at, options))
+    == tops_in(blocks[..size], sort)
+
+  if size > 0 {
+    tops_share_a_scope(blocks, at, sort, options, size - 1)
+    if blocks[size - 1].content is :heading(depth, ..) and depth > 1 {
+      has_a_section(blocks[..size - 1], depth - 1)
+    }
+  }
+}
+
+proof fn has_a_section(blocks: [Block], depth: Int) {
+  require skips_no_depth(blocks), depth >= 1, last_depth(blocks) >= 1
+  claim is_in_unnumbered(blocks, depth) or nearest_section(blocks, depth) is not none
+
+  before = blocks[..blocks.size - 1]
+  if last_depth(before) >= 1 { has_a_section(before, depth) }
 }
 
 proof fn counts_alike(blocks: [Block], at: Int, options: Options, scopes: [Scope?], size: Int) {

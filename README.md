@@ -19,26 +19,27 @@ fn methods() -> Piece {
 
 fn main() {
   var report = Piece.new()
-  report.heading(1, "Summary")
+  report.heading(1, "Summary", sort: :unnumbered)
   report.paragraph("See {refs(["boats", "air", "foot"])} and {ref("route")}.{cite("fog")}")
   report.heading(1, "Methods")
   report.include(methods())
+  report.heading(1, "Raw counts", sort: :appendix)
 
   document = numbered.assemble(report)
   Console.print(numbered.to_text(document))
 }
 ```
 
-The paragraph comes out as "See sections 2.1 to 2.3 and figure 2.1.[1]". demo/main.stet is a longer example, which also makes a web page. To try it, run `stet build demo/main.stet -o tmp/demo`, and then `tmp/demo` or `tmp/demo --html`.
+The top headings come out as "Summary", "1 Methods" and "Appendix A: Raw counts", and the paragraph as "See sections 1.1 to 1.3 and figure 1.1.[1]". demo/main.stet is a longer example, which also makes a web page. To try it, run `stet build demo/main.stet -o tmp/demo`, and then `tmp/demo` or `tmp/demo --html`.
 
 ## Writing a piece
 | Call | What it adds |
 |-|-|
-| `heading(level, title, label:)` | A section, under the piece's nearest earlier heading of a smaller level. Levels can start anywhere and leave gaps. |
-| `paragraph(text, label:)` | A paragraph. A reference to its label shows its section's number. |
+| `heading(level, title, label:, sort:)` | A section, under the piece's nearest earlier heading of a smaller level. Levels can start anywhere and leave gaps. |
+| `paragraph(text, label:)` | A paragraph. A reference to its label shows the number of the nearest numbered section or appendix that contains it. |
 | `item(kind, caption, body, label:)` | A figure, a table or any other kind that has a counter. The body is `:empty`, `:text(prose)`, `:verbatim(text)`, `:grid(rows)`, `:picture(address, description)` or `:custom(text, html)`. |
 | `note(label, text)` | A footnote, which any piece can cite. |
-| `include(piece, level:)` | Another piece, under the latest heading. With a `level`, its top headings go where headings of that level would. |
+| `include(piece, level:, sort:)` | Another piece, under the latest heading. With a `level`, its top headings go where headings of that level would. |
 
 Titles, captions, paragraphs, notes and a grid's cells are `Prose`. Write a string literal, and interpolate text, Ints, other Prose or the calls below. Interpolated text is never taken for markup or a reference, so pass text from outside as `"{text}"`. `Prose.of(spans)` builds prose at run time. It has no emphasis, lists or outside links.
 
@@ -52,48 +53,62 @@ Titles, captions, paragraphs, notes and a grid's cells are `Prose`. Write a stri
 
 Notes have no order until they're mentioned. So a `ref_range` between two different notes has to come after a mention of each, reading the body and then the notes, or `assemble` fails with `:range_before_mention`. List the notes with `refs` instead.
 
+## Unnumbered headings and appendices
+| `sort` | A heading reads | The headings under it | A reference to it | Given to `include` |
+|-|-|-|-|-|
+| `:ordinary`, the default | 2 Methods | 2.1, 2.1.1 | section 2 | Changes nothing. |
+| `:unnumbered` | Abstract | Unnumbered too | Fails with `:unnumbered_heading` | Makes all the piece's headings unnumbered, even appendices. |
+| `:appendix` | Appendix A: Raw counts | A.1, A.1.1 | appendix A | Makes the piece's top headings appendices, except unnumbered ones. |
+
+A sort never moves anything, and an appendix that ends up under any other heading fails with `:nested_appendix`. So after a heading, include appendices with a `level`, as in `report.include(back_matter, level: 1, sort: :appendix)`.
+
+Appendices are lettered A to Z, then AA, AB and so on, and a section that follows one goes on with the sections' count. In lists and ranges they're a kind of their own, as in "appendices A and B, and sections 1 and A.1".
+
+Paragraphs and items go by the nearest numbered section or appendix that contains them, as in "Table A.1". Items that have none share one count, so figures in an abstract and an afterword are "Figure 1" and "Figure 2". A reference to a paragraph that has none fails with `:outside_any_section`.
+
 ## Assembling
 `assemble(piece, options)` returns a `Document`, or fails with a `Problem` that says what's wrong, such as `:unknown_label("a")` or `:duplicate_label("a")`. All the pieces share one set of labels.
 
 | Option | What it sets |
 |-|-|
-| `counters` | The kinds of item. By default there are "figure" and "table", which restart in each top section. |
+| `counters` | The kinds of item. By default there are "figure" and "table", which restart in each top section and appendix. |
 | `contents_depth` | How deep the contents list goes. The default is 3, and 0 leaves it out. A list that's thousands of levels deep makes `to_html` slow. |
 | `anchor_prefix` | Text to put before every anchor, to keep them apart from a page's other ids. |
-| `wording` | The words "section", "note", "Contents", "Notes", "and" and "to". If the last two are the same, a range would read as a pair, so `assemble` fails with `:ambiguous_wording`. |
+| `wording` | The words "section", "appendix", "note", "Contents", "Notes", "and" and "to". If the last two are the same, a range would read as a pair, so `assemble` fails with `:ambiguous_wording`. |
 
 A counter restarts `within` the `:document` (never), a `:section(depth)`, or an `:item(kind)` whose counter is listed before it. It counts in `:digits`, `:letters` or `:roman`. So `Counter("panel", "panels", within: :item("figure"), numerals: :letters)` gives "Panel 2.1a".
 
-A numbered thing's name is its capitalized noun and its number, and sections and footnotes have names too. Counters can share a noun, as in "Figure 2.1" and "Figure 2.1a", but they don't share a count. If two things would have one name, `assemble` fails with `:duplicate_name`, which has the name and each one's `Series`: `:section`, `:note` or `:item(kind)`.
+A numbered thing's name is its capitalized noun and its number, and sections, appendices and footnotes have names too. Counters can share a noun, as in "Figure 2.1" and "Figure 2.1a", but they don't share a count. If two things would have one name, `assemble` fails with `:duplicate_name`, which has the name and each one's `Series`: `:section`, `:appendix`, `:note` or `:item(kind)`.
 
 ## Rendering
 - `to_text(document)` returns plain text, with paragraphs left unwrapped. It doesn't filter control characters.
 - `to_html(document)` returns an `Html` to put in a page. Its top headings are `<h2>`, unless you pass `top_rank`. It has no styles, only the classes `contents`, `notes` and `number`.
 - A picture's address can be a path, an `http:` or `https:` one, or a base64 `data:` one of a PNG, a JPEG or the like. For one that Stet's `Html` doesn't trust, such as `file:` or `//host/`, `to_html` fails with `:unusable_address`. It doesn't check that an address leads to a picture. Write `/` and not `\`, put `./` before a file name that has a colon, and give an SVG as a file or as a `:custom` body.
 - A `:custom` body keeps its ids, and anchors make way for them. Keeping two such bodies' ids apart is up to you.
-- `document.find(label)` returns an element, with its `number` and `anchor`. To write another format, use the document's `elements`, `notes` and `contents()`.
+- `document.find(label)` returns an element, with its `number` and `anchor`. To write another format, use the document's `elements`, `notes` and `contents()`. A heading's content is `:heading(depth, title, sort)`, and an entry of the contents has a `sort` too. That's the sort that it ends up with, so it's `:unnumbered` under an unnumbered heading. An unnumbered heading's `noun` and `number` are empty, and an appendix's are like "Appendix" and "A".
 
 ## What's proved
 These hold for every `Document` that `assemble` returns. The proofs start from a piece's `blocks`, and end at the document's `elements` and `notes`, `find` and `text_of`.
 
 - **References.** A `ref` or a `cite` leads to the element that has its label, and `text_of` shows that element's own number. A `ref_range` shows the numbers of its two ends, or one number if they're the same. A list shows each number that was asked for, by itself or within a range, and no other. The nouns, the punctuation, the order, dropping repeats and when to use a range are only tested.
 - **Labels.** No label is declared twice, and every label that's written anywhere, even in a grid's cell, is declared. `:duplicate_label` and `:unknown_label` only ever name such a label. `find` returns the element that declared a label, or none if none did.
-- **Counters.** The headings and items in each scope count 1, 2, 3 and so on. An element's `number` is its parent's number and then that count, spelled in its counter's numerals. A heading's parent is the section above it. An item's is the latest heading down to its counter's depth, or the latest item of the kind that its counter names. A paragraph has its section's number. Refusing an item whose parent's counter has since restarted is only tested.
-- **Names.** No two headings, items or notes have both the same `noun` and the same `number`. That's checked on every call, and the check is proved to refuse just the elements that clash. What the problem says of them is only tested.
+- **Counters.** The numbered headings and items in each scope count 1, 2, 3 and so on. An element's `number` is its parent's number and then that count, spelled in its counter's numerals. Top sections count 1, 2, 3 and appendices A, B, C, whatever comes between them. A heading's parent is the section or appendix above it. An item's is the nearest numbered one that contains it, down to its counter's depth, or the latest item of the kind that its counter names. A paragraph has the number of the nearest numbered one that contains it.
+- **Containment.** A heading, a paragraph or an item is inside the section or appendix that's its parent, or whose number it has. For an item that's counted under another item, such as a panel, that's only tested, as is refusing one whose parent has ended.
+- **Names.** No two numbered headings, items or notes have both the same `noun` and the same `number`. That's checked on every call, and the check is proved to refuse just the elements that clash. What the problem says of them is only tested.
 - **Footnotes.** Every note is in `notes` exactly once, and they show 1, 2, 3 and so on. That's the order in which their labels are first written, going through the body and then through the notes as they're printed. A `ref_range` between two different notes is never the first mention of either, and the order is the same with all such ranges left out.
-- **Headings.** No heading is more than one level deeper than the one before it, however pieces are nested. Just which level it gets is only tested.
+- **Headings.** No heading is more than one level deeper than the one before it, however pieces are nested. Just which level it gets is only tested. A heading that's unnumbered, or is under one that is, comes out as `:unnumbered` with an empty number, and any other keeps its block's sort.
 - **Text.** Each element has its block's text, unchanged and in order, and assembling never turns any of it into a reference or a mark.
 - **Anchors.** No two elements have the same anchor.
 
 ## What's only tested
 - That a sound document is accepted. The proofs are about the documents that are, and about refusing a label or a name.
-- That a range before its notes' first mention, or one word for "and" and "to", gets the problem and the message that it should.
-- Writing a piece: that a literal, `ref`, `include` and the other calls add the blocks and spans that they should.
+- That a range before its notes' first mention, or one word for "and" and "to", gets the problem and the message that it should. The same goes for a reference to something that has no number, and that an appendix under another heading is refused.
+- Writing a piece: that a literal, `ref`, `include` and the other calls add the blocks and spans that they should, with the right sorts.
 - `to_text` and `to_html`, so that the page has each number, id and link where it belongs, and that a note leads back to the right place. Escaping is left to Stet's `Html` type.
 - The contents list, an element's `noun`, and which anchor it gets, including that it's never an id from a `:custom` body.
 
-Random documents of nested pieces are compared with a slow, independent model (tests/model.tests). They have every kind of body, reference and numeral, unlabelled blocks, and text that looks like markup. Their HTML is read back to check its text and each id and link (tests/model_html.tests).
+Random documents of nested pieces are compared with a slow, independent model (tests/model.tests). They have every sort of heading, every kind of body, reference and numeral, unlabelled blocks, and text that looks like markup. Their HTML is read back to check its text and each id and link (tests/model_html.tests). Random outlines are also checked without the model, for gaps in the counts and for numbers that name the wrong section (tests/outlines.tests).
 
-test/large.stet renders 400,000 blocks both ways, which takes one to three seconds and 350 MB. Indexes and lookups that aren't proved are checked at run time.
+test/large.stet renders 400,000 blocks both ways, which takes one to three seconds and 370 MB. test/large_sorts.stet does the same with appendices and unnumbered headings. Indexes and lookups that aren't proved are checked at run time.
 
 The first `stet prove` of a program that imports the package goes over these proofs too, which can take a minute or two. Builds don't wait for them.

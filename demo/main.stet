@@ -1,4 +1,4 @@
-// Assembles a report from three pieces, none of which knows its own numbers. It prints plain text,
+// Assembles a report from four pieces, none of which knows its own numbers. It prints plain text,
 // or a web page if it's given --html.
 
 import markup
@@ -6,9 +6,10 @@ import numbered { Counter, Options, Piece, Prose, cite, ref, refs }
 
 fn summary() -> Piece {
   var piece = Piece.new()
-  piece.heading(1, "Summary")
+  piece.heading(1, "Summary", sort: :unnumbered)
   piece.paragraph("Terns are back on both islands ({refs(["counts", "trend"])}).{cite("wardens")}")
   piece.paragraph("{refs(["boats", "drones", "nests"], :capital)} say how we counted them.")
+  piece.paragraph("{ref("raw", :capital)} has the raw counts, by site in {ref("sites")}.")
   piece
 }
 
@@ -39,12 +40,25 @@ fn results() -> Piece {
   piece
 }
 
+// Its author wrote ordinary sections, and the report makes appendices of them.
+fn back_matter() -> Piece {
+  var piece = Piece.new()
+  piece.heading(1, "Raw counts", label: "raw")
+  piece.heading(2, "By site")
+  rows: List<List<Prose>> = [["Site", "Nests"], ["North cliff", "412"], ["South beach", "97"]]
+  piece.item("table", "Nests at each site", :grid(rows), label: "sites")
+  piece.heading(1, "Survey form")
+  piece.paragraph("Wardens filled in one form for each site in {ref("sites")}.")
+  piece
+}
+
 fn main() {
   var report = Piece.new()
   report.include(summary())
   report.include(methods())
   report.heading(1, "Results")
   report.include(results())  // This goes under "Results".
+  report.include(back_matter(), level: 1, sort: :appendix)
 
   var options = Options {}
   options.counters.push(Counter("panel", "panels", within: :item("figure"), numerals: :letters))

@@ -264,7 +264,7 @@ spec fn series_of(blocks: [Block], at: Int) -> Series? {
 
 // The position of the block that this one is counted under, if it follows `before`.
 spec fn parent_of(block: Block, before: [Block], options: Options) -> Int? {
-  claim if result is some(at) { 0 <= at < before.size }
+  claim if result is some(at) { 0 <= at < before.size and is_counted(before, at) }
 
   match block.content {
     :heading(depth, ..) => nearest_section(before, depth - 1)

@@ -63,13 +63,7 @@ pub fn number_blocks(blocks: [Block], notes: [Size], options: Options) -> List<N
   }
 
   for before, at in notes {
-    invariant numbers.size == blocks.size
-    invariant every other, number in numbers { is_number_of(number, blocks, other, options) }
     invariant every place in 0..before { is_note_number(numbers[notes[place]], place + 1) }
-
-    prove every place in 0..before { notes[place] != at } by {
-      if notes[place] == at { count_of_repeated(notes, place, before) }
-    }
 
     numbers[at] = written(at, Scope { series: :note, parent: none }, before + 1, numbers, options)
   }

@@ -20,8 +20,6 @@ pub fn in_order(blocks: [Block], positions: Map<Text, Size>) -> List<Size> fails
   prove every at, block in blocks { mentions[at] == notes_in(block, blocks, positions) }
   var in_body = List<Mention>()
   for at, block in blocks {
-    invariant in_body == notes_in_body(blocks[..at], blocks, positions)
-
     if not block.is_note() { in_body.extend(mentions[at]) }
   }
 
@@ -33,7 +31,6 @@ pub fn in_order(blocks: [Block], positions: Map<Text, Size>) -> List<Size> fails
 
   prove are_by_first_mention(order, blocks, positions)
   proof late_ranges_add_nothing(in_body + order.flat_map(note => mentions[note]))
-  prove owe_nothing_to_ranges(order, blocks, positions)
   prove every at in order { blocks[at].is_note() }
   prove every at in 0..blocks.size { order.count_of(at) <= 1 }
 

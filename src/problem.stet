@@ -27,7 +27,7 @@ Problem is Shown {
       :duplicate_label(label) => "the label \"{label}\" is declared more than once"
       :unknown_label(label) => "the label \"{label}\" is mentioned, but never declared"
       :outside_any_section(label) => {
-        "the paragraph \"{label}\" comes before the first heading, so it has no number to refer to"
+        "the paragraph \"{label}\" is in no numbered section, so it has no number to refer to"
       }
       :empty_reference => "a reference has no labels"
       :mixed_range(from, to) =>

@@ -75,6 +75,19 @@ test "a paragraph has the number of the nearest numbered section that contains i
   expect reading_of(report, "{ref("last")}") fails :outside_any_section("last")
 }
 
+test "the message for a paragraph with no number fits an afterword and a preface alike" {
+  var report = Piece.new()
+  if each(true, false) {
+    report.include(results())
+    report.heading(1, "Afterword", sort: :unnumbered)
+  }
+
+  report.paragraph("", label: "thanks")
+  report.heading(1, "After {ref("thanks")}")
+  expect verdict(report)
+    == `the paragraph "thanks" is in no numbered section, so it has no number to refer to`
+}
+
 test "a paragraph takes its section's place in a list or a range" {
   expect reading_of(results(), "{refs(["remark", "seals"])}") == "sections 1 and 1.1"
   expect reading_of(results(), "{refs(["remark", "seals", "results"])}") == "sections 1 and 1.1"

@@ -55,6 +55,9 @@ pub fn refs(take names: List<Text>, form: Form = :lower) -> Span { :reference(na
 // they're two different notes, both have to have been mentioned already.
 pub fn ref_range(from: Str, to: Str, form: Form = :lower) -> Span { :range(from, to, form) }
 
+// Shows the words of a heading's title or an item's caption, without its number or footnote marks.
+pub fn ref_title(label: Str) -> Span { :title(label) }
+
 // Puts a footnote's mark here.
 pub fn cite(label: Str) -> Span { :cite(label) }
 

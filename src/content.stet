@@ -58,6 +58,14 @@ fn Body.convert<Words: Owned, Other: Owned, E>(
 // would be out of order.
 internal fn Body.is_above_caption(self) -> Bool { self is :picture(..) | :custom(..) }
 
+// A heading's title, or an item's caption.
+internal fn Content.title<Words: Owned>(self) -> read Words? {
+  match self {
+    :heading(_, text, _) | :item(_, text, _) => text
+    :paragraph(_) | :note(_) => none
+  }
+}
+
 // The ids that a custom body brings to the page.
 internal fn Content.custom_ids(self) -> List<Text> {
   :item(_, _, :custom(_, html)) = self else return []

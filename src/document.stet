@@ -9,6 +9,7 @@ import ./options { Options, capitalized }
 import ./piece { Block, Piece }
 import ./problem { Problem }
 import ./reading { is_resolved }
+import ./titles as quoted
 import ./wording { Line, Run, Targets }
 
 // `noun` and `number` are what a reader sees, such as "Figure" and "2.1". A paragraph has its
@@ -23,6 +24,8 @@ pub type Document {
   pub readonly notes: List<Size>,
   pub readonly options: Options,
   positions: Map<Text, Size>,
+  // The words of each title that a reference shows, by its element's position.
+  titles: Map<Size, Text>,
   // Each element's scope and count, which say what a range such as "2.1 to 2.3" takes in.
   numbers: ProofOnly<List<Number?>>,
 }
@@ -54,14 +57,21 @@ pub fn Document.contents(self) -> List<Entry> {
 
 // Returns one of this document's lines as plain text.
 pub fn Document.text_of(self, line: [Run]) -> Text {
-  claim result.bytes == line.flat_map(run => @shown(run))
+  claim result.bytes == line.flat_map(run => shown(run, @elements, @titles))
+
+  line_text(line, @elements, @titles)
+}
+
+internal fn line_text(line: [Run], elements: [Element], titles: Map<Size, Text>) -> Text {
+  claim result.bytes == line.flat_map(run => shown(run, elements, titles))
 
   var text = ""
   for run in line {
     match run {
       :words(words) => text.add(words)
-      :link(at) => text.add(@elements[at].number)
-      :mark(at) => text.add("[{@elements[at].number}]")
+      :link(at) => text.add(elements[at].number)
+      :mark(at) => text.add("[{elements[at].number}]")
+      :title(at) => text.add(titles[at])
     }
   }
 
@@ -114,7 +124,8 @@ pub fn assemble(piece: Piece, options: Options) -> Document fails Problem {
   }
 
   check_names(elements)
-  Document { elements, notes, options, positions, numbers: proof_only(numbers) }
+  titles = quoted.collect(elements, piece.blocks)
+  Document { elements, notes, options, positions, titles, numbers: proof_only(numbers) }
 }
 
 // Kinds can share a noun, so a count that's new in its scope can still give a name that's taken.
@@ -236,10 +247,11 @@ pub spec fn Document.has_words_of(self, blocks: [Block]) -> Bool {
 }
 
 // A link or a mark shows the very number that its element has.
-spec fn Document.shown(self, run: Run) -> [u8] {
+internal spec fn shown(run: Run, elements: [Element], titles: Map<Size, Text>) -> [u8] {
   match run {
     :words(words) => words.bytes
-    :link(at) => if at < @elements.size { @elements[at].number.bytes } else { [] }
-    :mark(at) => if at < @elements.size { ['['] + @elements[at].number.bytes + [']'] } else { [] }
+    :link(at) => if at < elements.size { elements[at].number.bytes } else { [] }
+    :mark(at) => if at < elements.size { ['['] + elements[at].number.bytes + [']'] } else { [] }
+    :title(at) => if titles.get(at) is some(words) { words.bytes } else { [] }
   }
 }

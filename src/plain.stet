@@ -96,7 +96,7 @@ fn underlined(title: Str, rule: Str) -> Text {
   "{line}\n{rule.repeat(unicode.display_width(line))}"
 }
 
-fn on_one_line(text: Str) -> Text {
+internal fn on_one_line(text: Str) -> Text {
   unicode.split_where(text, is_gap).filter(word => not word.is_empty()).join(" ")
 }
 

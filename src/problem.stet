@@ -20,6 +20,8 @@ pub type Problem =
   | ambiguous_wording(word: Text)
   | unnumbered_heading(label: Text)
   | nested_appendix(title: Text)
+  | no_title(label: Text)
+  | circular_title(label: Text)
 
 Problem is Shown {
   fn text(self) -> Text {
@@ -60,6 +62,10 @@ Problem is Shown {
       }
       :nested_appendix(title) => {
         "the appendix \"{title}\" is under another heading, but has to be at the top"
+      }
+      :no_title(label) => "the label \"{label}\" has no title to show"
+      :circular_title(label) => {
+        "the title of \"{label}\" refers back to itself, so it would never end"
       }
     }
   }

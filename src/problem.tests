@@ -13,6 +13,8 @@ test "a message names the label, the kind, the address or the title that's at fa
     Problem.unusable_address("culprit"),
     Problem.unnumbered_heading("culprit"),
     Problem.nested_appendix("culprit"),
+    Problem.no_title("culprit"),
+    Problem.circular_title("culprit"),
   )
 
   expect "{problem}".contains(`"culprit"`)

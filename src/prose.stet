@@ -8,6 +8,7 @@ pub type Span =
   | reference(labels: List<Text>, form: Form)
   | range(from: Text, to: Text, form: Form)
   | cite(label: Text)
+  | title(label: Text)
 
 // Whether a reference reads "section 2.1", "Section 2.1" or "2.1".
 pub type Form = lower | capital | number_only
@@ -20,7 +21,7 @@ internal fn Span.mentions(self) -> List<Text> {
     :text(_) => []
     :reference(labels, _) => labels
     :range(from, to, _) => [from, to]
-    :cite(label) => [label]
+    :cite(label) | :title(label) => [label]
   }
 }
 
@@ -85,7 +86,7 @@ pub Prose is FromLiteral<any record of InProse> {
 // Every label that's written in the span, from left to right.
 pub spec fn labels_in_span(span: Span) -> [Text] {
   match span {
-    :cite(label) => [label]
+    :cite(label) | :title(label) => [label]
     :range(first_written, second_written, _) => [first_written, second_written]
     :reference(as_written, _) => as_written
     :text(_) => []

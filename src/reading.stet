@@ -67,6 +67,7 @@ internal spec fn reads_as(runs: [Run], span: Span, targets: Targets) -> Bool {
         and leads_to(label, at, targets)
         and targets.numbers[at]?.scope.series == :note
     }
+    :title(label) => runs is [:title(at)] and targets.positions.get(label) == at
     :reference([label], _) => runs is [:words(_), :link(at)] and leads_to(label, at, targets)
     :reference(labels, _) => {
       links_only_to(runs, labels, targets)
@@ -101,7 +102,7 @@ internal spec fn links_only_to(runs: [Run], labels: [Text], targets: Targets) ->
     match run {
       :words(_) => true
       :link(at) => any label in labels { leads_to(label, at, targets) }
-      :mark(_) => false
+      :mark(_) | :title(_) => false
     }
   }
 }

@@ -109,6 +109,9 @@ fn line_html(document: Document, line: Line) -> Html {
         note = document.elements[at]
         parts.push("<sup><a href='#{note.anchor}' role='doc-noteref'>[{note.number}]</a></sup>")
       }
+      :title(at) => {
+        parts.push("<a href='#{document.elements[at].anchor}'>{document.text_of([run])}</a>")
+      }
     }
   }
 

@@ -12,8 +12,9 @@ import ./reading {
 }
 
 // A `link` shows the number of the element at that position, and a `mark` shows it as a footnote's
-// mark. Neither has a number of its own, so it can't disagree with its target.
-pub type Run = words(Text) | link(Size) | mark(Size)
+// mark. A `title` shows the words of that element's title. None of them has text of its own, so it
+// can't disagree with its target. `Document.text_of` gives the text.
+pub type Run = words(Text) | link(Size) | mark(Size) | title(Size)
 pub type Line = List<Run>
 
 // Each label's position, and the block and the number at each position.
@@ -51,6 +52,7 @@ fn Targets.line(self, prose: Prose) -> Line fails Problem {
       :reference(labels, form) => line.append(@list(labels, form))
       :range(from, to, form) => line.append(@range(from, to, form))
       :cite(label) => line.push(@mark(label))
+      :title(label) => line.push(:title(@positions[label]))
     }
 
     prove line == before + line[before.size..]

@@ -3,7 +3,7 @@
 
 import numbered {
   Body, Counter, Form, Numerals, Options, Parent, Piece, Prose, Sort, Span, cite, ref, ref_range,
-  refs,
+  ref_title, refs,
 }
 import ./helpers { verdict }
 
@@ -29,12 +29,14 @@ pub type Mention =
   | list(picks: List<u8>, form: Form)
   | row(pick: u8, extra: Level, is_backward: Bool)
   | range(from: u8, to: u8, form: Form)
+  | title(pick: u8)
 
 // A mention, with the positions that it picked.
-type Phrase = text(Text) | cite(Int) | list(List<Int>, Form) | range(Int, Int, Form)
+type Phrase = text(Text) | cite(Int) | list(List<Int>, Form) | range(Int, Int, Form) | title(Int)
 
-// Part of what a reader sees. A `link` shows the number of the block at that position.
-pub type Seen = words(Text) | link(Int) | mark(Int)
+// Part of what a reader sees. A `link` shows the number of the block at that position, and a
+// `title` its title.
+pub type Seen = words(Text) | link(Int) | mark(Int) | title(Int)
 
 // An item's body.
 pub type Shape =
@@ -117,6 +119,8 @@ pub data Model {
   notes: List<Int> = [],
   // The ends of the ranges that are written as lists instead.
   as_lists: List<(Int, Int)> = [],
+  // Whether to write references to titles that never end.
+  keeps_circles: Bool = false,
   // The whole document, and then a heading of each depth.
   tallies: List<Tally> = [Tally {}],
   appendices: Int = 0,
@@ -314,6 +318,30 @@ fn Model.mentionable(self) -> List<Int> {
 
 fn picked(choices: [Int], pick: u8) -> Int { choices[Int(pick) % choices.size] }
 
+// Picks a heading of any sort or an item, if there's one that has a label.
+fn Model.titled(self, pick: u8) -> Int? {
+  choices = List.filled_by(@blocks.size, at => Int(at)).filter(at => {
+    @blocks[at].label is not none and @blocks[at].step is :heading(..) | :item(..)
+  })
+
+  if choices.is_empty() { none } else { picked(choices, pick) }
+}
+
+// The title that this one shows, then the title that that one shows, and so on, for as many steps
+// as there are blocks. A title has one mention at most.
+fn Model.titles_within(self, at: Int) -> List<Int> {
+  var path = List<Int>()
+  while path.size < @blocks.size
+      and @blocks[path.last() else at].mentions is [:title(pick)]
+      and @titled(pick) is some(next) {
+    path.push(next)
+  }
+
+  path
+}
+
+fn Model.never_ends(self, at: Int) -> Bool { @titles_within(at).size == @blocks.size }
+
 // Leaves out the mentions that have nothing to pick.
 fn Model.phrases(self, mentions: [Mention]) -> List<Phrase> {
   if mentions.is_empty() { return [] }
@@ -321,7 +349,7 @@ fn Model.phrases(self, mentions: [Mention]) -> List<Phrase> {
   choices = @mentionable()
   var phrases = List<Phrase>()
   for mention in mentions {
-    if choices.is_empty() and mention is not :text(_) { continue }
+    if choices.is_empty() and mention is not (:text(_) | :title(_)) { continue }
     phrases.push(match mention {
       :text(snippet) => :text(snippet.text)
       :one(pick, as_mark) => {
@@ -347,6 +375,11 @@ fn Model.phrases(self, mentions: [Mention]) -> List<Phrase> {
           :range(first, last, form)
         }
       }
+      :title(pick) => {
+        at = @titled(pick) else continue
+        if @never_ends(at) and not @keeps_circles { continue }
+        :title(at)
+      }
     })
   }
 
@@ -370,7 +403,7 @@ fn Model.targets(self, block: Expected) -> List<Int> {
 fn Phrase.targets(self) -> List<Int> {
   match self {
     :text(_) => []
-    :cite(at) => [at]
+    :cite(at) | :title(at) => [at]
     :list(positions, _) => positions
     :range(from, to, _) => [from, to]
   }
@@ -427,6 +460,7 @@ pub fn Model.seen(self, mentions: [Mention]) -> List<Seen> {
       :cite(at) => [Seen.mark(at)]
       :list(positions, form) => [Seen.words(",")] + @seen_list(positions, form)
       :range(from, to, form) => [Seen.words(",")] + @seen_range(from, to, form)
+      :title(at) => [Seen.words("§"), Seen.title(at)]
     })
   }
 
@@ -527,11 +561,14 @@ pub fn Model.words(self, mentions: [Mention], with_marks: Bool = true) -> Text {
       :words(words) => text.add(words)
       :link(at) => text.add(@blocks[at].number.text)
       :mark(at) => if with_marks { text.add("[{@blocks[at].number.text}]") }
+      :title(at) => text.add(@title(at))
     }
   }
 
   text
 }
+
+pub fn Model.title(self, at: Int) -> Text { @words(@blocks[at].mentions, with_marks: false) }
 
 // What goes before a heading's title, which is never empty here.
 pub fn Expected.before_title(self) -> Text {
@@ -602,12 +639,14 @@ fn Model.prose(self, mentions: [Mention]) -> Prose {
   var spans: List<Span> = [:text("x")]
   for phrase in @phrases(mentions) {
     if phrase is :list(..) | :range(..) { spans.push(:text(",")) }
+    if phrase is :title(_) { spans.push(:text("§")) }
     spans.push(match phrase {
       :text(text) => :text(text)
       :cite(at) => cite(label(at))
       :list([at], form) => ref(label(at), form)
       :list(positions, form) => refs(positions.map(label), form)
       :range(from, to, form) => ref_range(label(from), label(to), form)
+      :title(at) => ref_title(label(at))
     })
   }
 
@@ -639,9 +678,15 @@ fn Model.write(self, at: Int, edit piece: Piece) {
 }
 
 // Takes the steps in the model, and then takes those that were possible in real pieces. A range
-// that would be refused is written as a list of its ends, unless `keeps_ranges` is set.
-pub fn build(steps: [Step], style: Style = Style {}, keeps_ranges: Bool = false) -> (Model, Piece) {
-  var model = Model { style }, taken = List<Step>()
+// that would be refused is written as a list of its ends, unless `keeps_ranges` is set. A title
+// that never ends isn't referred to, unless `keeps_circles` is.
+pub fn build(
+  steps: [Step],
+  style: Style = Style {},
+  keeps_ranges: Bool = false,
+  keeps_circles: Bool = false,
+) -> (Model, Piece) {
+  var model = Model { style, keeps_circles }, taken = List<Step>()
   for step in steps {
     if model.apply(step) { taken.push(step) }
   }
@@ -742,6 +787,33 @@ test "a reference is refused just when its target has no number" (steps: List<St
     expect lines_of(piece) fails :unnumbered_heading(_)
   } else {
     expect lines_of(piece) fails :outside_any_section(_)
+  }
+}
+
+test "a title is refused just when its target has none" (steps: List<Step>, pick: u8) {
+  (model, whole) = build(steps)
+  at = Int(pick) % max(model.blocks.size, 1)
+  name = model.blocks.get(at)?.label else return
+  var piece = whole
+  piece.paragraph("<<{ref_title(name)}>>")
+  if model.blocks[at].step is :heading(..) | :item(..) {
+    expect lines_of(piece).has("<<{model.title(at)}>>")
+  } else {
+    expect lines_of(piece) fails :no_title(_)
+  }
+}
+
+// The extra captions make it likelier that titles show each other.
+test "titles are refused just when they go round in a circle" (steps: List<Step>, picks: [u8?; 4]) {
+  plates = picks.map(pick => Step.item(:plate, pick.map(at => Mention.title(at)), :empty))
+  (model, piece) = build(steps + plates, keeps_circles: true)
+  on_circles =
+    List.filled_by(model.blocks.size, at => Int(at)).filter(at => model.titles_within(at).has(at))
+  if on_circles.is_empty() {
+    expect lines_of(piece) == model.lines()
+  } else {
+    problem = verdict(piece, model.style.options())
+    expect on_circles.any(at => problem.starts_with("the title of \"{label(at)}\" refers back"))
   }
 }
 

@@ -5,7 +5,7 @@ import markup
 import numbered
 import ./model { Mention, Model, Seen, Shape, Step, Style, build, listed, with_capital }
 
-test "in the HTML, ids are unique and each link shows its target's number" (
+test "in the HTML, ids are unique and each link shows its target's number or title" (
   steps: List<Step>,
   style: Style,
 ) {
@@ -14,7 +14,7 @@ test "in the HTML, ids are unique and each link shows its target's number" (
   tokens = html.tokens(numbered.to_html(document).text())
 
   // A paragraph doesn't show its number, so that comes from the model.
-  var shown = Map<Text, Text>(), unnumbered = Set<Text>()
+  var shown = Map<Text, Text>(), unnumbered = Set<Text>(), titles = Map<Text, Text>()
   for at, token in tokens {
     if token is :start(tag) and tag.get("id") is some(id) {
       expect not shown.has(id)
@@ -26,6 +26,7 @@ test "in the HTML, ids are unique and each link shows its target's number" (
     anchor = document.elements[at].anchor
     if block.label is some(name) { expect document.find(name)?.anchor == anchor }
     if block.step is :paragraph(_) { shown[anchor] = block.number.text }
+    if block.step is :heading(..) | :item(..) { titles[anchor] = model.title(at) }
     if block.sort is :unnumbered {
       expect shown.has(anchor) and unnumbered.add(anchor)
     } else {
@@ -38,9 +39,12 @@ test "in the HTML, ids are unique and each link shows its target's number" (
       target = shown.get(href[1..].percent_decode() else "")
       expect target is not none
       if tag.get("role") == "doc-backlink" { continue }
-      if unnumbered.has(id_in(href)) {
-        // Only the contents list links to one, and shows its title, which the model starts with
-        // "x".
+      if tokens[at - 1] is :text(before) and before.ends_with("§") {
+        // The model puts that sign before each reference to a title, and nowhere else.
+        expect tokens[at + 1] is :text(title) and titles.get(id_in(href)) == title
+      } else if unnumbered.has(id_in(href)) {
+        // Otherwise only the contents list links to one, and shows its title, which the model
+        // starts with "x".
         expect tokens[at - 1] is :start(item) and item.name == "li"
         expect tokens[at + 1] is :text(title) and title.starts_with("x")
       } else {
@@ -117,6 +121,7 @@ fn with_links(model: Model, seen: [Seen]) -> Text {
       :words(words) => copy words
       :link(at) => link_to(model, at, model.blocks[at].number.text)
       :mark(at) => link_to(model, at, "[{model.blocks[at].number.text}]")
+      :title(at) => link_to(model, at, model.title(at))
     })
     .join("")
 }

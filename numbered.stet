@@ -71,7 +71,8 @@ pub fn assemble(whole: Piece, options: Options = Options {}) -> Document fails P
   claim if fails :duplicate_label(label) { labels.is_duplicate(label, whole.blocks) }
   claim if fails :unknown_label(label) { labels.is_unknown(label, whole.blocks) }
 
-  // Each label leads to its own element, and every reference shows the same number as its target.
+  // Each label leads to its own element, and every reference shows the same number as its target,
+  // or leads to the element whose title it asks for. Document claims that those words are its own.
   claim if succeeds {
     result.finds_labels_of(whole.blocks) and result.has_words_of(whole.blocks)
   }

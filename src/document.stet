@@ -33,6 +33,7 @@ pub type Document {
     every before in 0..at { @elements[before].anchor != element.anchor }
   }
   claim have_distinct_names(@elements)
+  claim quoted.are_all_there(@titles, @elements) and quoted.are_their_own(@titles, @elements)
 
 // Returns the element that has this label.
 pub fn Document.find(self, label: Str) -> read Element? { @elements[try @positions.get(label)] }
@@ -246,7 +247,7 @@ pub spec fn Document.has_words_of(self, blocks: [Block]) -> Bool {
     }
 }
 
-// A link or a mark shows the very number that its element has.
+// A link or a mark shows the very number that its element has, and a title that element's words.
 internal spec fn shown(run: Run, elements: [Element], titles: Map<Size, Text>) -> [u8] {
   match run {
     :words(words) => words.bytes

@@ -5,7 +5,7 @@ A Stet package that assembles a document from independent pieces. No piece knows
 Add it to your program with `stet add PATH/TO/numbered docs/numbered`, and put the line `may use Html` under its entry in your package.stet.
 
 ```stet
-import docs/numbered { Piece, cite, ref, refs }
+import docs/numbered { Piece, cite, ref, ref_title, refs }
 
 fn methods() -> Piece {
   var piece = Piece.new()
@@ -19,18 +19,19 @@ fn methods() -> Piece {
 
 fn main() {
   var report = Piece.new()
-  report.heading(1, "Summary", sort: :unnumbered)
+  report.heading(1, "Summary", label: "summary", sort: :unnumbered)
   report.paragraph("See {refs(["boats", "air", "foot"])} and {ref("route")}.{cite("fog")}")
   report.heading(1, "Methods")
   report.include(methods())
   report.heading(1, "Raw counts", sort: :appendix)
+  report.paragraph("These back the {ref_title("summary")} and {ref("route")} ({ref_title("route")}).")
 
   document = numbered.assemble(report)
   Console.print(numbered.to_text(document))
 }
 ```
 
-The top headings come out as "Summary", "1 Methods" and "Appendix A: Raw counts", and the paragraph as "See sections 1.1 to 1.3 and figure 1.1.[1]". demo/main.stet is a longer example, which also makes a web page. To try it, run `stet build demo/main.stet -o tmp/demo`, and then `tmp/demo` or `tmp/demo --html`.
+The top headings come out as "Summary", "1 Methods" and "Appendix A: Raw counts", and the paragraphs as "See sections 1.1 to 1.3 and figure 1.1.[1]" and "These back the Summary and figure 1.1 (The drone's route)." demo/main.stet is a longer example, which also makes a web page. To try it, run `stet build demo/main.stet -o tmp/demo`, and then `tmp/demo` or `tmp/demo --html`.
 
 ## Writing a piece
 | Call | What it adds |
@@ -49,15 +50,21 @@ Titles, captions, paragraphs, notes and a grid's cells are `Prose`. Write a stri
 | `ref("a", :capital)`, `ref("a", :number_only)` | Section 2.1, or 2.1. `refs` and `ref_range` take these too. |
 | `refs(["c", "a", "b", "fig"])` | sections 2.1 to 2.3 and figure 4.1 |
 | `ref_range("a", "z")` | sections 2.1 to 3.4 |
+| `ref_title("a")` | From boats |
 | `cite("n")` | [1] |
 
 Notes have no order until they're mentioned. So a `ref_range` between two different notes has to come after a mention of each, reading the body and then the notes, or `assemble` fails with `:range_before_mention`. List the notes with `refs` instead.
 
+## Referring to a title
+`ref_title(label)` shows the words of a heading's title or an item's caption, and in HTML they link to it. It works for any sort of heading, and goes wherever `ref` can. It leaves out the number, "Appendix A:" or "Figure 1.1:", and any footnote marks, and puts the words on one line. It adds no noun or quotation marks, and changes no capitals.
+
+The title's own references are put into words, as in "Nests counted in section 1.1", and the whole is one link. That includes other titles, but if one would end up inside itself, `assemble` fails with `:circular_title`. It fails with `:no_title` for a paragraph, a note, or a title that's empty or only white space. Both problems have the label.
+
 ## Unnumbered headings and appendices
-| `sort` | A heading reads | The headings under it | A reference to it | Given to `include` |
+| `sort` | A heading reads | The headings under it | A `ref` to it | Given to `include` |
 |-|-|-|-|-|
 | `:ordinary`, the default | 2 Methods | 2.1, 2.1.1 | section 2 | Changes nothing. |
-| `:unnumbered` | Abstract | Unnumbered too | Fails with `:unnumbered_heading` | Makes all the piece's headings unnumbered, even appendices. |
+| `:unnumbered` | Abstract | Unnumbered too | Fails with `:unnumbered_heading`, so use `ref_title` | Makes all the piece's headings unnumbered, even appendices. |
 | `:appendix` | Appendix A: Raw counts | A.1, A.1.1 | appendix A | Makes the piece's top headings appendices, except unnumbered ones. |
 
 A sort never moves anything, and an appendix that ends up under any other heading fails with `:nested_appendix`. So after a heading, include appendices with a `level`, as in `report.include(back_matter, level: 1, sort: :appendix)`.
@@ -86,11 +93,13 @@ A numbered thing's name is its capitalized noun and its number, and sections, ap
 - A picture's address can be a path, an `http:` or `https:` one, or a base64 `data:` one of a PNG, a JPEG or the like. For one that Stet's `Html` doesn't trust, such as `file:` or `//host/`, `to_html` fails with `:unusable_address`. It doesn't check that an address leads to a picture. Write `/` and not `\`, put `./` before a file name that has a colon, and give an SVG as a file or as a `:custom` body.
 - A `:custom` body keeps its ids, and anchors make way for them. Keeping two such bodies' ids apart is up to you.
 - `document.find(label)` returns an element, with its `number` and `anchor`. To write another format, use the document's `elements`, `notes` and `contents()`. A heading's content is `:heading(depth, title, sort)`, and an entry of the contents has a `sort` too. That's the sort that it ends up with, so it's `:unnumbered` under an unnumbered heading. An unnumbered heading's `noun` and `number` are empty, and an appendix's are like "Appendix" and "A".
+- An element's words are lists of `Run`s, each of which is `:words(text)`, `:link(at)`, `:mark(at)` or, from `ref_title`, `:title(at)`. The target is `document.elements[at]`, and `document.text_of([run])` returns what any of the document's runs shows.
 
 ## What's proved
 These hold for every `Document` that `assemble` returns. The proofs start from a piece's `blocks`, and end at the document's `elements` and `notes`, `find` and `text_of`.
 
 - **References.** A `ref` or a `cite` leads to the element that has its label, and `text_of` shows that element's own number. A `ref_range` shows the numbers of its two ends, or one number if they're the same. A list shows each number that was asked for, by itself or within a range, and no other. The nouns, the punctuation, the order, dropping repeats and when to use a range are only tested.
+- **Titles.** A `ref_title` leads to the element that has its label, which is a heading or an item. `text_of` shows what that element's own title or caption shows, without its marks, and that's never blank. The words also go through the step that puts them on one line, which is only tested.
 - **Labels.** No label is declared twice, and every label that's written anywhere, even in a grid's cell, is declared. `:duplicate_label` and `:unknown_label` only ever name such a label. `find` returns the element that declared a label, or none if none did.
 - **Counters.** The numbered headings and items in each scope count 1, 2, 3 and so on. An element's `number` is its parent's number and then that count, spelled in its counter's numerals. Top sections count 1, 2, 3 and appendices A, B, C, whatever comes between them. A heading's parent is the section or appendix above it. An item's is the nearest numbered one that contains it, down to its counter's depth, or the latest item of the kind that its counter names. A paragraph has the number of the nearest numbered one that contains it.
 - **Containment.** A heading, a paragraph or an item is inside the section or appendix that's its parent, or whose number it has. For an item that's counted under another item, such as a panel, that's only tested, as is refusing one whose parent has ended.
@@ -103,12 +112,13 @@ These hold for every `Document` that `assemble` returns. The proofs start from a
 ## What's only tested
 - That a sound document is accepted. The proofs are about the documents that are, and about refusing a label or a name.
 - That a range before its notes' first mention, or one word for "and" and "to", gets the problem and the message that it should. The same goes for a reference to something that has no number, and that an appendix under another heading is refused.
+- That a missing title gets the problem and the label that it should, that titles in a circle are refused, and that no other title is.
 - Writing a piece: that a literal, `ref`, `include` and the other calls add the blocks and spans that they should, with the right sorts.
 - `to_text` and `to_html`, so that the page has each number, id and link where it belongs, and that a note leads back to the right place. Escaping is left to Stet's `Html` type.
 - The contents list, an element's `noun`, and which anchor it gets, including that it's never an id from a `:custom` body.
 
 Random documents of nested pieces are compared with a slow, independent model (tests/model.tests). They have every sort of heading, every kind of body, reference and numeral, unlabelled blocks, and text that looks like markup. Their HTML is read back to check its text and each id and link (tests/model_html.tests). Random outlines are also checked without the model, for gaps in the counts and for numbers that name the wrong section (tests/outlines.tests).
 
-test/large.stet renders 400,000 blocks both ways, which takes one to three seconds and 370 MB. test/large_sorts.stet does the same with appendices and unnumbered headings. Indexes and lookups that aren't proved are checked at run time.
+test/large.stet renders 400,000 blocks both ways, which takes one to three seconds and 370 MB. test/large_sorts.stet does the same with appendices and unnumbered headings, and test/large_titles.stet with references to titles, in chains of 100,000. Indexes and lookups that aren't proved are checked at run time.
 
 The first `stet prove` of a program that imports the package goes over these proofs too, which can take a minute or two. Builds don't wait for them.

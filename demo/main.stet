@@ -2,11 +2,11 @@
 // or a web page if it's given --html.
 
 import markup
-import numbered { Counter, Options, Piece, Prose, cite, ref, refs }
+import numbered { Counter, Options, Piece, Prose, cite, ref, ref_title, refs }
 
 fn summary() -> Piece {
   var piece = Piece.new()
-  piece.heading(1, "Summary", sort: :unnumbered)
+  piece.heading(1, "Summary", label: "summary", sort: :unnumbered)
   piece.paragraph("Terns are back on both islands ({refs(["counts", "trend"])}).{cite("wardens")}")
   piece.paragraph("{refs(["boats", "drones", "nests"], :capital)} say how we counted them.")
   piece.paragraph("{ref("raw", :capital)} has the raw counts, by site in {ref("sites")}.")
@@ -37,6 +37,7 @@ fn results() -> Piece {
   piece.item("panel", "North", :verbatim("2025 ###\n2026 ########"), label: "north")
   piece.item("panel", "South", :verbatim("2025 #\n2026 ##"))
   piece.paragraph("{ref("north", :capital)} shows the sharper rise.")
+  piece.paragraph("The {ref_title("summary")} rests on {ref("trend")} ({ref_title("trend")}).")
   piece
 }
 

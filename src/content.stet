@@ -88,3 +88,15 @@ internal fn Content.words<Words: Owned + Copy>(self) -> List<Words> {
     }
   }
 }
+
+// Whether any stretch of words passes the test. Unlike `words`, this copies none of them.
+internal fn Content.any_words<Words: Owned>(self, passes: pure fn(Words) -> Bool) -> Bool {
+  match self {
+    :heading(_, text, _) | :paragraph(text) | :note(text) => passes(text)
+    :item(_, caption, body) => passes(caption) or match body {
+      :text(text) => passes(text)
+      :grid(rows) => rows.any(row => row.any(passes))
+      :empty | :verbatim(_) | :picture(..) | :custom(..) => false
+    }
+  }
+}

@@ -74,6 +74,7 @@ fn all_targets(elements: [Element]) -> List<Size> {
       }
     }
 
+    if not element.content.any_words(line => line.any(run => run is :title(_))) { continue }
     for line in element.content.words() { targets.extend(targets_in(line)) }
   }
 

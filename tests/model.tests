@@ -117,6 +117,8 @@ pub data Model {
   blocks: List<Expected> = [],
   frames: List<Frame> = [Frame { base: 0 }],
   notes: List<Int> = [],
+  // The notes that a test mentions after the closing marks.
+  last_mentions: List<Int> = [],
   // The ends of the ranges that are written as lists instead.
   as_lists: List<(Int, Int)> = [],
   // Whether to write references to titles that never end.
@@ -424,7 +426,7 @@ pub fn Model.closing_marks(self) -> List<Int> {
 // Numbers the notes, and keeps them in that order.
 fn Model.number_notes(edit self) {
   in_body = @blocks.filter(block => block.noun != "note").flat_map(block => @targets(block))
-  var read = in_body + @closing_marks()
+  var read = in_body + @closing_marks() + @last_mentions
   loop {
     next = read.first_where(at => @blocks[at].noun == "note" and not @notes.has(at)) else return
     @notes.push(next)
@@ -437,7 +439,7 @@ fn Model.number_notes(edit self) {
 fn Model.early_ranges(self) -> List<(Int, Int)> {
   in_body = @blocks.filter(block => block.noun != "note").flat_map(block => block.all_mentions())
   read = @phrases(in_body)
-    + @closing_marks().map(at => Phrase.cite(at))
+    + (@closing_marks() + @last_mentions).map(at => Phrase.cite(at))
     + @phrases(@notes.flat_map(at => @blocks[at].mentions))
   var early = List<(Int, Int)>(), met = List<Int>()
   for phrase in read {
@@ -773,14 +775,23 @@ test "a heading is refused just when it ends up as an appendix under another" (
 
 test "a reference is refused just when its target has no number" (steps: List<Step>, pick: u8) {
   (model, whole) = build(steps)
-  block = model.blocks.get(Int(pick) % max(model.blocks.size, 1)) else return
+  at = Int(pick) % max(model.blocks.size, 1)
+  block = model.blocks.get(at) else return
   name = block.label else return
   var piece = whole
   piece.paragraph("{ref(name)}")
   if block.step is :note(_) {
-    // The reference is a mention, which can change the note's number.
-    document = numbered.assemble(piece, model.style.options())
-    expect lines_of(piece).has("note {document.find(name)?.number else ""}")
+    // The reference is a mention, which can change the notes' order, and so make a range too early.
+    var after = Model { ..model, notes: [], last_mentions: [at] }
+    after.number_notes()
+    if after.early_ranges().first() is some((from, to)) {
+      expect verdict(piece, model.style.options())
+        .starts_with("the range from \"{label(from)}\" to \"{label(to)}\" is the first mention")
+    } else {
+      document = numbered.assemble(piece, model.style.options())
+      expect document.find(name)?.number == after.blocks[at].number.text
+      expect lines_of(piece).has("note {after.blocks[at].number.text}")
+    }
   } else if block.number.count > 0 {
     expect lines_of(piece).has("{block.noun} {block.number.text}")
   } else if block.step is :heading(..) {

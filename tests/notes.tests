@@ -124,3 +124,17 @@ test "a range that has only one note, or that no reader reaches, has another pro
   unread.include(with_notes("a c"))
   expect text_of(unread) fails :unmentioned_note("n")
 }
+
+test "a new mention can make a range in a note come too early" {
+  var report = Piece.new()
+  report.paragraph("{cite("a")}")
+  report.note("a", "{cite("b")}")
+  report.note("b", "{cite("c")}{cite("d")}")
+  report.note("c", "")
+  report.note("d", "{ref_range("b", "c")}")
+  expect numbered.assemble(report) succeeds
+
+  // Now note d is printed before note b, which has the only mention of note c.
+  report.paragraph("{ref("d")}")
+  expect numbered.assemble(report) fails :range_before_mention("b", "c")
+}

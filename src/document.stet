@@ -94,6 +94,7 @@ pub fn assemble(piece: Piece, options: Options) -> Document fails Problem {
 
   options.check()
   positions = labels.locate(piece.blocks)
+  quoted.refuse_notes(piece.blocks, positions)
   notes = footnotes.in_order(piece.blocks, positions)
   numbers = counting.number_blocks(piece.blocks, notes, options)
   targets = Targets { positions, blocks: piece.blocks, numbers, options }

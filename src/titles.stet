@@ -6,6 +6,19 @@ import ./plain { on_one_line }
 import ./problem { Problem }
 import ./wording { Run }
 
+// Refuses a reference to a note's title. This has to come before the notes are put in order, where
+// it would count as a mention, and could make a sound range look like the fault.
+pub fn refuse_notes(blocks: [Block], positions: Map<Text, Size>) fails Problem {
+  claim succeeds or fails :no_title(_)
+
+  for block in blocks {
+    if not block.content.any_words(prose => prose.spans.any(span => span is :title(_))) { continue }
+    for span in block.spans() {
+      if span is :title(label) and blocks[positions[label]].is_note() { fail :no_title(label) }
+    }
+  }
+}
+
 // Returns the words of each title that some element shows, by the position of the title's own
 // element. A title can show others, which are worked out first. Each is only worked out once.
 pub fn collect(elements: [Element], blocks: [Block]) -> Map<Size, Text> fails Problem {

@@ -1,5 +1,5 @@
 import html
-import numbered { Piece, Prose, cite, ref, ref_title }
+import numbered { Piece, Prose, cite, ref, ref_range, ref_title }
 import ./helpers { contents_of, reading_of, text_of, verdict }
 
 fn survey(title: Prose) -> Piece {
@@ -117,6 +117,15 @@ test "a note has no title, whether or not it's cited" {
   piece.note("n", "Words")
   if each(true, false) { piece.paragraph("{cite("n")}") }
   expect reading_of(piece, "{ref_title("n")}") fails :no_title("n")
+}
+
+test "asking for a note's title isn't blamed on a range that a mention there would upset" {
+  var piece = report(in_abstract: "{cite("a")}")
+  piece.note("a", "{cite("b")}")
+  piece.note("b", "{cite("c")}{cite("d")}")
+  piece.note("c", "")
+  piece.note("d", "{ref_range("b", "c")}")
+  expect reading_of(piece, "{ref_title("d")}") fails :no_title("d")
 }
 
 test "a title that has no words can't be shown" {

@@ -774,6 +774,23 @@ test "a heading is refused just when it ends up as an appendix under another" (
 }
 
 test "a reference is refused just when its target has no number" (steps: List<Step>, pick: u8) {
+  check_last_reference(steps, pick)
+}
+
+// Random steps seldom have this shape.
+test "the model knows when a reference to a note makes a range too early" {
+  steps: List<Step> = [
+    :note([:one(1, true)]),
+    :note([:one(2, true), :one(3, true)]),
+    :note([]),
+    :note([:range(1, 2, :lower)]),
+  ]
+
+  check_last_reference(steps, 3)
+}
+
+// Ends the document with a reference to the block that's picked.
+fn check_last_reference(steps: [Step], pick: u8) {
   (model, whole) = build(steps)
   at = Int(pick) % max(model.blocks.size, 1)
   block = model.blocks.get(at) else return

@@ -96,23 +96,24 @@ A numbered thing's name is its capitalized noun and its number, and sections, ap
 - An element's words are lists of `Run`s, each of which is `:words(text)`, `:link(at)`, `:mark(at)` or, from `ref_title`, `:title(at)`. The target is `document.elements[at]`, and `document.text_of([run])` returns what any of the document's runs shows.
 
 ## What's proved
-These hold for every `Document` that `assemble` returns. The proofs start from a piece's `blocks`, and end at the document's `elements` and `notes`, `find` and `text_of`.
+These hold for every `Document` that `assemble` returns. The proofs start from a piece's `blocks`, and end at the document's `elements`, `notes`, `find` and `text_of`. So writing a piece and rendering a document are only tested.
 
-- **References.** A `ref` or a `cite` leads to the element that has its label, and `text_of` shows that element's own number. A `ref_range` shows the numbers of its two ends, or one number if they're the same. A list shows each number that was asked for, by itself or within a range, and no other. The nouns, the punctuation, the order, dropping repeats and when to use a range are only tested.
-- **Titles.** A `ref_title` leads to the element that has its label, which is a heading or an item. `text_of` shows what that element's own title or caption shows, without its marks, and that's never blank. The words also go through the step that puts them on one line, which is only tested.
-- **Labels.** No label is declared twice, and every label that's written anywhere, even in a grid's cell, is declared. `:duplicate_label` and `:unknown_label` only ever name such a label. `find` returns the element that declared a label, or none if none did.
-- **Counters.** The numbered headings and items in each scope count 1, 2, 3 and so on. An element's `number` is its parent's number and then that count, spelled in its counter's numerals. Top sections count 1, 2, 3 and appendices A, B, C, whatever comes between them. A heading's parent is the section or appendix above it. An item's is the nearest numbered one that contains it, down to its counter's depth, or the latest item of the kind that its counter names. A paragraph has the number of the nearest numbered one that contains it.
-- **Containment.** A heading, a paragraph or an item is inside the section or appendix that's its parent, or whose number it has. For an item that's counted under another item, such as a panel, that's only tested, as is refusing one whose parent has ended.
-- **Names.** No two numbered headings, items or notes have both the same `noun` and the same `number`. That's checked on every call, and the check is proved to refuse just the elements that clash. What the problem says of them is only tested.
-- **Footnotes.** Every note is in `notes` exactly once, and they show 1, 2, 3 and so on. That's the order in which their labels are first written, going through the body and then through the notes as they're printed. A `ref_range` between two different notes is never the first mention of either, and the order is the same with all such ranges left out.
-- **Headings.** No heading is more than one level deeper than the one before it, however pieces are nested. Just which level it gets is only tested. A heading that's unnumbered, or is under one that is, comes out as `:unnumbered` with an empty number, and any other keeps its block's sort.
+- **References.** A `ref` or a `cite` leads to the element that has its label, and shows that element's own number. A `ref_range` shows the numbers of its two ends, or one number if they're the same. A list shows each number that was asked for, by itself or within a range, and no other. The order of the numbers and the words around them are only tested, as are dropping repeats and when a list uses a range.
+- **Titles.** A `ref_title` leads to the heading or item that has its label. Its words come from that element's own title or caption, without the footnote marks. That putting them on one line loses or changes none of them is only tested. That they aren't empty or only white space is checked on every call.
+- **Labels.** No label is declared twice, and every label that's mentioned is declared, even if it's in a grid's cell. `:duplicate_label` always names a label that's declared twice, and `:unknown_label` one that's mentioned and never declared. `find` returns the element that declared a label, or none if none did.
+- **Counters.** Top sections count 1, 2, 3 and appendices A, B, C, whatever comes between them. Subsections and each kind of item count from 1 under each parent, with no gap or repeat. Items of a kind that have no parent share one count. A number is the parent's number and then that count, in its counter's numerals.
+- **Parents.** A subsection's parent is the section or appendix that contains it. An item's is the nearest numbered one that contains it, down to its counter's depth, and a paragraph has the number of the nearest at any depth.
+- **Items under items.** An item such as a panel is counted under the latest item of the kind that its counter names, such as a figure. That it's refused once that figure's section has ended is only tested.
+- **Names.** No two numbered headings, items or notes have both the same `noun` and the same `number`. That's checked on every call, and the check is proved to fail only when two do.
+- **Footnotes.** Every note is in `notes` exactly once, and they're numbered 1, 2, 3 by first mention, reading the body and then the notes as they're printed. A `ref_range` between two different notes is never the first mention of either, so it changes no note's number.
+- **Headings.** No heading is more than one level deeper than the one before it, however pieces are nested. Just which level it gets is only tested. A heading that's unnumbered, or is under one that is, comes out as `:unnumbered` with an empty number. Any other keeps its sort.
 - **Text.** Each element has its block's text, unchanged and in order, and assembling never turns any of it into a reference or a mark.
 - **Anchors.** No two elements have the same anchor.
 
 ## What's only tested
-- That a sound document is accepted. The proofs are about the documents that are, and about refusing a label or a name.
-- That a range before its notes' first mention, or one word for "and" and "to", gets the problem and the message that it should. The same goes for a reference to something that has no number, and that an appendix under another heading is refused.
-- That a missing title gets the problem and the label that it should, that titles in a circle are refused, and that no other title is.
+- That a sound document is accepted.
+- That `assemble` refuses an appendix under another heading, titles that show each other in a circle, and a range between different kinds.
+- Which problem a refused document gets, what it names and how it's worded, apart from the two problems under Labels.
 - Writing a piece: that a literal, `ref`, `include` and the other calls add the blocks and spans that they should, with the right sorts.
 - `to_text` and `to_html`, so that the page has each number, id and link where it belongs, and that a note leads back to the right place. Escaping is left to Stet's `Html` type.
 - The contents list, an element's `noun`, and which anchor it gets, including that it's never an id from a `:custom` body.

@@ -1,0 +1,52 @@
+// Where an included piece's headings go, among the including piece's own and other pieces'.
+
+import numbered { Piece, Sort }
+import ./helpers { contents_of }
+
+fn headed(titles: Str) -> Piece {
+  var piece = Piece.new()
+  for title in titles.words() { piece.heading(1, "{title}") }
+  piece
+}
+
+test "a level on one include doesn't put the next ones under it" {
+  var report = Piece.new()
+  report.include(headed("Abstract"), level: each(some(1), none), sort: :unnumbered)
+  report.include(headed("Methods"))
+  report.include(headed("Results"))
+  expect contents_of(report) == ["Abstract", "1 Methods", "2 Results"]
+}
+
+test "a piece that follows the appendices is at the top, and can be one more" {
+  (sort, glossary) = each((Sort.ordinary, "2 Glossary"), (Sort.appendix, "Appendix C: Glossary"))
+
+  var report = headed("Intro")
+  report.include(headed("Raw Forms"), level: 1, sort: :appendix)
+  report.include(headed("Glossary"), sort: sort)
+  expect contents_of(report) == ["1 Intro", "Appendix A: Raw", "Appendix B: Forms", glossary]
+}
+
+// Returns the headings that follow "1 Methods" and "1.1 Boats".
+fn after_boats(piece: Piece, level: Int?) -> List<Text> {
+  var report = headed("Methods")
+  report.include(headed("Boats"), level: 2)
+  report.include(piece, level)
+  report.heading(3, "Foot")
+  lines = contents_of(report).map(line => copy line.trim())
+  expect lines[..2] == ["1 Methods", "1.1 Boats"]
+  copy lines[2..]
+}
+
+test "a piece with no level ends the sections that it doesn't go under" {
+  expect after_boats(headed("Air"), none) == ["1.2 Air", "1.3 Foot"]
+}
+
+test "a deeper level goes under a piece that was given one" {
+  expect after_boats(headed("Air"), 3) == ["1.1.1 Air", "1.1.2 Foot"]
+}
+
+test "a piece with no headings ends nothing" {
+  var remark = Piece.new()
+  remark.paragraph("It was calm.")
+  expect after_boats(remark, none) == ["1.1.1 Foot"]
+}

@@ -103,10 +103,14 @@ pub data Tally {
   figures: Int = 0,
 }
 
-// A piece that's being written, with the level and the final depth of each heading so far.
+// A heading that a piece wrote itself, or else the last top heading of a piece that it included.
+// `depth` is the one that it ends up with.
+pub data Placed { level: Int?, depth: Int, is_own: Bool }
+
+// A piece that's being written, with its headings whose sections haven't ended.
 pub data Frame {
   base: Int,
-  headings: List<(Int, Int)> = [],
+  headings: List<Placed> = [],
   is_headed: Bool = false,
   level: Int? = none,
   sort: Sort? = none,
@@ -134,7 +138,14 @@ pub data Model {
 }
 
 fn Frame.depth_above(self, level: Int?) -> Int {
-  @headings.last_where(heading => level is none or heading.0 < (level else 0))?.1 else @base
+  given = level else return @headings.last_where(above => above.is_own)?.depth else @base
+  @headings.last_where(above => above.level is some(found) and found < given)?.depth else @base
+}
+
+// Any heading ends the sections that it doesn't go under.
+fn Frame.place(edit self, heading: Placed) {
+  @headings.retain(above => above.depth < heading.depth)
+  @headings.push(heading)
 }
 
 fn Tally.noun(self) -> Str {
@@ -224,7 +235,7 @@ fn Model.apply(edit self, step: Step) -> Bool {
       sort = @sort_once_included(written, depth)
       if sort is :appendix and depth > 1 { return false }
 
-      @frames[top].headings.push((level, depth))
+      @frames[top].place(Placed { level, depth, is_own: true })
       for edit frame in @frames { frame.is_headed = true }
       tally = @count_heading(sort, depth)
       @tallies.push(tally)
@@ -255,8 +266,8 @@ fn Model.apply(edit self, step: Step) -> Bool {
     :end_piece => {
       if top == 0 { return false }
       done = @frames.remove(top)
-      if done.level is some(level) and done.is_headed {
-        @frames[top - 1].headings.push((level, done.base + 1))
+      if done.is_headed {
+        @frames[top - 1].place(Placed { level: done.level, depth: done.base + 1, is_own: false })
       }
     }
   }

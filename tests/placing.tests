@@ -1,6 +1,6 @@
 // Where an included piece's headings go, among the including piece's own and other pieces'.
 
-import numbered { Piece, Sort }
+import numbered { Block, Piece, Sort }
 import ./helpers { contents_of }
 
 fn headed(titles: Str) -> Piece {
@@ -49,4 +49,54 @@ test "a piece with no headings ends nothing" {
   var remark = Piece.new()
   remark.paragraph("It was calm.")
   expect after_boats(remark, none) == ["1.1.1 Foot"]
+}
+
+type Level = Int where 1 <= it <= 4
+
+// A `piece` has a heading for each of its `levels`.
+type Step = heading(Level) | piece(levels: List<Level>, at: Level?)
+
+fn depth_of(block: Block) -> Int {
+  :heading(depth, ..) = block.content else panic("every block here is a heading")
+  depth
+}
+
+// The positions of the headings whose sections the next block would be in, outermost first.
+fn still_open(blocks: [Block]) -> List<Int> {
+  List
+    .filled_by(blocks.size, at => Int(at))
+    .filter(at => blocks[at + 1..].all(later => depth_of(later) > depth_of(blocks[at])))
+}
+
+// This goes by the blocks alone, so it doesn't share the code's or the model's idea of a level.
+test "a piece with no level is directly under the latest open heading of the report's own" (
+  steps: List<Step>,
+) {
+  var report = Piece.new(), own = Set<Int>()
+  for step in steps {
+    start = report.blocks.size
+    match step {
+      :heading(level) => {
+        report.heading(level, "")
+        own.add(start)
+      }
+      :piece(levels, at) => {
+        var piece = Piece.new()
+        for level in levels { piece.heading(level, "") }
+        report.include(piece, at)
+        if at is not none { continue }
+
+        latest_own = still_open(report.blocks[..start]).filter(open => own.has(open)).last()
+        for offset, block in piece.blocks {
+          if depth_of(block) > 1 { continue }
+          above = still_open(report.blocks[..start + offset + 1])
+          parent = above.get(above.size - 2)
+
+          // It's never under a piece that was included beside it.
+          if parent is some(heading) { expect own.has(heading) }
+          expect parent == latest_own
+        }
+      }
+    }
+  }
 }

@@ -22,13 +22,14 @@
 14. A piece or a document that has no unnumbered heading or appendix is unaffected by them: it needs no change, and keeps its text, HTML or problem, and its speed.
 15. A reference to a title shows its own target's words, and leads to that target.
 16. A piece or a document that has no reference to a title is unaffected by them, in the same ways.
+17. The top headings of a piece that's included with no level never go directly under a heading of a piece that was included beside it.
 
 ## Other rules
 - Labels are compared exactly, so "Methods" and "methods" differ. Notes share them with everything else.
 - Names are compared exactly, as a caption shows them. So the nouns "figure" and "Figure" give the same names, and "FIGURE" gives others.
 - The wording's "and" and "to" are compared exactly, so "und" and "Und" differ.
 - Assembly stops at the first problem that it finds.
-- Text after an included piece is in that piece's last section, until the next heading.
+- Only a heading ends a section. So text after an included piece is in that piece's last section, and text before a piece's first heading is in the section before it.
 - An unnumbered heading takes no count, and every heading under it is unnumbered too, whichever piece it comes from. It has no name, so it can't clash with one.
 - A paragraph has the number of the nearest numbered section or appendix that contains it, and takes that one's place in the order of a list or a range.
 - Appendices are lettered with one count for the whole document, and are a kind of their own in lists and ranges. The headings below one are sections.

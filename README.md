@@ -40,7 +40,9 @@ The top headings come out as "Summary", "1 Methods" and "Appendix A: Raw counts"
 | `paragraph(text, label:)` | A paragraph. A reference to its label shows the number of the nearest numbered section or appendix that contains it. |
 | `item(kind, caption, body, label:)` | A figure, a table or any other kind that has a counter. The body is `:empty`, `:text(prose)`, `:verbatim(text)`, `:grid(rows)`, `:picture(address, description)` or `:custom(text, html)`. |
 | `note(label, text)` | A footnote, which any piece can cite. |
-| `include(piece, level:, sort:)` | Another piece, under the latest heading. With a `level`, its top headings go where headings of that level would. |
+| `include(piece, level:, sort:)` | Another piece, under the latest heading that this piece wrote itself and whose section hasn't ended, or at the top if there's none. With a `level`, its top headings go where headings of that level would. |
+
+So a piece with no `level` never goes directly under one that was included beside it. Its headings end the sections that they don't go under, as any heading does, and a piece with no headings ends nothing. To go under an included piece, give that piece a `level`, and give the heading or the `include` that follows a deeper one.
 
 Titles, captions, paragraphs, notes and a grid's cells are `Prose`. Write a string literal, and interpolate text, Ints, other Prose or the calls below. Interpolated text is never taken for markup or a reference, so pass text from outside as `"{text}"`. `Prose.of(spans)` builds prose at run time. It has no emphasis, lists or outside links.
 
@@ -67,7 +69,7 @@ The title's own references are put into words, as in "Nests counted in section 1
 | `:unnumbered` | Abstract | Unnumbered too | Fails with `:unnumbered_heading`, so use `ref_title` | Makes all the piece's headings unnumbered, even appendices. |
 | `:appendix` | Appendix A: Raw counts | A.1, A.1.1 | appendix A | Makes the piece's top headings appendices, except unnumbered ones. |
 
-A sort never moves anything, and an appendix that ends up under any other heading fails with `:nested_appendix`. So after a heading, include appendices with a `level`, as in `report.include(back_matter, level: 1, sort: :appendix)`.
+A sort never moves anything, and an appendix that ends up under any other heading fails with `:nested_appendix`. So after a heading of your own, include appendices with a `level`, as in `report.include(back_matter, level: 1, sort: :appendix)`.
 
 Appendices are lettered A to Z, then AA, AB and so on, and a section that follows one goes on with the sections' count. In lists and ranges they're a kind of their own, as in "appendices A and B, and sections 1 and A.1".
 
@@ -118,7 +120,7 @@ These hold for every `Document` that `assemble` returns. The proofs start from a
 - `to_text` and `to_html`, so that the page has each number, id and link where it belongs, and that a note leads back to the right place. Escaping is left to Stet's `Html` type.
 - The contents list, an element's `noun`, and which anchor it gets, including that it's never an id from a `:custom` body.
 
-Random documents of nested pieces are compared with a slow, independent model (tests/model.tests). They have every sort of heading, every kind of body, reference and numeral, unlabelled blocks, and text that looks like markup. Their HTML is read back to check its text and each id and link (tests/model_html.tests). Random outlines are also checked without the model, for gaps in the counts and for numbers that name the wrong section (tests/outlines.tests).
+Random documents of nested pieces are compared with a slow, independent model (tests/model.tests). They have every sort of heading, every kind of body, reference and numeral, unlabelled blocks, and text that looks like markup. Their HTML is read back to check its text and each id and link (tests/model_html.tests). Random outlines are also checked without the model, for gaps in the counts, for numbers that name the wrong section (tests/outlines.tests), and for a piece that goes under the wrong heading (tests/placing.tests).
 
 test/large.stet renders 400,000 blocks both ways, which takes one to three seconds and 370 MB. test/large_sorts.stet does the same with appendices and unnumbered headings, and test/large_titles.stet with references to titles, in chains of 100,000. Indexes and lookups that aren't proved are checked at run time.
 

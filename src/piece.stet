@@ -27,14 +27,18 @@ internal fn Block.mentions(self) -> List<Text> {
 
 internal fn Block.is_note(self) -> Bool { @content is :note(_) }
 
+// A section that a heading could go under. `level` is as the author wrote it, and `is_own` is false
+// if the heading came from a piece that was included at that level.
+data Section { level: Int, is_own: Bool }
+
 pub type Piece {
   pub readonly blocks: List<Block> = [],
-  // The levels, as the author wrote them, of the headings that the next one could go under.
-  open_levels: List<Int> = [],
+  // The sections that the next heading could go under, outermost first.
+  open: List<Section> = [],
 }
   claim skips_no_depth(@blocks)
   claim are_notes_labelled(@blocks)
-  claim @open_levels.size <= last_depth(@blocks)
+  claim @open.size <= last_depth(@blocks)
 
 pub fn Piece.new() -> Piece { Piece {} }
 
@@ -47,7 +51,7 @@ pub fn Piece.heading(
   label: Str? = none,
   sort: Sort = :ordinary,
 ) {
-  depth = open_level(edit @open_levels, level)
+  depth = start_section(edit @open, Section { level, is_own: true })
   @blocks.push(Block { label, content: :heading(depth, title, sort) })
 }
 
@@ -72,13 +76,17 @@ pub fn Piece.note(edit self, label: Str, take text: Prose) {
   @blocks.push(Block { label, content: :note(text) })
 }
 
-// Adds a piece under this one's latest heading, or at the top if there's none. With a `level`, the
-// piece's top headings go where headings of that level would. With a `sort`, all of its headings
-// become unnumbered, or its top ones become appendices unless they're unnumbered.
+// Adds a piece under the latest heading that this one wrote itself and whose section hasn't ended,
+// or at the top if there's none. With a `level`, the piece's top headings go where headings of that
+// level would. With a `sort`, all of its headings become unnumbered, or its top ones become
+// appendices unless they're unnumbered.
 pub fn Piece.include(edit self, piece: Piece, level: Int? = none, sort: Sort = :ordinary) {
-  var shift = @open_levels.size
-  if level is some(top) and piece.blocks.any(block => block.content is :heading(..)) {
-    shift = open_level(edit @open_levels, top) - 1
+  shift = if not piece.blocks.any(block => block.content is :heading(..)) {
+    @open.size
+  } else if level is some(top) {
+    start_section(edit @open, Section { level: top, is_own: false }) - 1
+  } else {
+    return_to_own(edit @open)
   }
 
   append_shifted(edit @blocks, piece.blocks, shift, sort)
@@ -98,13 +106,20 @@ fn append_shifted(edit blocks: List<Block>, more: [Block], shift: Size, included
   }
 }
 
-// Ends the sections that a heading of this level can't go under, and returns its depth.
-fn open_level(edit open_levels: List<Int>, level: Int) -> Depth {
-  claim result == open_levels.size and 1 <= result <= old open_levels.size + 1
+// Ends the sections that this one can't go under, and returns its depth.
+fn start_section(edit open: List<Section>, section: Section) -> Depth {
+  claim result == open.size and 1 <= result <= old open.size + 1
 
-  open_levels.truncate(open_levels.find_where(open => open >= level) else open_levels.size)
-  open_levels.push(level)
-  open_levels.size
+  open.truncate(open.find_where(above => above.level >= section.level) else open.size)
+  open.push(section)
+  open.size
+}
+
+// Ends the included sections that are below the piece's innermost own one, and returns that one's
+// depth, or 0 if there's none.
+fn return_to_own(edit open: List<Section>) -> Size {
+  open.truncate((open.find_last_where(section => section.is_own) else -1) + 1)
+  open.size
 }
 
 fn shifted(block: Block, shift: Size, included_as: Sort) -> Block {

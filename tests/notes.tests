@@ -46,7 +46,35 @@ test "a note that no reader could reach stops rendering" {
   var circle = Piece.new()
   circle.note("a", "{cite("b")}")
   circle.note("b", "{cite("a")}")
-  expect text_of(circle) fails :unmentioned_note("a")
+  expect verdict(circle) == never_led_to("a")
+}
+
+fn never_led_to(label: Str) -> Text {
+  "the note \"{label}\" is only mentioned in notes that the text never leads to, "
+    + "so it has no number"
+}
+
+test "the note that nothing mentions is blamed, and not one that it cites" {
+  var report = Piece.new()
+  report.paragraph("Text.")
+  report.note("source", "Smith 2020.")
+  report.note("aside", "An aside.{cite("source")}")
+  expect verdict(report) == `the note "aside" is never mentioned, so it has no number`
+}
+
+test "a note on a circle is blamed, and not one that the circle cites" {
+  var report = Piece.new()
+  report.paragraph("Text.")
+  report.note("source", "Smith 2020.")
+  report.note("a", "{cite("b")}{cite("source")}")
+  report.note("b", "{cite("a")}")
+  expect verdict(report) == never_led_to("a")
+}
+
+test "a note that only cites itself is a circle" {
+  var report = Piece.new()
+  report.note("a", "{cite("a")}")
+  expect verdict(report) == never_led_to("a")
 }
 
 test "only a declared note can be cited" {

@@ -84,6 +84,9 @@ pub fn assemble(whole: Piece, options: Options = Options {}) -> Document fails P
   // two different notes never changes any note's number.
   claim if succeeds { result.has_notes_of(whole.blocks) }
 
+  // A note that's said to be never mentioned really is mentioned nowhere.
+  claim if fails :unmentioned_note(label) { labels.is_first_unmentioned_note(label, whole.blocks) }
+
   claim if succeeds { identical(result.options, options) }
 
   document.assemble(whole, options)

@@ -73,3 +73,16 @@ pub spec fn is_index_of(positions: Map<Text, Size>, blocks: [Block]) -> Bool {
     if block.label is some(label) { positions.get(label) == at }
   }) and every label, at in positions { at < blocks.size and blocks[at].label == label }
 }
+
+// This is the label of the first declared note that nothing mentions, not even a note.
+pub spec fn is_first_unmentioned_note(label: Text, blocks: [Block]) -> Bool {
+  not is_mentioned(label, blocks) and any at, block in blocks {
+    block.content is :note(_) and block.label == label and every before in blocks[..at] {
+      if before.content is :note(_) { before.label is some(other) and is_mentioned(other, blocks) }
+    }
+  }
+}
+
+pub spec fn is_mentioned(label: Text, blocks: [Block]) -> Bool {
+  any block in blocks { labels_in(block).has(label) }
+}

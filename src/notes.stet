@@ -1,5 +1,6 @@
 // Puts footnotes in the order that a reader meets them.
 
+import ./labels { is_first_unmentioned_note }
 import ./piece { Block, spans_in }
 import ./problem { Problem }
 import ./prose { Span, labels_in_span }
@@ -14,6 +15,7 @@ pub fn in_order(blocks: [Block], positions: Map<Text, Size>) -> List<Size> fails
   claim if succeeds { has_each_note_once(result, blocks) }
   claim if succeeds { are_by_first_mention(result, blocks, positions) }
   claim if succeeds { owe_nothing_to_ranges(result, blocks, positions) }
+  claim if fails :unmentioned_note(label) { is_first_unmentioned_note(label, blocks) }
   claim succeeds or fails :range_before_mention(..) | :unmentioned_note(_)
 
   mentions = blocks.map(block => notes_mentioned(block, blocks, positions))

@@ -77,6 +77,46 @@ test "a note that only cites itself is a circle" {
   expect verdict(report) == never_led_to("a")
 }
 
+type Pick = Int where 0 <= it < 5
+
+// The notes that these lead to, with themselves. `cited` has those that each note cites.
+fn reached_from(start: [Pick], cited: [List<Pick>]) -> Set<Int> {
+  var reached = Set<Int>()
+  for note in start { reached.add(note) }
+  for _ in cited {
+    for note in reached.keys() {
+      for next in cited[note] { reached.add(next) }
+    }
+  }
+
+  reached
+}
+
+fn marks(notes: [Pick]) -> Prose { Prose.of(notes.map(note => cite("{note}"))) }
+
+test "the note that's blamed is the first that nothing cites, or else is on a circle" (
+  in_body: [Pick?; 2],
+  in_notes: [[Pick?; 3]; 5],
+) {
+  from_body = in_body.filter_map(pick => pick)
+  cited = in_notes.map(picks => picks.filter_map(pick => pick))
+  var report = Piece.new()
+  report.paragraph(marks(from_body))
+  for note, others in cited { report.note("{note}", marks(others)) }
+
+  all: List<Pick> = [0, 1, 2, 3, 4]
+  mentioned = from_body + cited.flat_map(others => others)
+  stranded = all.filter(note => not reached_from(from_body, cited).has(note))
+  if all.first_where(note => not mentioned.has(note)) is some(note) {
+    expect verdict(report) == "the note \"{note}\" is never mentioned, so it has no number"
+  } else if stranded.is_empty() {
+    expect verdict(report) == "accepted"
+  } else {
+    on_circles = stranded.filter(note => reached_from(cited[note], cited).has(note))
+    expect on_circles.map(note => never_led_to("{note}")).has(verdict(report))
+  }
+}
+
 test "only a declared note can be cited" {
   var report = Piece.new()
   report.paragraph("", label: "preface")

@@ -23,6 +23,7 @@
 15. A reference to a title shows its own target's words, and leads to that target.
 16. A piece or a document that has no reference to a title is unaffected by them, in the same ways.
 17. The top headings of a piece that's included with no level never go directly under a heading of a piece that was included beside it.
+18. A note that's said to be never mentioned really is mentioned nowhere.
 
 ## Other rules
 - Labels are compared exactly, so "Methods" and "methods" differ. Notes share them with everything else.
@@ -47,7 +48,7 @@
 - A list of references names each kind once, in the order that it first mentions them. Within a kind it's in the document's order, without repeats. Three or more consecutive numbers under one parent become a range, unless the list also names another of that kind between them, such as a subsection.
 - The ends of a `ref_range` are put in the document's order.
 - A reference to a note, as in "note 3", counts as a mention. A list mentions its labels in the order that they're written. A range from a note to itself mentions that note, and the contents list and a reference to a title mention nothing.
-- A note that nothing mentions stops rendering, since it has no number, and leaving it out would lose someone's words.
+- A note that the text never leads to stops rendering, since it has no number, and leaving it out would lose someone's words.
 - Footnotes run through the whole document, and don't start again in each chapter.
 - A caption is read before its item's body, and the notes after the whole document. So a note that's only mentioned in another note comes after all that the body mentions.
 - The contents list leaves footnote marks out of its titles, and is left out if there are no headings.

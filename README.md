@@ -57,6 +57,8 @@ Titles, captions, paragraphs, notes and a grid's cells are `Prose`. Write a stri
 
 Notes have no order until they're mentioned. So a `ref_range` between two different notes has to come after a mention of each, reading the body and then the notes, or `assemble` fails with `:range_before_mention`. List the notes with `refs` instead.
 
+The text has to lead to every note, by itself or through other notes. Otherwise `assemble` fails with `:unmentioned_note`, which names the first declared note that nothing mentions. If there's none, because notes only mention themselves or each other, it fails with `:unreachable_note`, which names one on such a circle.
+
 ## Referring to a title
 `ref_title(label)` shows the words of a heading's title or an item's caption, and in HTML they link to it. It works for any sort of heading, and goes wherever `ref` can. It leaves out the number, "Appendix A:" or "Figure 1.1:", and any footnote marks, and puts the words on one line. It adds no noun or quotation marks, and changes no capitals.
 
@@ -107,7 +109,7 @@ These hold for every `Document` that `assemble` returns. The proofs start from a
 - **Parents.** A subsection's parent is the section or appendix that contains it. An item's is the nearest numbered one that contains it, down to its counter's depth, and a paragraph has the number of the nearest at any depth.
 - **Items under items.** An item such as a panel is counted under the latest item of the kind that its counter names, such as a figure. That it's refused once that figure's section has ended is only tested.
 - **Names.** No two numbered headings, items or notes have both the same `noun` and the same `number`. That's checked on every call, and the check is proved to fail only when two do.
-- **Footnotes.** Every note is in `notes` exactly once, and they're numbered 1, 2, 3 by first mention, reading the body and then the notes as they're printed. A `ref_range` between two different notes is never the first mention of either, so it changes no note's number.
+- **Footnotes.** Every note is in `notes` exactly once, and they're numbered 1, 2, 3 by first mention, reading the body and then the notes as they're printed. A `ref_range` between two different notes is never the first mention of either, so it changes no note's number. `:unmentioned_note` always names the first declared note that nothing mentions, not even another note.
 - **Headings.** No heading is more than one level deeper than the one before it, however pieces are nested. Just which level it gets is only tested. A heading that's unnumbered, or is under one that is, comes out as `:unnumbered` with an empty number. Any other keeps its sort.
 - **Text.** Each element has its block's text, unchanged and in order, and assembling never turns any of it into a reference or a mark.
 - **Anchors.** No two elements have the same anchor.
@@ -115,7 +117,7 @@ These hold for every `Document` that `assemble` returns. The proofs start from a
 ## What's only tested
 - That a sound document is accepted.
 - That `assemble` refuses an appendix under another heading, titles that show each other in a circle, and a range between different kinds.
-- Which problem a refused document gets, what it names and how it's worded, apart from the two problems under Labels.
+- Which problem a refused document gets, what it names and how it's worded, apart from what's said under Labels and Footnotes. So that `:unreachable_note` names a note on a circle is only tested.
 - Writing a piece: that a literal, `ref`, `include` and the other calls add the blocks and spans that they should, with the right sorts.
 - `to_text` and `to_html`, so that the page has each number, id and link where it belongs, and that a note leads back to the right place. Escaping is left to Stet's `Html` type.
 - The contents list, an element's `noun`, and which anchor it gets, including that it's never an id from a `:custom` body.

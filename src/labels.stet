@@ -63,8 +63,7 @@ pub spec fn is_duplicate(label: Text, blocks: [Block]) -> Bool {
 
 // This label is mentioned, and no block has it.
 pub spec fn is_unknown(label: Text, blocks: [Block]) -> Bool {
-  (any block in blocks { labels_in(block).has(label) })
-    and every block in blocks { block.label != label }
+  is_mentioned(label, blocks) and every block in blocks { block.label != label }
 }
 
 // Each label leads to the block that has it, and nothing else leads anywhere.

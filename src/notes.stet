@@ -1,6 +1,6 @@
 // Puts footnotes in the order that a reader meets them.
 
-import ./labels { is_first_unmentioned_note }
+import ./labels { is_first_unmentioned_note, is_mentioned }
 import ./piece { Block, spans_in }
 import ./problem { Problem }
 import ./prose { Span, labels_in_span }
@@ -16,7 +16,7 @@ pub fn in_order(blocks: [Block], positions: Map<Text, Size>) -> List<Size> fails
   claim if succeeds { are_by_first_mention(result, blocks, positions) }
   claim if succeeds { owe_nothing_to_ranges(result, blocks, positions) }
   claim if fails :unmentioned_note(label) { is_first_unmentioned_note(label, blocks) }
-  claim succeeds or fails :range_before_mention(..) | :unmentioned_note(_)
+  claim succeeds or fails :range_before_mention(..) | :unmentioned_note(_) | :unreachable_note(_)
 
   mentions = blocks.map(block => notes_mentioned(block, blocks, positions))
   prove every at, block in blocks { mentions[at] == notes_in(block, blocks, positions) }
@@ -36,12 +36,37 @@ pub fn in_order(blocks: [Block], positions: Map<Text, Size>) -> List<Size> fails
   prove every at in order { blocks[at].is_note() }
   prove every at in 0..blocks.size { order.count_of(at) <= 1 }
 
-  mentioned = Set.of(order)
+  reached = Set.of(order)
   for at, block in blocks {
-    if block.is_note() and not mentioned.has(at) { fail :unmentioned_note(note_label(block)) }
+    if block.is_note() and not reached.has(at) { fail why_unreached(at, blocks) }
   }
 
   order
+}
+
+// The text never leads to the note at `unreached`, but the fault may be in a note that mentions it.
+fn why_unreached(unreached: Size, blocks: [Block]) -> Problem {
+  claim result is :unmentioned_note(_) | :unreachable_note(_)
+  claim if result is :unmentioned_note(label) { is_first_unmentioned_note(label, blocks) }
+
+  // For each label, the position of a block that mentions it.
+  var mentioners = Map<Text, Size>()
+  for at, block in blocks {
+    invariant every label: Text { mentioners.has(label) == is_mentioned(label, blocks[..at]) }
+
+    for label in block.mentions() { mentioners[label] = at }
+  }
+
+  for block in blocks {
+    if block.is_note() and not mentioners.has(note_label(block)) {
+      return :unmentioned_note(note_label(block))
+    }
+  }
+
+  // Each note that isn't reached is mentioned by another such, so going back has to come round.
+  var note = unreached, passed = Set<Size>()
+  while passed.add(note) { note = mentioners[note_label(blocks[note])] }
+  :unreachable_note(note_label(blocks[note]))
 }
 
 fn notes_mentioned(block: Block, blocks: [Block], positions: Map<Text, Size>) -> List<Mention> {

@@ -22,6 +22,7 @@ pub type Problem =
   | nested_appendix(title: Text)
   | no_title(label: Text)
   | circular_title(label: Text)
+  | unreachable_note(label: Text)
 
 Problem is Shown {
   fn text(self) -> Text {
@@ -66,6 +67,10 @@ Problem is Shown {
       :no_title(label) => "the label \"{label}\" has no title to show"
       :circular_title(label) => {
         "the title of \"{label}\" refers back to itself, so it would never end"
+      }
+      :unreachable_note(label) => {
+        "the note \"{label}\" is only mentioned in notes that the text never leads to, "
+          + "so it has no number"
       }
     }
   }

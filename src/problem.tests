@@ -15,6 +15,7 @@ test "a message names the label, the kind, the address or the title that's at fa
     Problem.nested_appendix("culprit"),
     Problem.no_title("culprit"),
     Problem.circular_title("culprit"),
+    Problem.unreachable_note("culprit"),
   )
 
   expect "{problem}".contains(`"culprit"`)

@@ -1,5 +1,6 @@
 // Assembles and renders a document of 400,000 blocks, in the shapes that could take quadratic time
 // or a deep stack: equal titles, a long chain of notes, a long list of references and deep nesting.
+// Then it adds a long chain of notes that only a circle leads to.
 
 import numbered { Options, Piece, cite, ref, refs }
 
@@ -24,6 +25,15 @@ fn large() -> Piece {
   report
 }
 
+// Each note is cited by the next, and the last by itself.
+fn with_stray_notes() -> Piece {
+  var report = large()
+  report.note("stray 0", "")
+  for at in 1..chapters { report.note("stray {at}", "{cite("stray {at - 1}")}") }
+  report.note("circle", "{cite("stray {chapters - 1}")}{cite("circle")}")
+  report
+}
+
 fn need(whole: Str, text: Str) {
   if not whole.contains(text) { fail Missing { text } }
 }
@@ -39,4 +49,7 @@ fn main() {
   html = numbered.to_html(document).into_text()
   need(html, "<h2 id='the-same-title-{chapters}'><span class='number'>{chapters}</span>")
   need(html, "aria-level='{deepest + 1}'")
+
+  _ = numbered.assemble(with_stray_notes()) catch :unreachable_note("circle") { return }
+  fail Missing { text: "a problem with the circle" }
 }

@@ -46,7 +46,7 @@ test "a note that no reader could reach stops rendering" {
   var circle = Piece.new()
   circle.note("a", "{cite("b")}")
   circle.note("b", "{cite("a")}")
-  expect verdict(circle) == never_led_to("a")
+  expect text_of(circle) fails :unreachable_note("a")
 }
 
 fn never_led_to(label: Str) -> Text {

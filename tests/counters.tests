@@ -1,5 +1,5 @@
 import numbered { Counter, Noun, Options, Parent, Piece, ref }
-import ./helpers { reading_of }
+import ./helpers { item_names, reading_of, verdict }
 
 // In an outline, a number is a heading of that level, and a word is an item of that kind. This
 // returns the items' numbers.
@@ -42,6 +42,37 @@ test "an item is never counted under a parent that's missing or has ended" {
   expect theorems("1 theorem 1 corollary") fails :no_parent_item("corollary", "theorem")
   expect theorems("theorem corollary theorem case") fails :no_parent_item("case", "corollary")
   expect theorems("theorem corollary 1 case") fails :no_parent_item("case", "corollary")
+}
+
+fn panels(figures_within: Parent) -> Options {
+  Options {
+    counters: [
+      Counter("figure", "figures", figures_within),
+      Counter("panel", "panels", within: :item("figure"), numerals: :letters),
+    ],
+  }
+}
+
+// The figure is in one section of this level, and the panel in the next.
+fn figure_then_panel(level: Int) -> Piece {
+  var piece = Piece.new()
+  piece.heading(1, "Methods")
+  if level > 1 { piece.heading(level, "Boats") }
+  piece.item("figure", "Route")
+  piece.heading(level, "Results")
+  piece.item("panel", "Nests")
+  piece
+}
+
+test "a panel whose figure has ended isn't told that it has none before it" {
+  expect verdict(figure_then_panel(1), panels(:section(1)))
+    == `an item of the kind "panel" has no "figure" to be counted under, since none comes before `
+      + "it or the last one has ended"
+}
+
+test "a heading only ends a figure if figures restart there" {
+  expect item_names(figure_then_panel(2), panels(:section(1))) == ["Figure 1.1", "Panel 1.1a"]
+  expect item_names(figure_then_panel(1), panels(:document)) == ["Figure 1", "Panel 1a"]
 }
 
 test "an item needs a counter" { expect theorems("lemma") fails :unknown_kind("lemma") }

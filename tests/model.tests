@@ -756,12 +756,17 @@ test "a long row of items counts as the model does" {
   expect lines_of(piece, model.style) == model.lines()
 }
 
+// Whether the parent is missing or has ended, the message has to be true.
 test "an item is refused just when it has no parent" (steps: List<Step>, kind: Kind, style: Style) {
   (built, whole) = build(steps, style)
   var model = built, piece = whole
   piece.item(kind.name, "")
   if model.count(kind) is none {
+    parent = if kind is :inset { "panel" } else { "figure" }
     expect lines_of(piece, style) fails :no_parent_item(..)
+    expect verdict(piece, style.options())
+      == "an item of the kind \"{kind.name}\" has no \"{parent}\" to be counted under, "
+        + "since none comes before it or the last one has ended"
   } else {
     expect lines_of(piece, style) succeeds
   }

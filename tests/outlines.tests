@@ -2,7 +2,7 @@
 // These tests go by the finished document alone, so they don't share the model's idea of a number.
 
 import numbered { Counter, Document, Element, Options, Piece, Sort, refs }
-import ./helpers { reading_of }
+import ./helpers { reading_of, verdict }
 
 type Level = Int where 1 <= it <= 3
 type Step = top(Sort) | heading(Level) | unnumbered(Level) | figure | panel | paragraph
@@ -85,6 +85,30 @@ test "what has a section's number or an appendix's letter is inside it" (
         other => depth_of(other).map(found => found <= depth) != true
       )
     }
+  }
+}
+
+// With no `figure_depth`, figures never restart.
+test "a heading ends a figure just when it's no deeper than where figures restart" (
+  before: List<Level>,
+  between: List<(Level, Bool)>,
+  figure_depth: Level?,
+) {
+  var piece = Piece.new()
+  for level in before { piece.heading(level, "") }
+  piece.item("figure", "")
+  for (level, is_numbered) in between {
+    piece.heading(level, "", sort: if is_numbered { :ordinary } else { :unnumbered })
+  }
+
+  var chosen = options(figure_depth else 1)
+  if figure_depth is none { chosen.counters[0].within = :document }
+  depths = numbered.assemble(piece, chosen).elements[before.size + 1..].filter_map(depth_of)
+  piece.item("panel", "")
+  if figure_depth is some(restart) and depths.any(depth => depth <= restart) {
+    expect verdict(piece, chosen).ends_with("the last one has ended")
+  } else {
+    expect verdict(piece, chosen) == "accepted"
   }
 }
 

@@ -39,7 +39,7 @@
 - Including a piece as unnumbered makes all its headings so, even appendices. Including it as appendices changes only its top headings, and not the unnumbered ones. Neither moves anything.
 - An item that's counted within sections is counted under the nearest numbered section or appendix that contains it, no deeper than its counter's depth, and that one's count goes on. Items that have none share one count.
 - A number leaves out the sections that don't exist, and never has a 0. A figure before the first heading is "Figure 1", and one that's counted within subsections is "Figure 3.1" until section 3.1 starts.
-- An item that's counted under another stops rendering if there's no such item since the last heading or item that ends one. An unnumbered heading or an appendix ends an item wherever an ordinary heading of its depth would, even if the count goes on.
+- An item that's counted under another, such as a panel under a figure, stops rendering if no figure comes before it or the last one has ended. A heading ends a figure only if it's no deeper than the depth at which figures restart, so none ends one whose counter never restarts. A panel ends when its figure does, or another figure starts. An unnumbered heading or an appendix ends an item wherever an ordinary heading of its depth would, even if the count goes on.
 - An ordinary reference to an unnumbered heading, or to a paragraph that's in no numbered section or appendix, stops rendering, since there's no number to show. So do a list of no labels, a range between different kinds, and citing something that isn't a note.
 - The message for such a paragraph says that it "is in no numbered section", even if it comes before the first heading.
 - A reference to a title puts the words on one line in every format, as plain text does for a heading, since they go inside a sentence. That goes for a caption too.

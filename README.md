@@ -89,6 +89,8 @@ Paragraphs and items go by the nearest numbered section or appendix that contain
 
 A counter restarts `within` the `:document` (never), a `:section(depth)`, or an `:item(kind)` whose counter is listed before it. It counts in `:digits`, `:letters` or `:roman`. So `Counter("panel", "panels", within: :item("figure"), numerals: :letters)` gives "Panel 2.1a".
 
+A panel fails with `:no_parent_item` if no figure comes before it, or the last one has ended. A heading ends a figure only if it's no deeper than the depth at which figures restart, so none ends one whose counter never restarts. With `:section(1)`, a figure in 1.1 and a panel in 1.2 give "Panel 1.1a", and a panel in section 2 is refused.
+
 A numbered thing's name is its capitalized noun and its number, and sections, appendices and footnotes have names too. Counters can share a noun, as in "Figure 2.1" and "Figure 2.1a", but they don't share a count. If two things would have one name, `assemble` fails with `:duplicate_name`, which has the name and each one's `Series`: `:section`, `:appendix`, `:note` or `:item(kind)`.
 
 ## Rendering
@@ -107,7 +109,7 @@ These hold for every `Document` that `assemble` returns. The proofs start from a
 - **Labels.** No label is declared twice, and every label that's mentioned is declared, even if it's in a grid's cell. `:duplicate_label` always names a label that's declared twice, and `:unknown_label` one that's mentioned and never declared. `find` returns the element that declared a label, or none if none did.
 - **Counters.** Top sections count 1, 2, 3 and appendices A, B, C, whatever comes between them. Subsections and each kind of item count from 1 under each parent, with no gap or repeat. Items of a kind that have no parent share one count. A number is the parent's number and then that count, in its counter's numerals.
 - **Parents.** A subsection's parent is the section or appendix that contains it. An item's is the nearest numbered one that contains it, down to its counter's depth, and a paragraph has the number of the nearest at any depth.
-- **Items under items.** An item such as a panel is counted under the latest item of the kind that its counter names, such as a figure. That it's refused once that figure's section has ended is only tested.
+- **Items under items.** An item such as a panel is counted under the latest item of the kind that its counter names, such as a figure. Just when that figure has ended, so that the panel is refused, is only tested.
 - **Names.** No two numbered headings, items or notes have both the same `noun` and the same `number`. That's checked on every call, and the check is proved to fail only when two do.
 - **Footnotes.** Every note is in `notes` exactly once, and they're numbered 1, 2, 3 by first mention, reading the body and then the notes as they're printed. A `ref_range` between two different notes is never the first mention of either, so it changes no note's number. `:unmentioned_note` always names the first declared note that nothing mentions, not even another note.
 - **Headings.** No heading is more than one level deeper than the one before it, however pieces are nested. Just which level it gets is only tested. A heading that's unnumbered, or is under one that is, comes out as `:unnumbered` with an empty number. Any other keeps its sort.

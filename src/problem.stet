@@ -39,7 +39,8 @@ Problem is Shown {
       :unmentioned_note(label) => "the note \"{label}\" is never mentioned, so it has no number"
       :unknown_kind(kind) => "the options have no counter for items of the kind \"{kind}\""
       :no_parent_item(kind, parent) => {
-        "an item of the kind \"{kind}\" has no \"{parent}\" before it to be counted under"
+        "an item of the kind \"{kind}\" has no \"{parent}\" to be counted under, "
+          + "since none comes before it or the last one has ended"
       }
       :duplicate_counter(kind) => "the options have more than one counter for \"{kind}\""
       :parent_not_listed_first(kind, parent) => {

@@ -1,6 +1,7 @@
 // Titles and captions that have nothing to see.
 
 import numbered { Piece, cite, ref_title }
+import unicode
 import ./helpers { contents_of, reading_of, text_of, verdict }
 
 fn headed(title: Str) -> Piece {
@@ -36,4 +37,70 @@ test "an appendix or an item with nothing to see has no colon" {
   expect html.contains("<span class='number'>Appendix A</span></h2>")
   expect html.contains("<span class='number'>Figure A.1</span></figcaption>")
   expect html.contains("<span class='number'>Appendix B</span>:  <sup>")
+}
+
+// All that's white space, Cc or Cf, from Unicode's lists and not from what the package asks.
+fn invisible_chars() -> List<Char> {
+  var chars = List<Char>()
+  for name in ["White_Space", "Cc", "Cf"] {
+    for range in (unicode.property_ranges(name) else panic("Unicode has it")).chunks(2) {
+      for code in range[0]..=range[1] { chars.push(char_at(code)) }
+    }
+  }
+
+  chars
+}
+
+fn char_at(code: Int) -> Char { Char.of(u32(code)) else panic("it's no surrogate") }
+
+// It has the title on an appendix, "x", and on a figure, "y".
+fn titled(title: Str) -> Piece {
+  var piece = Piece.new()
+  piece.heading(1, "{title}", label: "x", sort: :appendix)
+  piece.item("figure", "{title}", :text("Terns"), label: "y")
+  piece
+}
+
+fn check_is_empty(title: Str) {
+  (piece, bare) = (titled(title), titled(""))
+  expect numbered.to_text(numbered.assemble(piece)) == numbered.to_text(numbered.assemble(bare))
+  expect html_of(piece) == html_of(bare)
+  expect reading_of(piece, "{ref_title("x")}") fails :no_title("x")
+  expect reading_of(piece, "{ref_title("y")}") fails :no_title("y")
+}
+
+fn check_is_shown(title: Str, visible: Char) {
+  piece = titled(title)
+  expect contents_of(piece)[0].starts_with("Appendix A: ")
+  expect text_of(piece).starts_with("Appendix A: ")
+  expect text_of(piece).contains("\nFigure A.1: {title}\nTerns\n")
+  expect html_of(piece).count("</span>: ") == 3
+  for label in ["x", "y"] {
+    expect reading_of(piece, "{ref_title(label)}.").contains("{visible}")
+  }
+}
+
+test "each invisible character counts as empty everywhere, and those next to them don't" {
+  invisible = invisible_chars()
+  for c in invisible {
+    check_is_empty("{c}")
+    for next in [char_at(max(Int(c) - 1, 0)), char_at(Int(c) + 1)] {
+      if not invisible.has(next) { check_is_shown("{next}", next) }
+    }
+  }
+}
+
+fn picked(chars: [Char], picks: [u16]) -> Text {
+  picks.map(pick => "{chars[Int(pick) % chars.size]}").join("")
+}
+
+test "a title counts as empty just when all of it is invisible" (
+  before: List<u16>,
+  middle: Char,
+  after: List<u16>,
+) {
+  invisible = invisible_chars()
+  (start, end) = (picked(invisible, before), picked(invisible, after))
+  check_is_empty("{start}{end}")
+  if not invisible.has(middle) { check_is_shown("{start}{middle}{end}", middle) }
 }

@@ -35,7 +35,7 @@
 - A paragraph has the number of the nearest numbered section or appendix that contains it, and takes that one's place in the order of a list or a range.
 - Appendices are lettered with one count for the whole document, and are a kind of their own in lists and ranges. The headings below one are sections.
 - An appendix under any other heading, even an unnumbered one, stops rendering. The problem has the words of its title, with one space between them, and without its references and marks.
-- An appendix's heading has no colon if its title is empty. In the contents list, that includes a title that's only a footnote mark.
+- An appendix or an item whose title counts as empty shows none of its characters, and no colon. A footnote mark is something to see in the body, but not in the contents list, which leaves it out. Any other heading keeps such a title as it's written, and so do a document's `elements` and `contents()`.
 - Including a piece as unnumbered makes all its headings so, even appendices. Including it as appendices changes only its top headings, and not the unnumbered ones. Neither moves anything.
 - An item that's counted within sections is counted under the nearest numbered section or appendix that contains it, no deeper than its counter's depth, and that one's count goes on. Items that have none share one count.
 - A number leaves out the sections that don't exist, and never has a 0. A figure before the first heading is "Figure 1", and one that's counted within subsections is "Figure 3.1" until section 3.1 starts.
@@ -43,7 +43,7 @@
 - An ordinary reference to an unnumbered heading, or to a paragraph that's in no numbered section or appendix, stops rendering, since there's no number to show. So do a list of no labels, a range between different kinds, and citing something that isn't a note.
 - The message for such a paragraph says that it "is in no numbered section", even if it comes before the first heading.
 - A reference to a title puts the words on one line in every format, as plain text does for a heading, since they go inside a sentence. That goes for a caption too.
-- Asking for the title of a paragraph or a note stops rendering, even if nothing else mentions the note. So does asking for one that's only white space without its marks, which includes no-break and zero-width spaces.
+- Asking for the title of a paragraph or a note stops rendering, even if nothing else mentions the note. So does asking for one that counts as empty without its marks.
 - If a title shows one that's missing, the problem names the inner label. If titles show each other in a circle, it names one that's on the circle.
 - A list of references names each kind once, in the order that it first mentions them. Within a kind it's in the document's order, without repeats. Three or more consecutive numbers under one parent become a range, unless the list also names another of that kind between them, such as a subsection.
 - The ends of a `ref_range` are put in the document's order.
@@ -53,7 +53,7 @@
 - A caption is read before its item's body, and the notes after the whole document. So a note that's only mentioned in another note comes after all that the body mentions.
 - The contents list leaves footnote marks out of its titles, and is left out if there are no headings.
 - The contents list's nesting isn't capped, though thousands of levels make the HTML slow.
-- In plain text, a title or a grid's cell is put on one line, with one space for each run of spaces, tabs and line breaks. Apart from that, and the same in a reference to a title, no character is changed anywhere, not even a control character.
+- In plain text, a title or a grid's cell is put on one line, with one space for each run of spaces, tabs and line breaks. Apart from that, the same in a reference to a title, and an empty title that's left out, no character is changed anywhere, not even a control character.
 - A picture or a custom body goes above its caption, and any other body goes below.
 - An anchor is made from the label, or else a heading's title, or else the number, as in "section-2" or "appendix-a", or just "section" for an unnumbered heading: its letters and digits in lower case, with hyphens between. A letter keeps its accents and vowel signs, and invisible characters are ignored. A clash adds "-2", "-3" and so on, and labels have first choice, after the ids inside custom bodies.
 - In HTML, a note links back to the first block that links to it, reading the body and then the notes. One that's only in the middle of "notes 1 to 3" has no link back. A heading deeper than `<h6>` is an `<h6>` with an `aria-level`.

@@ -62,7 +62,9 @@ The text has to lead to every note, by itself or through other notes. Otherwise 
 ## Referring to a title
 `ref_title(label)` shows the words of a heading's title or an item's caption, and in HTML they link to it. It works for any sort of heading, and goes wherever `ref` can. It leaves out the number, "Appendix A:" or "Figure 1.1:", and any footnote marks, and puts the words on one line. It adds no noun or quotation marks, and changes no capitals.
 
-The title's own references are put into words, as in "Nests counted in section 1.1", and the whole is one link. That includes other titles, but if one would end up inside itself, `assemble` fails with `:circular_title`. It fails with `:no_title` for a paragraph, a note, or a title that's empty or only white space. Both problems have the label.
+The title's own references are put into words, as in "Nests counted in section 1.1", and the whole is one link. That includes other titles, but if one would end up inside itself, `assemble` fails with `:circular_title`. It fails with `:no_title` for a paragraph, a note, or an empty title. Both problems have the label.
+
+A title or a caption counts as empty if it has only white space, control characters and format characters (Unicode's Cc and Cf), such as a soft hyphen or a direction mark. An appendix or an item that has one reads just "Appendix A" or "Figure 1.1", with no colon. That's the limit: any other character counts as something to see, even one that draws nothing, such as a Hangul filler (U+3164) or a variation selector.
 
 ## Unnumbered headings and appendices
 | `sort` | A heading reads | The headings under it | A `ref` to it | Given to `include` |
@@ -105,7 +107,7 @@ A numbered thing's name is its capitalized noun and its number, and sections, ap
 These hold for every `Document` that `assemble` returns. The proofs start from a piece's `blocks`, and end at the document's `elements`, `notes`, `find` and `text_of`. So writing a piece and rendering a document are only tested.
 
 - **References.** A `ref` or a `cite` leads to the element that has its label, and shows that element's own number. A `ref_range` shows the numbers of its two ends, or one number if they're the same. A list shows each number that was asked for, by itself or within a range, and no other. The order of the numbers and the words around them are only tested, as are dropping repeats and when a list uses a range.
-- **Titles.** A `ref_title` leads to the heading or item that has its label. Its words come from that element's own title or caption, without the footnote marks. That putting them on one line loses or changes none of them is only tested. That they aren't empty or only white space is checked on every call.
+- **Titles.** A `ref_title` leads to the heading or item that has its label. Its words come from that element's own title or caption, without the footnote marks. That putting them on one line loses or changes none of them is only tested. That they don't count as empty is checked on every call, and which characters count so is only tested.
 - **Labels.** No label is declared twice, and every label that's mentioned is declared, even if it's in a grid's cell. `:duplicate_label` always names a label that's declared twice, and `:unknown_label` one that's mentioned and never declared. `find` returns the element that declared a label, or none if none did.
 - **Counters.** Top sections count 1, 2, 3 and appendices A, B, C, whatever comes between them. Subsections and each kind of item count from 1 under each parent, with no gap or repeat. Items of a kind that have no parent share one count. A number is the parent's number and then that count, in its counter's numerals.
 - **Parents.** A subsection's parent is the section or appendix that contains it. An item's is the nearest numbered one that contains it, down to its counter's depth, and a paragraph has the number of the nearest at any depth.

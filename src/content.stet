@@ -3,6 +3,7 @@
 
 import html as page
 import markup
+import unicode
 
 // 1 for a heading at the top of its piece, 2 for one below that, and so on.
 pub type Depth = Int where it >= 1
@@ -64,6 +65,12 @@ internal fn Content.title<Words: Owned>(self) -> read Words? {
     :heading(_, text, _) | :item(_, text, _) => text
     :paragraph(_) | :note(_) => none
   }
+}
+
+// Whether a title or a caption has nothing to see. `is_blank` would miss a soft hyphen, a direction
+// mark or a control character.
+internal fn counts_as_empty(title: Str) -> Bool {
+  title.chars.all(c => c.is_space() or unicode.category(c) is :control | :format)
 }
 
 // The ids that a custom body brings to the page.

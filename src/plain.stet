@@ -1,7 +1,7 @@
 // Renders a document as plain text.
 
 import unicode
-import ./content { Body, Sort }
+import ./content { Body, Sort, counts_as_empty }
 import ./document { Document, Element, Entry }
 import ./wording { Line }
 
@@ -57,7 +57,7 @@ fn element_text(document: Document, element: Element) -> Text {
 
 fn after_name(element: Element, text: Str) -> Text {
   name = "{element.noun} {element.number}"
-  if text.is_empty() { name } else { "{name}: {text}" }
+  if counts_as_empty(text) { name } else { "{name}: {text}" }
 }
 
 fn body_text(document: Document, body: Body<Line>) -> Text? {

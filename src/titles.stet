@@ -1,5 +1,6 @@
 // Works out the words of the titles that references show.
 
+import ./content { counts_as_empty }
 import ./document { Element, line_text, shown }
 import ./piece { Block }
 import ./plain { on_one_line }
@@ -42,7 +43,7 @@ pub fn collect(elements: [Element], blocks: [Block]) -> Map<Size, Text> fails Pr
     if missing.is_empty() {
       text = line_text(line.filter(run => run is not :mark(_)), elements, titles)
       words = on_one_line(text)
-      if words.is_blank() { fail :no_title(label_of(blocks[at])) }
+      if counts_as_empty(words) { fail :no_title(label_of(blocks[at])) }
       spec before = titles
       prove are_words_of(words, line, elements, before)
       titles[at] = words
@@ -124,7 +125,7 @@ pub spec fn are_their_own(titles: Map<Size, Text>, elements: [Element]) -> Bool 
     at < elements.size
       and elements[at].content is :heading(_, line, _) | :item(_, line, _)
       and are_words_of(words, line, elements, titles)
-      and not words.is_blank()
+      and not counts_as_empty(words)
   }
 }
 

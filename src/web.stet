@@ -1,7 +1,7 @@
 // Renders a document as HTML.
 
 import markup
-import ./content { Body, Sort }
+import ./content { Body, Sort, counts_as_empty }
 import ./document { Document, Element, Entry }
 import ./problem { Problem }
 import ./wording { Line }
@@ -58,8 +58,8 @@ fn heading_html(rank: Int, id: Str?, text: Html) -> Html {
 
 fn after_name(document: Document, element: Element, line: Line) -> Html {
   name: Html = "<span class='number'>{element.noun} {element.number}</span>"
-  colon = if document.text_of(line).is_empty() { "" } else { ": " }
-  "{name}{colon}{line_html(document, line)}"
+  if counts_as_empty(document.text_of(line)) { return name }
+  "{name}: {line_html(document, line)}"
 }
 
 fn body_html(document: Document, body: Body<Line>) -> Html fails Problem {

@@ -128,6 +128,6 @@ These hold for every `Document` that `assemble` returns. The proofs start from a
 
 Random documents of nested pieces are compared with a slow, independent model (tests/model.tests). They have every sort of heading, every kind of body, reference and numeral, unlabelled blocks, and text that looks like markup. Their HTML is read back to check its text and each id and link (tests/model_html.tests). Random outlines are also checked without the model, for gaps in the counts, for numbers that name the wrong section (tests/outlines.tests), and for a piece that goes under the wrong heading (tests/placing.tests).
 
-test/large.stet renders 400,000 blocks both ways, which takes one to three seconds and 370 MB. test/large_sorts.stet does the same with appendices and unnumbered headings, and test/large_titles.stet with references to titles, in chains of 100,000. Indexes and lookups that aren't proved are checked at run time.
+test/large.stet renders 400,000 blocks both ways, which takes one to three seconds and 370 MB. test/large_sorts.stet does the same with appendices and unnumbered headings, and test/large_titles.stet with references to titles, in chains of 100,000. test/large_grid.stet times tables of 200,000 rows that have one cell of 500,000 characters. Indexes and lookups that aren't proved are checked at run time.
 
 The first `stet prove` of a program that imports the package goes over these proofs too, which can take a minute or two. Builds don't wait for them.

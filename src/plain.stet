@@ -84,8 +84,14 @@ fn in_columns(rows: [List<Text>]) -> Text {
 
   var text = ""
   for row in rows {
-    padded = List.filled_by(row.size, column => unicode.pad_end(row[column], widths[column]))
-    text.add("{padded.join("  ").trim_end()}\n")
+    // A row ends with its last text. Padding it further, even to trim that off, would make every
+    // row cost as much as the widest.
+    if row.find_last_where(cell => not cell.is_empty()) is some(last) {
+      for column in 0..last { text.add("{unicode.pad_end(row[column], widths[column])}  ") }
+      text.add(row[last])
+    }
+
+    text.add("\n")
   }
 
   text

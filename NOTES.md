@@ -1,9 +1,7 @@
 # Notes
 
 ## Open questions
-- Should a reference to a title repeat the title's footnote marks? It leaves them out, as the contents list does, since a mark is no word of the title, and a copy could come before the note's first mention. So a title that's only a mark counts as empty.
-- If a title says "note 2", does a reference to that title mention the note? It doesn't, just as the contents list doesn't, so adding one never renumbers the notes. A reader can then see the words "note 2" before the mark [1].
-- May a title refer to another title? It may, since a reference to a title goes wherever others can. One that would contain itself stops assembly, with a problem of its own. Nothing limits the size, so 30 titles that each show the one before twice ask for gigabytes.
+None.
 
 ## Rules that must always hold
 1. Every reference to a number shows the same number as its target.
@@ -47,7 +45,7 @@
 - If a title shows one that's missing, the problem names the inner label. If titles show each other in a circle, it names one that's on the circle.
 - A list of references names each kind once, in the order that it first mentions them. Within a kind it's in the document's order, without repeats. Three or more consecutive numbers under one parent become a range, unless the list also names another of that kind between them, such as a subsection.
 - The ends of a `ref_range` are put in the document's order.
-- A reference to a note, as in "note 3", counts as a mention. A list mentions its labels in the order that they're written. A range from a note to itself mentions that note, and the contents list and a reference to a title mention nothing.
+- A reference to a note, as in "note 3", counts as a mention. A list mentions its labels in the order that they're written. A range from a note to itself mentions that note, and the contents list and a reference to a title mention nothing. So a reader can see a title's words "note 2" before the mark [1].
 - A note that the text never leads to stops rendering, since it has no number, and leaving it out would lose someone's words.
 - Footnotes run through the whole document, and don't start again in each chapter.
 - A caption is read before its item's body, and the notes after the whole document. So a note that's only mentioned in another note comes after all that the body mentions.

@@ -60,9 +60,11 @@ Notes have no order until they're mentioned. So a `ref_range` between two differ
 The text has to lead to every note, by itself or through other notes. Otherwise `assemble` fails with `:unmentioned_note`, which names the first declared note that nothing mentions. If there's none, because notes only mention themselves or each other, it fails with `:unreachable_note`, which names one on such a circle.
 
 ## Referring to a title
-`ref_title(label)` shows the words of a heading's title or an item's caption, and in HTML they link to it. It works for any sort of heading, and goes wherever `ref` can. It leaves out the number, "Appendix A:" or "Figure 1.1:", and any footnote marks, and puts the words on one line. It adds no noun or quotation marks, and changes no capitals.
+`ref_title(label)` shows the words of a heading's title or an item's caption, and in HTML they link to it. It works for any sort of heading, and goes wherever `ref` can. It leaves out the number, "Appendix A:" or "Figure 1.1:", and any footnote marks, and puts the words on one line. It adds no noun or quotation marks, changes no capitals, and mentions no note, even if the title does.
 
 The title's own references are put into words, as in "Nests counted in section 1.1", and the whole is one link. That includes other titles, but if one would end up inside itself, `assemble` fails with `:circular_title`. It fails with `:no_title` for a paragraph, a note, or an empty title. Both problems have the label.
+
+Nothing limits a title's size. 30 titles that each show the one before twice ask for gigabytes, so take care with pieces from people that you don't trust.
 
 A title or a caption counts as empty if it has only white space, control characters and format characters (Unicode's Cc and Cf), such as a soft hyphen or a direction mark. An appendix or an item that has one reads just "Appendix A" or "Figure 1.1", with no colon. That's the limit: any other character counts as something to see, even one that draws nothing, such as a Hangul filler (U+3164) or a variation selector.
 

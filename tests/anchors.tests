@@ -1,5 +1,6 @@
 import numbered { Options, Piece, cite }
 import unicode
+import ./helpers { charts_and_photos, item_names }
 
 fn anchors_in(piece: Piece, options: Options = Options {}) -> Text {
   numbered.assemble(piece, options).elements.map(element => element.anchor).join(" ")
@@ -14,6 +15,21 @@ test "an anchor comes from a label, or else a title, or else a number" {
   report.item("figure", "A tern")
   report.note("*", "")
   expect anchors_in(report) == "results-2 results sea-birds section-3-1 figure-3-1 note-1"
+}
+
+test "a paragraph's anchor has its section's number, and a suffix if that's taken" {
+  var report = Piece.new()
+  report.paragraph("")
+  report.heading(1, "Terns")
+  report.paragraph("")
+  report.paragraph("")
+  report.heading(2, "North")
+  report.heading(2, "South")
+  report.paragraph("")
+  report.item("chart", "")
+  expect anchors_in(report, charts_and_photos())
+    == "p terns p-1 p-1-2 north south p-1-2-2 chart-1-1"
+  expect item_names(report, charts_and_photos()) == ["Figure 1.1"]
 }
 
 test "a prefix goes before every anchor" {
@@ -107,4 +123,14 @@ test "a reference leads to its section, and not into a drawing that has the same
   report.item("figure", "", :custom("", "<svg><g id='legend'></g></svg>"))
   report.heading(1, "Legend", label: "legend")
   expect anchors_in(report) == "figure-1 legend-2"
+}
+
+test "it's the anchor with its prefix that makes way for a drawing's id" {
+  (label, anchor_prefix, anchor) = each(("legend", "r-", "r-legend"), ("end", "leg", "legend-2"))
+  var report = Piece.new()
+  report.heading(1, "", label)
+  report.item("figure", "", :custom("", "<svg><g id='legend'></g></svg>"))
+  document = numbered.assemble(report, Options { anchor_prefix })
+  expect document.find(label)?.anchor == anchor
+  expect numbered.to_html(document).text().contains("<g id='legend'>")
 }

@@ -1,4 +1,4 @@
-import numbered { Options, Piece, Prose }
+import numbered { Counter, Noun, Options, Piece, Prose }
 
 // Returns how `text` reads in a paragraph at the end of the piece.
 pub fn reading_of(take piece: Piece, text: Prose, options: Options = Options {}) -> Text {
@@ -29,4 +29,15 @@ pub fn item_names(piece: Piece, options: Options = Options {}) -> List<Text> {
 pub fn verdict(piece: Piece, options: Options = Options {}) -> Text {
   _ = numbered.assemble(piece, options) catch problem { return "{problem}" }
   "accepted"
+}
+
+// Two kinds that share the noun "figure", and restart in each top section.
+pub fn charts_and_photos() -> Options {
+  noun = Noun { one: "figure", many: "figures" }
+  Options {
+    counters: [
+      Counter { kind: "chart", noun, within: :section(1) },
+      Counter { kind: "photo", noun, within: :section(1) },
+    ],
+  }
 }

@@ -1,6 +1,6 @@
 // Titles and captions that have nothing to see.
 
-import numbered { Piece, cite, ref_title }
+import numbered { Piece, Sort, cite, ref_title }
 import unicode
 import ./helpers { contents_of, reading_of, text_of, verdict }
 
@@ -37,6 +37,23 @@ test "an appendix or an item with nothing to see has no colon" {
   expect html.contains("<span class='number'>Appendix A</span></h2>")
   expect html.contains("<span class='number'>Figure A.1</span></figcaption>")
   expect html.contains("<span class='number'>Appendix B</span>:  <sup>")
+}
+
+test "only an appendix's heading drops a title with nothing to see" {
+  var report = Piece.new()
+  for sort in [Sort.ordinary, :unnumbered, :appendix] { report.heading(1, "\u{AD}", sort: sort) }
+  expect contents_of(report) == ["1 \u{AD}", "\u{AD}", "Appendix A"]
+  expect text_of(report) == "1 \u{AD}\n===\n\n\u{AD}\n=\n\nAppendix A\n==========\n"
+
+  html = html_of(report)
+  for (anchor, shown) in [
+    ("section-1", "<span class='number'>1</span> \u{AD}"),
+    ("section", "\u{AD}"),
+    ("appendix-a", "<span class='number'>Appendix A</span>"),
+  ] {
+    expect html.contains("<a href='#{anchor}'>{shown}</a>")
+    expect html.contains("<h2 id='{anchor}'>{shown}</h2>")
+  }
 }
 
 // All that's white space, Cc or Cf, from Unicode's lists and not from what the package asks.

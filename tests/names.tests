@@ -1,17 +1,6 @@
 import numbered { Counter, Noun, Options, Piece, Wording, cite }
-import ./helpers { verdict }
+import ./helpers { charts_and_photos, verdict }
 import ./model { Step, Style, build }
-
-const figure = Noun { one: "figure", many: "figures" }
-
-fn charts_and_photos() -> Options {
-  Options {
-    counters: [
-      Counter { kind: "chart", noun: figure, within: :section(1) },
-      Counter { kind: "photo", noun: figure, within: :section(1) },
-    ],
-  }
-}
 
 fn captions(piece: Piece, options: Options) -> List<Text> {
   text = numbered.to_text(numbered.assemble(piece, options))
@@ -45,7 +34,7 @@ test "a counter can share a noun with the one that it restarts under" {
   var report = Piece.new(), options = Options {}
   options.counters.push(Counter {
     kind: "panel",
-    noun: figure,
+    noun: Noun { one: "figure", many: "figures" },
     within: :item("figure"),
     numerals: :letters,
   })

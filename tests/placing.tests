@@ -51,6 +51,17 @@ test "a piece with no headings ends nothing" {
   expect after_boats(remark, none) == ["1.1.1 Foot"]
 }
 
+test "a deeper level doesn't go under a piece that was given none" {
+  var air = headed("Air"), report = headed("Methods")
+  air.heading(2, "Drones")
+  report.include(headed("Boats"), level: 2)
+  report.include(air)
+  report.heading(4, "Foot")
+  report.include(headed("Nets"), level: 5)
+  expect contents_of(report).map(line => copy line.trim())
+    == ["1 Methods", "1.1 Boats", "1.2 Air", "1.2.1 Drones", "1.3 Foot", "1.3.1 Nets"]
+}
+
 type Level = Int where 1 <= it <= 4
 
 // A `piece` has a heading for each of its `levels`.

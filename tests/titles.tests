@@ -96,6 +96,17 @@ test "showing a title repeats no mark, and changes no note's number or way back"
   expect html_of(piece).count("<a href='#boats' role='doc-backlink'>") == 2
 }
 
+test "a caption keeps its mark and its line break, and a reference to its title has neither" {
+  var piece = Piece.new()
+  piece.heading(1, "Terns")
+  piece.item("table", "Nests{cite("n")}\nby site", label: "nests")
+  piece.paragraph("({ref_title("nests")})")
+  piece.note("n", "Words")
+  expect text_of(piece).contains("\nTable 1.1: Nests[1]\nby site\n\n(Nests by site)\n")
+  expect html_of(piece).contains("(<a href='#nests'>Nests by site</a>)")
+  expect html_of(piece).contains("Words <a href='#nests' role='doc-backlink'>")
+}
+
 test "another format can get a title's words and its target" {
   var piece = report()
   piece.paragraph(Prose.of([ref_title("route")]), label: "here")

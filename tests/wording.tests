@@ -1,5 +1,5 @@
 import numbered { Form, Noun, Options, Piece, Wording, ref_range, refs }
-import ./helpers { reading_of, verdict }
+import ./helpers { charts_and_photos, reading_of, verdict }
 
 // Each label is an initial and then the number that it should get.
 fn report() -> Piece {
@@ -57,6 +57,24 @@ test "a range runs between two things of one kind" {
   expect range("s2.1", "p2.1") == "section 2.1"
   expect range("s1", "f1.1") fails :mixed_range("s1", "f1.1")
   expect range("s1", "s4") fails :unknown_label("s4")
+}
+
+test "two kinds that share a noun are still two kinds in a list or a range" {
+  var piece = Piece.new()
+  piece.heading(1, "")
+  piece.item("chart", "", label: "c")
+  piece.heading(1, "")
+  piece.item("photo", "", label: "p")
+  options = charts_and_photos()
+  expect reading_of(piece, "{refs(["c", "p"])}", options) == "figure 1.1 and figure 2.1"
+
+  (span, message) = each(
+    (ref_range("c", "p"), `the range from "c" to "p" joins different kinds of thing`),
+    (refs([]), "a reference has no labels"),
+  )
+
+  piece.paragraph("{span}")
+  expect verdict(piece, options) == message
 }
 
 test "the words can be in another language" {

@@ -7,6 +7,7 @@ import ./src/content
 import ./src/counting
 import ./src/document
 import ./src/labels
+import ./src/line
 import ./src/numerals
 import ./src/options as choices
 import ./src/piece
@@ -14,7 +15,6 @@ import ./src/plain
 import ./src/problem
 import ./src/prose
 import ./src/web
-import ./src/wording
 
 // What an author writes.
 pub type Piece = piece.Piece
@@ -40,8 +40,8 @@ pub type Noun = choices.Noun
 pub type Document = document.Document
 pub type Element = document.Element
 pub type Entry = document.Entry
-pub type Line = wording.Line
-pub type Run = wording.Run
+pub type Line = line.Line
+pub type Run = line.Run
 pub type Problem = problem.Problem
 pub type Series = counting.Series
 

@@ -4,13 +4,14 @@ import ./anchors { Wish, slug }
 import ./content { Content, Depth, Sort }
 import ./counting { Number, Series }
 import ./labels
+import ./line { Line, Run }
 import ./notes as footnotes
 import ./options { Options, capitalized }
 import ./piece { Block, Piece }
 import ./problem { Problem }
 import ./reading { is_resolved }
+import ./references { Targets }
 import ./titles as quoted
-import ./wording { Line, Run, Targets }
 
 // `noun` and `number` are what a reader sees, such as "Figure" and "2.1". A paragraph has its
 // section's. They're empty for an unnumbered heading, and for a paragraph that's in no numbered

@@ -3,7 +3,7 @@
 import unicode
 import ./content { Body, Sort, counts_as_empty }
 import ./document { Document, Element, Entry }
-import ./wording { Line }
+import ./line { Line }
 
 // Blocks have a blank line between them, and paragraphs aren't wrapped.
 pub fn render(document: Document) -> Text {

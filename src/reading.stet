@@ -3,8 +3,9 @@
 
 import ./content { Body, Content }
 import ./counting { Number, Scope }
+import ./line { Line, Run }
 import ./prose { Prose, Span }
-import ./wording { Line, Run, Targets }
+import ./references { Targets }
 
 // The content is as it was written, but for its references. A heading's sort goes with its number.
 internal spec fn is_resolved(

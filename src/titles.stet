@@ -2,10 +2,10 @@
 
 import ./content { counts_as_empty }
 import ./document { Element, line_text, shown }
+import ./line { Run }
 import ./piece { Block }
 import ./plain { on_one_line }
 import ./problem { Problem }
-import ./wording { Run }
 
 // Refuses a reference to a note's title. This has to come before the notes are put in order, where
 // it would count as a mention, and could make a sound range look like the fault.

@@ -3,8 +3,8 @@
 import markup
 import ./content { Body, Sort, counts_as_empty }
 import ./document { Document, Element, Entry }
+import ./line { Line }
 import ./problem { Problem }
-import ./wording { Line }
 
 // The N of an <hN> tag.
 pub type Rank = Int where 1 <= it <= 6

@@ -2,6 +2,7 @@
 
 import ./content { Content }
 import ./counting { Number, Series }
+import ./line { Line, Run }
 import ./options { Noun, Options, capitalized }
 import ./piece { Block }
 import ./problem { Problem }
@@ -10,12 +11,6 @@ import ./reading {
   has_full_ranges, is_reading, is_resolved, is_to, leads_to, links_only_to, names, names_all,
   number_at, number_for, reads_as,
 }
-
-// A `link` shows the number of the element at that position, and a `mark` shows it as a footnote's
-// mark. A `title` shows the words of that element's title. None of them has text of its own, so it
-// can't disagree with its target. `Document.text_of` gives the text.
-pub type Run = words(Text) | link(Size) | mark(Size) | title(Size)
-pub type Line = List<Run>
 
 // Each label's position, and the block and the number at each position.
 internal data Targets {

@@ -75,7 +75,7 @@ fn written(owner: Size, scope: Scope, count: Int, earlier: [Number?], options: O
   claim result.owner == owner and result.scope == scope and result.count == count
   claim result.text.bytes == spelled_in(
     scope.series,
-    if scope.parent is some(parent) { text_of(earlier.get(parent) else none) } else { [] },
+    if scope.parent is some(parent) { bytes_of(earlier.get(parent) else none) } else { [] },
     count,
     options,
   )
@@ -350,7 +350,7 @@ pub spec fn is_number_of(number: Number?, blocks: [Block], at: Int, options: Opt
   // A paragraph has all of its heading's number, so that a list takes the two for one.
   owner = (if is_counted(blocks, at) { some(at) } else { section_of(blocks, at) })
     else return number is none
-  text_of(number) == number_of(blocks, at, options)
+  bytes_of(number) == number_of(blocks, at, options)
     and is_scope_of(number?.scope, blocks, owner, options)
     and number?.count == count_at(blocks, owner, options)
     and number?.owner == owner
@@ -363,7 +363,8 @@ pub spec fn is_note_number(found: Number?, count: Int) -> Bool {
     and number.text.bytes == signed_decimal(count)
 }
 
-pub spec fn text_of(number: Number?) -> [u8] {
+// The number as it's written, or nothing if there's none.
+pub spec fn bytes_of(number: Number?) -> [u8] {
   if number is some(found) { found.text.bytes } else { [] }
 }
 

@@ -97,7 +97,7 @@ pub fn assemble(piece: Piece, options: Options) -> Document fails Problem {
   options.check()
   positions = labels.locate(piece.blocks)
   quoted.refuse_notes(piece.blocks, positions)
-  notes = footnotes.in_order(piece.blocks, positions)
+  notes = footnotes.by_first_mention(piece.blocks, positions)
   numbers = counting.number_blocks(piece.blocks, notes, options)
   targets = Targets { positions, blocks: piece.blocks, numbers, options }
   names = anchors.unique(
@@ -108,7 +108,7 @@ pub fn assemble(piece: Piece, options: Options) -> Document fails Problem {
   for at, block in piece.blocks {
     invariant elements.size == at
     invariant every before, element in elements {
-      element.anchor == names[before] and element.number.bytes == counting.text_of(numbers[before])
+      element.anchor == names[before] and element.number.bytes == counting.bytes_of(numbers[before])
     }
 
     invariant every before, element in elements {
@@ -239,7 +239,7 @@ pub spec fn Document.has_notes_of(self, blocks: [Block]) -> Bool {
 // Each element has its block's content, and each reference in it leads to its label's element.
 pub spec fn Document.has_words_of(self, blocks: [Block]) -> Bool {
   @elements.size == blocks.size == @numbers.size
-    and (every at, element in @elements { element.number.bytes == counting.text_of(@numbers[at]) })
+    and (every at, element in @elements { element.number.bytes == counting.bytes_of(@numbers[at]) })
     and every at, block in blocks {
       is_resolved(@elements[at].content, block.content, Targets {
         positions: @positions,

@@ -11,7 +11,7 @@ data Mention { note: Size, range: (Size, Size)? = none }
 
 // Returns the position of each note, in the order of first mention. The notes are printed last, so
 // one that's only mentioned in another note comes after all that the body mentions.
-pub fn in_order(blocks: [Block], positions: Map<Text, Size>) -> List<Size> fails Problem {
+pub fn by_first_mention(blocks: [Block], positions: Map<Text, Size>) -> List<Size> fails Problem {
   claim if succeeds { has_each_note_once(result, blocks) }
   claim if succeeds { are_by_first_mention(result, blocks, positions) }
   claim if succeeds { owe_nothing_to_ranges(result, blocks, positions) }

@@ -88,7 +88,7 @@ fn Targets.list(self, labels: [Text], form: Form) -> Line fails Problem {
       every phrase in phrases { phrase is [:words(_), :link(_)] }
     }
 
-    targets = in_order(group)
+    targets = sorted_without_repeats(group)
     parts = @parts(targets, proof_only(labels))
     has_inner_list = has_inner_list or parts.size > 1
     phrase_form = if form is :capital and not phrases.is_empty() { :lower } else { form }
@@ -162,8 +162,8 @@ fn Targets.range(self, from: Str, to: Str, form: Form) -> Line fails Problem {
   if start.number.scope.series != end.number.scope.series { fail :mixed_range(from, to) }
 
   noun = @noun(start.number.scope.series)
-  [first, last] =
-    in_order([start, end]) else return [:words(lead_in(noun.one, form)), :link(start.at)]
+  [first, last] = sorted_without_repeats([start, end])
+    else return [:words(lead_in(noun.one, form)), :link(start.at)]
 
   [Run.words(lead_in(noun.many, form))] + @from_to(first, last)
 }
@@ -261,7 +261,7 @@ fn Targets.from_to(self, first: Target, last: Target) -> Line {
 
 // Sorts targets of one series as the document has them, and keeps one for each number. A paragraph
 // goes by its section, since it may come after subsections that have later numbers.
-fn in_order(targets: [Target]) -> List<Target> {
+fn sorted_without_repeats(targets: [Target]) -> List<Target> {
   claim result.size <= targets.size
   claim every target in result { targets.has(target) }
   claim every target in targets {

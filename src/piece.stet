@@ -82,10 +82,14 @@ pub fn Piece.note(edit self, label: Str, take text: Prose) {
 // appendices unless they're unnumbered.
 pub fn Piece.include(edit self, piece: Piece, level: Int? = none, sort: Sort = :ordinary) {
   shift = if not piece.blocks.any(block => block.content is :heading(..)) {
+    // Only a heading starts or ends a section.
     @open.size
   } else if level is some(top) {
+    // The piece stands for a heading of this level, so what follows at a deeper one goes under it.
     start_section(edit @open, Section { level: top, is_own: false }) - 1
   } else {
+    // No section is recorded, since there's no level for a later one to be deeper than. So nothing
+    // can go under this piece, and what follows goes beside it or further out.
     return_to_own(edit @open)
   }
 

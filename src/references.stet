@@ -26,7 +26,12 @@ data Target { at: Size, number: Number }
 internal fn Targets.resolve(self, content: Content<Prose>) -> Content<Line> fails Problem {
   proved require not @options.wording.is_ambiguous()
   claim if succeeds { is_resolved(result, content, self) }
-  claim never fails :duplicate_label(_) | :unknown_label(_) | :unmentioned_note(_)
+  claim succeeds
+    or fails :empty_reference
+      | :mixed_range(..)
+      | :not_a_note(_)
+      | :unnumbered_heading(_)
+      | :outside_any_section(_)
 
   content.convert(prose => @line(prose))
 }
@@ -34,7 +39,12 @@ internal fn Targets.resolve(self, content: Content<Prose>) -> Content<Line> fail
 fn Targets.line(self, prose: Prose) -> Line fails Problem {
   proved require not @options.wording.is_ambiguous()
   claim if succeeds { is_reading(result, prose.spans, self) }
-  claim never fails :duplicate_label(_) | :unknown_label(_) | :unmentioned_note(_)
+  claim succeeds
+    or fails :empty_reference
+      | :mixed_range(..)
+      | :not_a_note(_)
+      | :unnumbered_heading(_)
+      | :outside_any_section(_)
 
   var line = Line()
   for at, span in prose.spans {

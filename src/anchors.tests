@@ -8,7 +8,8 @@ test slug {
 
 // A name that starts with * comes from a label.
 fn granted(names: Str) -> Text {
-  wishes = names.words().map(name => Wish { name: name.trim_prefix("*"), is_label: name[0] == '*' })
+  wishes =
+    names.words().map(name => Wish { anchor: name.trim_prefix("*"), is_label: name[0] == '*' })
   unique(wishes, Set()).join(" ")
 }
 

@@ -1,7 +1,6 @@
 // What a block of a document holds. `Words` is Prose as an author writes it, and a Line once the
 // document has been assembled.
 
-import html as page
 import markup
 import unicode
 
@@ -71,17 +70,6 @@ internal fn Content.title<Words: Owned>(self) -> read Words? {
 // mark or a control character.
 internal fn counts_as_empty(title: Str) -> Bool {
   title.chars.all(c => c.is_space() or unicode.category(c) is :control | :format)
-}
-
-// The ids that a custom body brings to the page.
-internal fn Content.custom_ids(self) -> List<Text> {
-  :item(_, _, :custom(_, html)) = self else return []
-  var ids = List<Text>()
-  for token in page.tokenizer(html.text()) {
-    if token is :start(tag) and tag.get("id") is some(id) { ids.push(id) }
-  }
-
-  ids
 }
 
 // Each stretch of words, in the order that they're read.

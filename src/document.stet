@@ -1,6 +1,6 @@
 // A document whose numbers have all been worked out.
 
-import ./anchors { Wish, slug }
+import ./anchors
 import ./content { Content, Depth, Sort }
 import ./counting { Number, Series }
 import ./labels
@@ -100,15 +100,13 @@ pub fn assemble(piece: Piece, options: Options) -> Document fails Problem {
   notes = footnotes.by_first_mention(piece.blocks, positions)
   numbers = counting.number_blocks(piece.blocks, notes, options)
   targets = Targets { positions, blocks: piece.blocks, numbers, options }
-  names = anchors.unique(
-    List.filled_by(piece.blocks.size, at => wish(piece.blocks[at], numbers[at], options)),
-    Set.of(piece.blocks.flat_map(block => block.content.custom_ids())),
-  )
+  chosen_anchors = anchors.choose(piece.blocks, numbers, options)
   var elements = List<Element>()
   for at, block in piece.blocks {
     invariant elements.size == at
     invariant every before, element in elements {
-      element.anchor == names[before] and element.number.bytes == counting.bytes_of(numbers[before])
+      element.anchor == chosen_anchors[before]
+        and element.number.bytes == counting.bytes_of(numbers[before])
     }
 
     invariant every before, element in elements {
@@ -122,7 +120,7 @@ pub fn assemble(piece: Piece, options: Options) -> Document fails Problem {
     elements.push(Element {
       noun: noun else "",
       number: numbers[at]?.text else "",
-      anchor: names[at],
+      anchor: chosen_anchors[at],
       content,
     })
   }
@@ -156,28 +154,6 @@ fn check_names(elements: [Element]) fails Problem {
     if owners.put((element.noun, element.number), series) is some(first) {
       fail :duplicate_name("{element.noun} {element.number}", first, series)
     }
-  }
-}
-
-// An anchor comes from the block's label, or else from a heading's words, so that it outlasts a
-// change of number.
-fn wish(block: Block, number: Number?, options: Options) -> Wish {
-  if block.label is some(label) and slug(label) is some(name) {
-    return Wish { name: options.anchor_prefix + name, is_label: true }
-  }
-
-  shown = number?.text else ""
-  name = match block.content {
-    :heading(_, title, :appendix) => slug(title.own_text()) else slug("appendix {shown}")
-    :heading(_, title, _) => slug(title.own_text()) else slug("section {shown}")
-    :item(kind, ..) => slug("{kind} {shown}")
-    :note(_) => slug("note {shown}")
-    :paragraph(_) => slug("p {shown}")
-  }
-
-  Wish {
-    name: options.anchor_prefix + (name else panic("a number has a letter or a digit")),
-    is_label: false,
   }
 }
 

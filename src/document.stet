@@ -2,9 +2,10 @@
 
 import ./anchors
 import ./content { Content, Depth, Sort }
-import ./counting { Number, Series }
+import ./counting { Number }
 import ./labels
 import ./line { Line, Run }
+import ./names
 import ./notes as footnotes
 import ./options { Options, capitalized }
 import ./piece { Block, Piece }
@@ -33,7 +34,7 @@ pub type Document {
   claim every at, element in @elements {
     every before in 0..at { @elements[before].anchor != element.anchor }
   }
-  claim have_distinct_names(@elements)
+  claim names.are_distinct(@elements)
   claim quoted.are_all_there(@titles, @elements) and quoted.are_their_own(@titles, @elements)
 
 // Returns the element that has this label.
@@ -125,49 +126,9 @@ pub fn assemble(piece: Piece, options: Options) -> Document fails Problem {
     })
   }
 
-  check_names(elements)
+  names.check(elements, numbers)
   titles = quoted.collect(elements, piece.blocks)
   Document { elements, notes, options, positions, titles, numbers: proof_only(numbers) }
-}
-
-// Kinds can share a noun, so a count that's new in its scope can still give a name that's taken.
-fn check_names(elements: [Element]) fails Problem {
-  claim succeeds == have_distinct_names(elements)
-  claim succeeds or fails :duplicate_name(..)
-
-  var owners = Map<(Str, Str), Series>()
-  for at, element in elements {
-    invariant every name, _ in owners {
-      any other in elements[..at] {
-        has_name(other) and other.noun == name.0 and other.number == name.1
-      }
-    }
-
-    series: Series = match element.content {
-      :heading(_, _, :ordinary) => :section
-      :heading(_, _, :appendix) => :appendix
-      :item(kind, ..) => :item(kind)
-      :note(_) => :note
-      :heading(_, _, :unnumbered) | :paragraph(_) => continue
-    }
-
-    if owners.put((element.noun, element.number), series) is some(first) {
-      fail :duplicate_name("{element.noun} {element.number}", first, series)
-    }
-  }
-}
-
-// No two elements show both the same noun and the same number, unless one has no name.
-spec fn have_distinct_names(elements: [Element]) -> Bool {
-  every at, element in elements {
-    not has_name(element) or every other in elements[..at] {
-      not has_name(other) or other.noun != element.noun or other.number != element.number
-    }
-  }
-}
-
-spec fn has_name(element: Element) -> Bool {
-  element.content is not (:paragraph(_) | :heading(_, _, :unnumbered))
 }
 
 // A heading is unnumbered if it's written so or is under one that is. Any other keeps its sort.

@@ -2,7 +2,6 @@
 // document has been assembled.
 
 import markup
-import unicode
 
 // 1 for a heading at the top of its piece, 2 for one below that, and so on.
 pub type Depth = Int where it >= 1
@@ -64,12 +63,6 @@ internal fn Content.title<Words: Owned>(self) -> read Words? {
     :heading(_, text, _) | :item(_, text, _) => text
     :paragraph(_) | :note(_) => none
   }
-}
-
-// Whether a title or a caption has nothing to see. `is_blank` would miss a soft hyphen, a direction
-// mark or a control character.
-internal fn counts_as_empty(title: Str) -> Bool {
-  title.chars.all(c => c.is_space() or unicode.category(c) is :control | :format)
 }
 
 // Each stretch of words, in the order that they're read.

@@ -12,7 +12,8 @@ import ./piece { Block, Piece }
 import ./problem { Problem }
 import ./reading { is_resolved }
 import ./references { Targets }
-import ./titles as quoted
+import ./title_references
+import ./titles { without_marks }
 
 // `noun` and `number` are what a reader sees, such as "Figure" and "2.1". A paragraph has its
 // section's. They're empty for an unnumbered heading, and for a paragraph that's in no numbered
@@ -35,7 +36,8 @@ pub type Document {
     every before in 0..at { @elements[before].anchor != element.anchor }
   }
   claim names.are_distinct(@elements)
-  claim quoted.are_all_there(@titles, @elements) and quoted.are_their_own(@titles, @elements)
+  claim title_references.are_all_there(@titles, @elements)
+    and title_references.are_their_own(@titles, @elements)
 
 // Returns the element that has this label.
 pub fn Document.find(self, label: Str) -> read Element? { @elements[try @positions.get(label)] }
@@ -44,13 +46,12 @@ pub fn Document.find(self, label: Str) -> read Element? { @elements[try @positio
 // just its letter, and its element has the noun.
 pub data Entry { at: Size, depth: Depth, number: Text, title: Text, sort: Sort }
 
-// The titles have no links or footnote marks, since each entry is a link itself, and a mark here
-// would come before its note's first mention.
+// The titles have no footnote marks, and no links, since each entry is a link itself.
 pub fn Document.contents(self) -> List<Entry> {
   var entries = List<Entry>()
   for at, element in @elements {
     if element.content is :heading(depth, line, sort) and depth <= @options.contents_depth {
-      title = @text_of(line.filter(run => run is not :mark(_)))
+      title = @text_of(without_marks(line))
       entries.push(Entry { at, depth, number: element.number, title, sort })
     }
   }
@@ -97,7 +98,7 @@ pub fn assemble(piece: Piece, options: Options) -> Document fails Problem {
 
   options.check()
   positions = labels.locate(piece.blocks)
-  quoted.refuse_notes(piece.blocks, positions)
+  title_references.refuse_notes(piece.blocks, positions)
   notes = footnotes.by_first_mention(piece.blocks, positions)
   numbers = counting.number_blocks(piece.blocks, notes, options)
   targets = Targets { positions, blocks: piece.blocks, numbers, options }
@@ -127,7 +128,7 @@ pub fn assemble(piece: Piece, options: Options) -> Document fails Problem {
   }
 
   names.check(elements, numbers)
-  titles = quoted.collect(elements, piece.blocks)
+  titles = title_references.collect(elements, piece.blocks)
   Document { elements, notes, options, positions, titles, numbers: proof_only(numbers) }
 }
 

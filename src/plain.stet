@@ -1,9 +1,10 @@
 // Renders a document as plain text.
 
 import unicode
-import ./content { Body, Sort, counts_as_empty }
+import ./content { Body, Sort }
 import ./document { Document, Element, Entry }
 import ./line { Line }
+import ./titles { counts_as_empty, on_one_line }
 
 // Blocks have a blank line between them, and paragraphs aren't wrapped.
 pub fn render(document: Document) -> Text {
@@ -101,10 +102,3 @@ fn underlined(title: Str, rule: Str) -> Text {
   line = on_one_line(title)
   "{line}\n{rule.repeat(unicode.display_width(line))}"
 }
-
-internal fn on_one_line(text: Str) -> Text {
-  unicode.split_where(text, is_gap).filter(word => not word.is_empty()).join(" ")
-}
-
-// A space, a tab or any line break. Other spaces, such as a no-break one, are the author's choice.
-fn is_gap(c: Char) -> Bool { c is ' ' | '\t'..='\r' | '\u{85}' | '\u{2028}' | '\u{2029}' }

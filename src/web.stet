@@ -1,10 +1,11 @@
 // Renders a document as HTML.
 
 import markup
-import ./content { Body, Sort, counts_as_empty }
+import ./content { Body, Sort }
 import ./document { Document, Element, Entry }
 import ./line { Line }
 import ./problem { Problem }
+import ./titles { counts_as_empty }
 
 // The N of an <hN> tag.
 pub type Rank = Int where 1 <= it <= 6

@@ -1,7 +1,7 @@
 // Renders a document as plain text.
 
 import unicode
-import ./content { Body, Sort }
+import ./content { Body }
 import ./document { Document, Element, Entry }
 import ./line { Line }
 import ./titles { counts_as_empty, on_one_line }
@@ -28,37 +28,33 @@ pub fn render(document: Document) -> Text {
 }
 
 fn entry_text(document: Document, entry: Entry) -> Text {
-  text = heading_text(document.elements[entry.at], entry.sort, entry.title)
+  text = title_text(document.elements[entry.at], entry.title)
   "  ".repeat(entry.depth - 1) + on_one_line(text)
 }
 
-fn heading_text(heading: Element, sort: Sort, title: Str) -> Text {
-  match sort {
-    :ordinary => "{heading.number} {title}"
-    :unnumbered => title
-    :appendix => after_name(heading, title)
+fn title_text(element: Element, title: Str) -> Text {
+  match titles.layout(element, is_empty: () => counts_as_empty(title)) {
+    :title_alone => title
+    :number_and_title => "{element.number} {title}"
+    :name_alone => "{element.noun} {element.number}"
+    :name_colon_title => "{element.noun} {element.number}: {title}"
   }
 }
 
 fn element_text(document: Document, element: Element) -> Text {
   match element.content {
-    :heading(depth, title, sort) => {
+    :heading(depth, title, _) => {
       rule = if depth == 1 { "=" } else { "-" }
-      underlined(heading_text(element, sort, document.text_of(title)), rule)
+      underlined(title_text(element, document.text_of(title)), rule)
     }
     :paragraph(text) => document.text_of(text)
     :item(_, caption, body) => {
-      name = after_name(element, document.text_of(caption))
-      shown = body_text(document, body) else return name
-      if body.is_above_caption() { "{shown}\n{name}" } else { "{name}\n{shown}" }
+      text = title_text(element, document.text_of(caption))
+      shown = body_text(document, body) else return text
+      if body.is_above_caption() { "{shown}\n{text}" } else { "{text}\n{shown}" }
     }
     :note(text) => "[{element.number}] {document.text_of(text)}"
   }
-}
-
-fn after_name(element: Element, text: Str) -> Text {
-  name = "{element.noun} {element.number}"
-  if counts_as_empty(text) { name } else { "{name}: {text}" }
 }
 
 fn body_text(document: Document, body: Body<Line>) -> Text? {

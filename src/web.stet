@@ -1,11 +1,11 @@
 // Renders a document as HTML.
 
 import markup
-import ./content { Body, Sort }
+import ./content { Body }
 import ./document { Document, Element, Entry }
 import ./line { Line }
 import ./problem { Problem }
-import ./titles { counts_as_empty }
+import ./titles { line_counts_as_empty }
 
 // The N of an <hN> tag.
 pub type Rank = Int where 1 <= it <= 6
@@ -19,15 +19,15 @@ pub fn render(document: Document, top_rank: Rank) -> Html fails Problem {
 fn block_html(document: Document, element: Element, top_rank: Rank) -> Html? fails Problem {
   id = element.anchor
   html: Html = match element.content {
-    :heading(depth, title, sort) => {
-      text = title_html(document, element, sort, title)
+    :heading(depth, title, _) => {
+      text = title_html(document, element, title)
       heading_html(top_rank + depth - 1, id, text)
     }
     :paragraph(text) => "<p id='{id}'>{line_html(document, text)}</p>\n"
     :item(_, caption, body) => {
-      name: Html = "<figcaption>{after_name(document, element, caption)}</figcaption>"
+      text: Html = "<figcaption>{title_html(document, element, caption)}</figcaption>"
       shown = body_html(document, body)
-      both: Html = if body.is_above_caption() { "{shown}{name}" } else { "{name}{shown}" }
+      both: Html = if body.is_above_caption() { "{shown}{text}" } else { "{text}{shown}" }
       "<figure id='{id}'>{both}</figure>\n"
     }
     :note(_) => return none
@@ -36,11 +36,13 @@ fn block_html(document: Document, element: Element, top_rank: Rank) -> Html? fai
   html
 }
 
-fn title_html(document: Document, heading: Element, sort: Sort, title: Line) -> Html {
-  match sort {
-    :ordinary => "<span class='number'>{heading.number}</span> {line_html(document, title)}"
-    :unnumbered => line_html(document, title)
-    :appendix => after_name(document, heading, title)
+fn title_html(document: Document, element: Element, title: Line) -> Html {
+  Element { noun, number, .. } = element
+  match titles.layout(element, is_empty: () => line_counts_as_empty(title)) {
+    :title_alone => line_html(document, title)
+    :number_and_title => "<span class='number'>{number}</span> {line_html(document, title)}"
+    :name_alone => "<span class='number'>{noun} {number}</span>"
+    :name_colon_title => "<span class='number'>{noun} {number}</span>: {line_html(document, title)}"
   }
 }
 
@@ -55,12 +57,6 @@ fn heading_html(rank: Int, id: Str?, text: Html) -> Html {
     6 => "<h6 id='{id}'>{text}</h6>\n"
     else => "<h6 id='{id}' aria-level='{rank}'>{text}</h6>\n"
   }
-}
-
-fn after_name(document: Document, element: Element, line: Line) -> Html {
-  name: Html = "<span class='number'>{element.noun} {element.number}</span>"
-  if counts_as_empty(document.text_of(line)) { return name }
-  "{name}: {line_html(document, line)}"
 }
 
 fn body_html(document: Document, body: Body<Line>) -> Html fails Problem {
@@ -135,7 +131,7 @@ fn nested_list(document: Document, entries: [Entry]) -> Html {
   for entry in reverse entries {
     children = list_html(waiting.swap_remove(entry.depth + 1) else [])
     heading = document.elements[entry.at]
-    text = title_html(document, heading, entry.sort, [:words(entry.title)])
+    text = title_html(document, heading, [:words(entry.title)])
     link: Html = "<a href='#{heading.anchor}'>{text}</a>"
     waiting.get_or_insert(entry.depth, []).push("<li>{link}{children}</li>\n")
   }

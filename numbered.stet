@@ -3,6 +3,7 @@
 pub module
 
 import markup
+import ./src/assembly
 import ./src/content
 import ./src/counting
 import ./src/document
@@ -89,7 +90,7 @@ pub fn assemble(whole: Piece, options: Options = Options {}) -> Document fails P
 
   claim if succeeds { identical(result.options, options) }
 
-  document.assemble(whole, options)
+  assembly.assemble(whole, options)
 }
 
 // Renders the contents list, the body and then the notes. Paragraphs aren't wrapped.

@@ -1,18 +1,16 @@
-// A document whose numbers have all been worked out.
+// A document whose numbers have all been worked out, and the terms that claims about one use.
 
-import ./anchors
 import ./content { Content, Depth, Sort }
 import ./counting { Number }
 import ./labels
 import ./line { Line, Run }
 import ./names
 import ./notes as footnotes
-import ./options { Options, capitalized }
-import ./piece { Block, Piece }
-import ./problem { Problem }
+import ./options { Options }
+import ./piece { Block }
 import ./reading { is_resolved }
 import ./references { Targets }
-import ./title_references
+import ./title_references { are_all_there, are_their_own }
 import ./titles { without_marks }
 
 // `noun` and `number` are what a reader sees, such as "Figure" and "2.1". A paragraph has its
@@ -32,12 +30,23 @@ pub type Document {
   // Each element's scope and count, which say what a range such as "2.1 to 2.3" takes in.
   numbers: ProofOnly<List<Number?>>,
 }
-  claim every at, element in @elements {
-    every before in 0..at { @elements[before].anchor != element.anchor }
-  }
+  claim have_distinct_anchors(@elements)
   claim names.are_distinct(@elements)
-  claim title_references.are_all_there(@titles, @elements)
-    and title_references.are_their_own(@titles, @elements)
+  claim are_all_there(@titles, @elements) and are_their_own(@titles, @elements)
+
+internal fn Document.new(
+  take elements: List<Element>,
+  take notes: List<Size>,
+  take options: Options,
+  take positions: Map<Text, Size>,
+  take titles: Map<Size, Text>,
+  take numbers: ProofOnly<List<Number?>>,
+) -> Document {
+  proved require have_distinct_anchors(elements) and names.are_distinct(elements)
+  proved require are_all_there(titles, elements) and are_their_own(titles, elements)
+
+  Document { elements, notes, options, positions, titles, numbers }
+}
 
 // Returns the element that has this label.
 pub fn Document.find(self, label: Str) -> read Element? { @elements[try @positions.get(label)] }
@@ -82,58 +91,14 @@ internal fn line_text(line: [Run], elements: [Element], titles: Map<Size, Text>)
   text
 }
 
-pub fn assemble(piece: Piece, options: Options) -> Document fails Problem {
-  claim if succeeds {
-    labels.are_distinct(piece.blocks) and labels.are_all_declared(piece.blocks)
+spec fn have_distinct_anchors(elements: [Element]) -> Bool {
+  every at, element in elements {
+    every before in 0..at { elements[before].anchor != element.anchor }
   }
-
-  claim if fails :duplicate_label(label) { labels.is_duplicate(label, piece.blocks) }
-  claim if fails :unknown_label(label) { labels.is_unknown(label, piece.blocks) }
-  claim if fails :unmentioned_note(label) { labels.is_first_unmentioned_note(label, piece.blocks) }
-  claim if succeeds { result.finds_labels_of(piece.blocks) }
-  claim if succeeds { result.has_numbers_of(piece.blocks, options) }
-  claim if succeeds { result.has_notes_of(piece.blocks) }
-  claim if succeeds { result.has_words_of(piece.blocks) }
-  claim if succeeds { identical(result.options, options) }
-
-  options.check()
-  positions = labels.locate(piece.blocks)
-  title_references.refuse_notes(piece.blocks, positions)
-  notes = footnotes.by_first_mention(piece.blocks, positions)
-  numbers = counting.number_blocks(piece.blocks, notes, options)
-  targets = Targets { positions, blocks: piece.blocks, numbers, options }
-  chosen_anchors = anchors.choose(piece.blocks, numbers, options)
-  var elements = List<Element>()
-  for at, block in piece.blocks {
-    invariant elements.size == at
-    invariant every before, element in elements {
-      element.anchor == chosen_anchors[before]
-        and element.number.bytes == counting.bytes_of(numbers[before])
-    }
-
-    invariant every before, element in elements {
-      is_resolved(element.content, piece.blocks[before].content, targets)
-        and has_sort_of(element, piece.blocks, before)
-    }
-
-    noun = numbers[at].map(number => capitalized(targets.noun(number.scope.series).one))
-    var content = targets.resolve(block.content)
-    if numbers[at] is none and edit content is :heading(_, _, sort) { sort = :unnumbered }
-    elements.push(Element {
-      noun: noun else "",
-      number: numbers[at]?.text else "",
-      anchor: chosen_anchors[at],
-      content,
-    })
-  }
-
-  names.check(elements, numbers)
-  titles = title_references.collect(elements, piece.blocks)
-  Document { elements, notes, options, positions, titles, numbers: proof_only(numbers) }
 }
 
 // A heading is unnumbered if it's written so or is under one that is. Any other keeps its sort.
-spec fn has_sort_of(element: Element, blocks: [Block], at: Int) -> Bool {
+internal spec fn has_sort_of(element: Element, blocks: [Block], at: Int) -> Bool {
   some(:heading(depth, _, written)) = blocks.get(at)?.content else return true
   is_under = counting.is_in_unnumbered(blocks[..at], depth - 1)
   element.content is :heading(_, _, sort) and sort == if is_under { :unnumbered } else { written }

@@ -9,6 +9,7 @@ import ./src/counting
 import ./src/document
 import ./src/labels
 import ./src/line
+import ./src/notes
 import ./src/numerals
 import ./src/options as choices
 import ./src/piece
@@ -85,8 +86,11 @@ pub fn assemble(whole: Piece, options: Options = Options {}) -> Document fails P
   // two different notes never changes any note's number.
   claim if succeeds { result.has_notes_of(whole.blocks) }
 
-  // A note that's said to be never mentioned really is mentioned nowhere.
-  claim if fails :unmentioned_note(label) { labels.is_first_unmentioned_note(label, whole.blocks) }
+  // A note that's said to be never mentioned really is mentioned nowhere, and nothing asks for its
+  // title either.
+  claim if fails :unmentioned_note(label) {
+    notes.is_first_unmentioned(label, whole.blocks) and not labels.is_used(label, whole.blocks)
+  }
 
   claim if succeeds { identical(result.options, options) }
 

@@ -20,7 +20,10 @@ pub fn assemble(piece: Piece, options: Options) -> Document fails Problem {
 
   claim if fails :duplicate_label(label) { labels.is_duplicate(label, piece.blocks) }
   claim if fails :unknown_label(label) { labels.is_unknown(label, piece.blocks) }
-  claim if fails :unmentioned_note(label) { labels.is_first_unmentioned_note(label, piece.blocks) }
+  claim if fails :unmentioned_note(label) {
+    notes.is_first_unmentioned(label, piece.blocks) and not labels.is_used(label, piece.blocks)
+  }
+
   claim if succeeds { result.finds_labels_of(piece.blocks) }
   claim if succeeds { result.has_numbers_of(piece.blocks, options) }
   claim if succeeds { result.has_notes_of(piece.blocks) }

@@ -12,7 +12,7 @@ pub fn locate(blocks: [Block]) -> Map<Text, Size> fails Problem {
 
   positions = index(blocks)
   for block in blocks {
-    for label in block.mentions() {
+    for label in block.used_labels() {
       if not positions.has(label) { fail :unknown_label(label) }
     }
   }
@@ -45,7 +45,7 @@ pub spec fn are_distinct(blocks: [Block]) -> Bool {
   }
 }
 
-// Some block has each label that's mentioned.
+// Some block has each label that's used.
 pub spec fn are_all_declared(blocks: [Block]) -> Bool {
   every block in blocks {
     every label in labels_in(block) {
@@ -61,9 +61,9 @@ pub spec fn is_duplicate(label: Text, blocks: [Block]) -> Bool {
   }
 }
 
-// This label is mentioned, and no block has it.
+// This label is used, and no block has it.
 pub spec fn is_unknown(label: Text, blocks: [Block]) -> Bool {
-  is_mentioned(label, blocks) and every block in blocks { block.label != label }
+  is_used(label, blocks) and every block in blocks { block.label != label }
 }
 
 // Each label leads to the block that has it, and nothing else leads anywhere.
@@ -73,15 +73,7 @@ pub spec fn is_index_of(positions: Map<Text, Size>, blocks: [Block]) -> Bool {
   }) and every label, at in positions { at < blocks.size and blocks[at].label == label }
 }
 
-// This is the label of the first declared note that nothing mentions, not even a note.
-pub spec fn is_first_unmentioned_note(label: Text, blocks: [Block]) -> Bool {
-  not is_mentioned(label, blocks) and any at, block in blocks {
-    block.content is :note(_) and block.label == label and every before in blocks[..at] {
-      if before.content is :note(_) { before.label is some(other) and is_mentioned(other, blocks) }
-    }
-  }
-}
-
-pub spec fn is_mentioned(label: Text, blocks: [Block]) -> Bool {
+// Some span has this label, even if it only asks for a title.
+pub spec fn is_used(label: Text, blocks: [Block]) -> Bool {
   any block in blocks { labels_in(block).has(label) }
 }

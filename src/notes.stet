@@ -1,9 +1,8 @@
 // Puts footnotes in the order that a reader meets them.
 
-import ./labels { is_first_unmentioned_note, is_mentioned }
-import ./piece { Block, spans_in }
+import ./piece { Block, mentions_in, spans_in }
 import ./problem { Problem }
-import ./prose { Span, labels_in_span }
+import ./prose { Span, mentions_in_span }
 
 // If the note is mentioned as an end of a range between two different notes, `range` has the
 // positions of both ends, as they're written.
@@ -15,7 +14,7 @@ pub fn by_first_mention(blocks: [Block], positions: Map<Text, Size>) -> List<Siz
   claim if succeeds { has_each_note_once(result, blocks) }
   claim if succeeds { are_by_first_mention(result, blocks, positions) }
   claim if succeeds { owe_nothing_to_ranges(result, blocks, positions) }
-  claim if fails :unmentioned_note(label) { is_first_unmentioned_note(label, blocks) }
+  claim if fails :unmentioned_note(label) { is_first_unmentioned(label, blocks) }
   claim succeeds or fails :range_before_mention(..) | :unmentioned_note(_) | :unreachable_note(_)
 
   mentions = blocks.map(block => notes_mentioned(block, blocks, positions))
@@ -47,7 +46,7 @@ pub fn by_first_mention(blocks: [Block], positions: Map<Text, Size>) -> List<Siz
 // The text never leads to the note at `unreached`, but the fault may be in a note that mentions it.
 fn why_unreached(unreached: Size, blocks: [Block]) -> Problem {
   claim result is :unmentioned_note(_) | :unreachable_note(_)
-  claim if result is :unmentioned_note(label) { is_first_unmentioned_note(label, blocks) }
+  claim if result is :unmentioned_note(label) { is_first_unmentioned(label, blocks) }
 
   // For each label, the position of a block that mentions it.
   var mentioners = Map<Text, Size>()
@@ -202,6 +201,19 @@ pub spec fn owe_nothing_to_ranges(
   has_no_early_range(read) and notes == first_of_each(read.filter(mention => mention.range is none))
 }
 
+// This is the label of the first declared note that nothing mentions, not even a note.
+pub spec fn is_first_unmentioned(label: Text, blocks: [Block]) -> Bool {
+  not is_mentioned(label, blocks) and any at, block in blocks {
+    block.content is :note(_) and block.label == label and every before in blocks[..at] {
+      if before.content is :note(_) { before.label is some(other) and is_mentioned(other, blocks) }
+    }
+  }
+}
+
+spec fn is_mentioned(label: Text, blocks: [Block]) -> Bool {
+  any block in blocks { mentions_in(block).has(label) }
+}
+
 spec fn has_no_early_range(read: [Mention]) -> Bool {
   every at, mention in read { mention.range is none or is_among(mention.note, read[..at]) }
 }
@@ -223,7 +235,7 @@ spec fn notes_in(block: Block, blocks: [Block], positions: Map<Text, Size>) -> [
 }
 
 spec fn notes_in_span(span: Span, blocks: [Block], positions: Map<Text, Size>) -> [Mention] {
-  match (span, notes_among(labels_in_span(span), blocks, positions)) {
+  match (span, notes_among(mentions_in_span(span), blocks, positions)) {
     (:range(..), [from, to]) if from != to => [
       Mention { note: from, range: (from, to) },
       Mention { note: to, range: (from, to) },

@@ -1,7 +1,7 @@
 // A piece of a document, which is written without knowing where it will be put.
 
 import ./content { Body, Content, Depth, Sort }
-import ./prose { Prose, Span, into_spans, labels_in_span }
+import ./prose { Prose, Span, into_spans, labels_in_span, mentions_in_span }
 
 pub data Block { label: Text?, content: Content<Prose> }
 
@@ -18,9 +18,16 @@ internal fn Block.spans(self) -> List<Span> {
   into_spans(words)
 }
 
-// The labels that it mentions, in the order that they're read.
-internal fn Block.mentions(self) -> List<Text> {
+// The labels that its spans use, in the order that they're read.
+internal fn Block.used_labels(self) -> List<Text> {
   claim result == labels_in(self)
+
+  @spans().flat_map(span => span.labels())
+}
+
+// Those of them that it mentions.
+internal fn Block.mentions(self) -> List<Text> {
+  claim result == mentions_in(self)
 
   @spans().flat_map(span => span.mentions())
 }
@@ -146,6 +153,10 @@ spec fn are_notes_labelled(blocks: [Block]) -> Bool {
 // Every label that's written in a block.
 pub spec fn labels_in(block: Block) -> [Text] {
   spans_in(block).flat_map(span => labels_in_span(span))
+}
+
+pub spec fn mentions_in(block: Block) -> [Text] {
+  spans_in(block).flat_map(span => mentions_in_span(span))
 }
 
 // A caption comes before its item's body, and a grid is read row by row.

@@ -13,8 +13,8 @@ pub type Span =
 // Whether a reference reads "section 2.1", "Section 2.1" or "2.1".
 pub type Form = lower | capital | number_only
 
-// The labels that it mentions, in the order that they're written.
-internal fn Span.mentions(self) -> List<Text> {
+// The labels that it uses, in the order that they're written. Each has to be declared.
+internal fn Span.labels(self) -> List<Text> {
   claim result == labels_in_span(self)
 
   match self {
@@ -23,6 +23,14 @@ internal fn Span.mentions(self) -> List<Text> {
     :range(from, to, _) => [from, to]
     :cite(label) | :title(label) => [label]
   }
+}
+
+// Those of its labels that it mentions, which is what gives a note its number. A reference to a
+// title mentions nothing.
+internal fn Span.mentions(self) -> List<Text> {
+  claim result == mentions_in_span(self)
+
+  if self is :title(_) { [] } else { @labels() }
 }
 
 // Write a string literal where a Prose is expected. It can interpolate text, an Int, a Span or
@@ -90,5 +98,13 @@ pub spec fn labels_in_span(span: Span) -> [Text] {
     :range(first_written, second_written, _) => [first_written, second_written]
     :reference(as_written, _) => as_written
     :text(_) => []
+  }
+}
+
+// The labels whose numbers the span asks for, from left to right.
+pub spec fn mentions_in_span(span: Span) -> [Text] {
+  match span {
+    :cite(_) | :range(..) | :reference(..) => labels_in_span(span)
+    :text(_) | :title(_) => []
   }
 }

@@ -2,14 +2,23 @@
 
 import ./document { Element, line_text, shown }
 import ./line { Run }
-import ./piece { Block }
+import ./piece { Block, spans_in }
 import ./problem { Problem }
 import ./titles { counts_as_empty, on_one_line, without_marks }
 
-// Refuses a reference to a note's title. This has to come before the notes are put in order, where
-// it would count as a mention, and could make a sound range look like the fault.
+// Refuses a reference to a note's title. `collect` would too, but it comes last. An author who
+// wrote `ref_title` for `cite` would first be told that the note is never mentioned, and not why.
 pub fn refuse_notes(blocks: [Block], positions: Map<Text, Size>) fails Problem {
   claim succeeds or fails :no_title(_)
+  claim if succeeds {
+    every block in blocks {
+      every span in spans_in(block) {
+        if span is :title(label) and positions.get(label) is some(at) {
+          blocks.get(at)?.content is not some(:note(_))
+        }
+      }
+    }
+  }
 
   for block in blocks {
     if not block.content.any_words(prose => prose.spans.any(span => span is :title(_))) { continue }

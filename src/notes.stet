@@ -57,15 +57,15 @@ fn why_unreached(unreached: Size, blocks: [Block]) -> Problem {
   }
 
   for block in blocks {
-    if block.is_note() and not mentioners.has(note_label(block)) {
-      return :unmentioned_note(note_label(block))
+    if block.is_note() and not mentioners.has(block.known_label()) {
+      return :unmentioned_note(block.known_label())
     }
   }
 
   // Each note that isn't reached is mentioned by another such, so going back has to come round.
   var note = unreached, passed = Set<Size>()
-  while passed.add(note) { note = mentioners[note_label(blocks[note])] }
-  :unreachable_note(note_label(blocks[note]))
+  while passed.add(note) { note = mentioners[blocks[note].known_label()] }
+  :unreachable_note(blocks[note].known_label())
 }
 
 fn notes_mentioned(block: Block, blocks: [Block], positions: Map<Text, Size>) -> List<Mention> {
@@ -152,7 +152,7 @@ fn first_mentions(in_body: [Mention], in_note: [List<Mention>], blocks: [Block])
     if not is_seen[note] {
       // Notes have no order until they're mentioned, so nothing says what this range takes in.
       if range is some((from, to)) {
-        fail :range_before_mention(note_label(blocks[from]), note_label(blocks[to]))
+        fail :range_before_mention(blocks[from].known_label(), blocks[to].known_label())
       }
 
       is_seen[note] = true
@@ -165,8 +165,6 @@ fn first_mentions(in_body: [Mention], in_note: [List<Mention>], blocks: [Block])
 
   order
 }
-
-fn note_label(note: Block) -> Text { note.label else panic("a note has a label") }
 
 // Every note is there exactly once, and nothing else is.
 pub spec fn has_each_note_once(notes: [Size], blocks: [Block]) -> Bool {

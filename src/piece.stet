@@ -34,6 +34,11 @@ internal fn Block.mentions(self) -> List<Text> {
 
 internal fn Block.is_note(self) -> Bool { @content is :note(_) }
 
+// The label of a block that can't be without one.
+internal fn Block.known_label(self) -> Text {
+  @label else panic("a note has a label, and so does the target of a reference")
+}
+
 // A section that a heading could go under. `level` is as the author wrote it, and `is_own` is false
 // if the heading came from a piece that was included at that level.
 data Section { level: Int, is_own: Bool }

@@ -21,6 +21,7 @@ pub fn refuse_notes(blocks: [Block], positions: Map<Text, Size>) fails Problem {
   }
 
   for block in blocks {
+    // This test is only for speed: `spans` copies all of a block's text, and few show a title.
     if not block.content.any_words(prose => prose.spans.any(span => span is :title(_))) { continue }
     for span in block.spans() {
       if span is :title(label) and blocks[positions[label]].is_note() { fail :no_title(label) }
@@ -46,12 +47,12 @@ pub fn collect(elements: [Element], blocks: [Block]) -> Map<Size, Text> fails Pr
 
     if titles.has(at) { continue }
 
-    line = elements[at].content.title() else fail :no_title(label_of(blocks[at]))
+    line = elements[at].content.title() else fail :no_title(blocks[at].known_label())
     missing = targets_in(line).filter(inner => not titles.has(inner))
     if missing.is_empty() {
       text = line_text(without_marks(line), elements, titles)
       words = on_one_line(text)
-      if counts_as_empty(words) { fail :no_title(label_of(blocks[at])) }
+      if counts_as_empty(words) { fail :no_title(blocks[at].known_label()) }
       spec before = titles
       prove are_words_of(words, line, elements, before)
       titles[at] = words
@@ -68,7 +69,7 @@ pub fn collect(elements: [Element], blocks: [Block]) -> Map<Size, Text> fails Pr
       }
     } else {
       // If it's been put off before, then one of the titles that it's waiting for has asked for it.
-      if not put_off.add(at) { fail :circular_title(label_of(blocks[at])) }
+      if not put_off.add(at) { fail :circular_title(blocks[at].known_label()) }
       waiting.push(at)
       waiting.extend(missing.reversed())
     }
@@ -77,6 +78,7 @@ pub fn collect(elements: [Element], blocks: [Block]) -> Map<Size, Text> fails Pr
   titles
 }
 
+// The position of each element whose title is shown anywhere.
 fn all_targets(elements: [Element]) -> List<Size> {
   claim every element in elements {
     every line in element.content.words() {
@@ -96,6 +98,7 @@ fn all_targets(elements: [Element]) -> List<Size> {
       }
     }
 
+    // This test is only for speed: `words` copies every line, and few elements show a title.
     if not element.content.any_words(line => line.any(run => run is :title(_))) { continue }
     for line in element.content.words() { targets.extend(targets_in(line)) }
   }
@@ -111,8 +114,6 @@ fn targets_in(line: [Run]) -> List<Size> {
 
   line.filter_map(run => if run is :title(at) { some(at) } else { none })
 }
-
-fn label_of(target: Block) -> Text { target.label else panic("a reference's target has a label") }
 
 // There are words for each title that's shown anywhere.
 pub spec fn are_all_there(titles: Map<Size, Text>, elements: [Element]) -> Bool {

@@ -5,7 +5,6 @@ import numbered {
   Body, Counter, Form, Numerals, Options, Parent, Piece, Prose, Sort, Span, cite, ref, ref_range,
   ref_title, refs,
 }
-import ./helpers { verdict }
 
 pub type Level = Int where 0 <= it <= 3
 pub type Kind = figure | panel | inset | plate
@@ -227,7 +226,7 @@ fn in_roman(count: Int) -> Text {
 }
 
 // Returns false, and changes nothing, for a step that can't be taken here.
-fn Model.apply(edit self, step: Step) -> Bool {
+pub fn Model.apply(edit self, step: Step) -> Bool {
   top = @frames.size - 1
   match step {
     :heading(level, mention, written) => {
@@ -291,7 +290,7 @@ fn Model.add(
   @blocks.push(Expected { step, label: label(@blocks.size), noun, number, depth, sort, mentions })
 }
 
-fn Model.count(edit self, kind: Kind) -> Number? {
+pub fn Model.count(edit self, kind: Kind) -> Number? {
   match kind {
     :plate => {
       @plate += 1
@@ -342,7 +341,7 @@ fn Model.titled(self, pick: u8) -> Int? {
 
 // The title that this one shows, then the title that that one shows, and so on, for as many steps
 // as there are blocks. A title has one mention at most.
-fn Model.titles_within(self, at: Int) -> List<Int> {
+pub fn Model.titles_within(self, at: Int) -> List<Int> {
   var path = List<Int>()
   while path.size < @blocks.size
       and @blocks[path.last() else at].mentions is [:title(pick)]
@@ -435,7 +434,7 @@ pub fn Model.closing_marks(self) -> List<Int> {
 }
 
 // Numbers the notes, and keeps them in that order.
-fn Model.number_notes(edit self) {
+pub fn Model.number_notes(edit self) {
   in_body = @blocks.filter(block => block.noun != "note").flat_map(block => @targets(block))
   var read = in_body + @closing_marks() + @last_mentions
   loop {
@@ -447,7 +446,7 @@ fn Model.number_notes(edit self) {
 }
 
 // The ends of each range between two different notes that's the first mention of either one.
-fn Model.early_ranges(self) -> List<(Int, Int)> {
+pub fn Model.early_ranges(self) -> List<(Int, Int)> {
   in_body = @blocks.filter(block => block.noun != "note").flat_map(block => block.all_mentions())
   read = @phrases(in_body)
     + (@closing_marks() + @last_mentions).map(at => Phrase.cite(at))
@@ -593,7 +592,7 @@ pub fn Expected.before_title(self) -> Text {
 }
 
 // The lines of the plain text, apart from blank ones and underlines.
-fn Model.lines(self) -> List<Text> {
+pub fn Model.lines(self) -> List<Text> {
   var lines = List<Text>()
   if @tallies.size > 1 and @style.contents_depth > 0 { lines.push("Contents") }
   for block in @blocks {
@@ -646,7 +645,7 @@ fn in_columns(rows: [List<Text>]) -> List<Text> {
 }
 
 // These labels differ only in their punctuation, so most of them wish for the same anchor.
-fn label(at: Int) -> Text { "é{at % 2}{"!".repeat(at)}'\"<&>" }
+pub fn label(at: Int) -> Text { "é{at % 2}{"!".repeat(at)}'\"<&>" }
 
 fn Model.prose(self, mentions: [Mention]) -> Prose {
   var spans: List<Span> = [:text("x")]
@@ -729,180 +728,10 @@ pub fn build(
   (model, piece)
 }
 
-fn lines_of(piece: Piece, style: Style = Style {}) -> List<Text> {
+// The lines of the real plain text, apart from blank ones and underlines.
+pub fn lines_of(piece: Piece, style: Style = Style {}) -> List<Text> {
   text = numbered.to_text(numbered.assemble(piece, style.options()))
   text.lines()
     .filter(line => not line.trim_chars(ascii_set("=-")).is_empty())
     .map(line => copy line)
-}
-
-test "the plain text is what the model expects" (steps: List<Step>, style: Style) {
-  (model, piece) = build(steps, style)
-  expect lines_of(piece, style) == model.lines()
-}
-
-test "no two things of one kind show the same number" (steps: List<Step>, style: Style) {
-  (_, piece) = build(steps, style)
-  var shown = Set<(Text, Text)>()
-  for element in numbered.assemble(piece, style.options()).elements {
-    if element.content is :paragraph(_) | :heading(_, _, :unnumbered) { continue }
-    expect shown.add((element.noun, element.number))
-  }
-}
-
-test "a long row of items counts as the model does" {
-  plate = each(Numerals.all)
-  (model, piece) = build(List.filled(1100, Step.item(:plate, none, :empty)), Style { plate })
-  expect lines_of(piece, model.style) == model.lines()
-}
-
-// Whether the parent is missing or has ended, the message has to be true.
-test "an item is refused just when it has no parent" (steps: List<Step>, kind: Kind, style: Style) {
-  (built, whole) = build(steps, style)
-  var model = built, piece = whole
-  piece.item(kind.name, "")
-  if model.count(kind) is none {
-    parent = if kind is :inset { "panel" } else { "figure" }
-    expect lines_of(piece, style) fails :no_parent_item(..)
-    expect verdict(piece, style.options())
-      == "an item of the kind \"{kind.name}\" has no \"{parent}\" to be counted under, "
-        + "since none comes before it or the last one has ended"
-  } else {
-    expect lines_of(piece, style) succeeds
-  }
-}
-
-test "a heading is refused just when it ends up as an appendix under another" (
-  steps: List<Step>,
-  level: Level?,
-  written: Sort,
-  included_as: Sort,
-) {
-  (built, whole) = build(steps)
-  var model = built, piece = whole, inner = Piece.new()
-  inner.heading(1, "Last", sort: written)
-  piece.include(inner, level, included_as)
-  if model.apply(:start_piece(level, included_as)) and model.apply(:heading(1, none, written)) {
-    expect lines_of(piece) succeeds
-  } else {
-    expect lines_of(piece) fails :nested_appendix("Last")
-  }
-}
-
-test "a reference is refused just when its target has no number" (steps: List<Step>, pick: u8) {
-  check_last_reference(steps, pick)
-}
-
-// Random steps seldom have this shape.
-test "the model knows when a reference to a note makes a range too early" {
-  steps: List<Step> = [
-    :note([:one(1, true)]),
-    :note([:one(2, true), :one(3, true)]),
-    :note([]),
-    :note([:range(1, 2, :lower)]),
-  ]
-
-  check_last_reference(steps, 3)
-}
-
-// Ends the document with a reference to the block that's picked.
-fn check_last_reference(steps: [Step], pick: u8) {
-  (model, whole) = build(steps)
-  at = Int(pick) % max(model.blocks.size, 1)
-  block = model.blocks.get(at) else return
-  name = block.label else return
-  var piece = whole
-  piece.paragraph("{ref(name)}")
-  if block.step is :note(_) {
-    // The reference is a mention, which can change the notes' order, and so make a range too early.
-    var after = Model { ..model, notes: [], last_mentions: [at] }
-    after.number_notes()
-    if after.early_ranges().first() is some((from, to)) {
-      expect verdict(piece, model.style.options())
-        .starts_with("the range from \"{label(from)}\" to \"{label(to)}\" is the first mention")
-    } else {
-      document = numbered.assemble(piece, model.style.options())
-      expect document.find(name)?.number == after.blocks[at].number.text
-      expect lines_of(piece).has("note {after.blocks[at].number.text}")
-    }
-  } else if block.number.count > 0 {
-    expect lines_of(piece).has("{block.noun} {block.number.text}")
-  } else if block.step is :heading(..) {
-    expect lines_of(piece) fails :unnumbered_heading(_)
-  } else {
-    expect lines_of(piece) fails :outside_any_section(_)
-  }
-}
-
-test "a title is refused just when its target has none" (steps: List<Step>, pick: u8) {
-  (model, whole) = build(steps)
-  at = Int(pick) % max(model.blocks.size, 1)
-  name = model.blocks.get(at)?.label else return
-  var piece = whole
-  piece.paragraph("<<{ref_title(name)}>>")
-  if model.blocks[at].step is :heading(..) | :item(..) {
-    expect lines_of(piece).has("<<{model.title(at)}>>")
-  } else {
-    expect lines_of(piece) fails :no_title(_)
-  }
-}
-
-// The extra captions make it likelier that titles show each other.
-test "titles are refused just when they go round in a circle" (steps: List<Step>, picks: [u8?; 4]) {
-  plates = picks.map(pick => Step.item(:plate, pick.map(at => Mention.title(at)), :empty))
-  (model, piece) = build(steps + plates, keeps_circles: true)
-  on_circles =
-    List.filled_by(model.blocks.size, at => Int(at)).filter(at => model.titles_within(at).has(at))
-  if on_circles.is_empty() {
-    expect lines_of(piece) == model.lines()
-  } else {
-    problem = verdict(piece, model.style.options())
-    expect on_circles.any(at => problem.starts_with("the title of \"{label(at)}\" refers back"))
-  }
-}
-
-// The extra notes make it likelier that a range's ends are notes.
-test "a range is refused just when it's a note's first mention" (
-  steps: List<Step>,
-  notes: [Mention?; 4],
-  style: Style,
-) {
-  (model, piece) =
-    build(steps + notes.map(text => Step.note(listed(text))), style, keeps_ranges: true)
-  if model.early_ranges().first() is some((from, to)) {
-    expect verdict(piece, style.options())
-      .starts_with("the range from \"{label(from)}\" to \"{label(to)}\" is the first mention")
-  } else {
-    expect lines_of(piece, style) == model.lines()
-  }
-}
-
-test "a list of references names all that was asked for, and nothing else" (
-  levels: List<Level>,
-  picks: List<u8>,
-) {
-  if picks.is_empty() { return }
-
-  (model, whole) = build(([0] + levels).map(level => Step.heading(level, none, none)))
-  chosen = picks.map(pick => Int(pick) % model.blocks.size)
-  var piece = whole
-  piece.paragraph("{refs(chosen.map(label), :number_only)}")
-
-  var named = List<Text>()
-  for part in (lines_of(piece).last() else "").replace(" and ", ",").split(',') {
-    (first, last) = part.trim().cut_text(" to ")
-    named.extend(if last is some(end) { spelled_out(first, end) } else { [copy first] })
-  }
-
-  var asked = chosen.sorted()
-  asked.dedup()
-  expect named == asked.map(at => model.blocks[at].number.text)
-}
-
-// Turns "2.1" and "2.3" into 2.1, 2.2 and 2.3. The two have to differ only in their last parts.
-fn spelled_out(first: Str, last: Str) -> List<Text> {
-  stem = first[..(first.find_last('.') else -1) + 1]
-  from = first[stem.size..].to_int() else panic("a number ends in digits")
-  to = last.strip_prefix(stem)?.to_int() else panic("a range stays in one scope")
-  List.filled_by(to - from + 1, at => "{stem}{from + at}")
 }

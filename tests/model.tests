@@ -2,33 +2,9 @@
 // numbers things as a person would, with a tally for each heading that the text is still under.
 
 import numbered {
-  Body, Counter, Form, Numerals, Options, Parent, Piece, Prose, Sort, Span, cite, ref, ref_range,
-  ref_title, refs,
+  Body, Form, Numerals, Piece, Prose, Sort, Span, cite, ref, ref_range, ref_title, refs,
 }
-
-pub type Level = Int where 0 <= it <= 3
-pub type Kind = figure | panel | inset | plate
-
-// Text that looks like markup, a mark or a reference.
-pub table Snippet | text: Str {
-  element         | "<b>bold</b>"
-  script          | "</p><script>alert(1)</script>"
-  comment         | "<!--"
-  anchor          | `'"><a id='p' href='#nowhere'>`
-  entity          | "&lt;&#60;%41"
-  mark            | "[1]"
-  call            | `{ref("é0")}`
-}
-
-// Each u8 picks one of the document's blocks, which may come later. A `row` is a list of blocks of
-// one kind that follow each other, which a plain `list` would seldom be.
-pub type Mention =
-  | text(Snippet)
-  | one(pick: u8, as_mark: Bool)
-  | list(picks: List<u8>, form: Form)
-  | row(pick: u8, extra: Level, is_backward: Bool)
-  | range(from: u8, to: u8, form: Form)
-  | title(pick: u8)
+import ./model/steps { Fragment, Kind, Shape, Step, Style, listed }
 
 // A mention, with the positions that it picked.
 type Phrase = text(Text) | cite(Int) | list(List<Int>, Form) | range(Int, Int, Form) | title(Int)
@@ -36,49 +12,6 @@ type Phrase = text(Text) | cite(Int) | list(List<Int>, Form) | range(Int, Int, F
 // Part of what a reader sees. A `link` shows the number of the block at that position, and a
 // `title` its title.
 pub type Seen = words(Text) | link(Int) | mark(Int) | title(Int)
-
-// An item's body.
-pub type Shape =
-  | empty
-  | text(List<Mention>)
-  | verbatim(Snippet)
-  | grid(List<List<Mention?>>)
-  | picture(Snippet)
-  | custom
-
-// With no sort, a heading or a piece is ordinary, which makes that the commonest.
-pub type Step =
-  | heading(Level, Mention?, Sort?)
-  | item(Kind, Mention?, Shape)
-  | paragraph(List<Mention>)
-  | note(List<Mention>)
-  | drop_label
-  | start_piece(Level?, Sort?)
-  | end_piece
-
-// The options that vary. Figures restart at the headings down to `figure_depth`, and each kind of
-// item has its own numerals.
-pub data Style {
-  figure_depth: Level = 2,
-  contents_depth: Level = 2,
-  anchor_prefix: Snippet? = none,
-  figure: Numerals = :digits,
-  panel: Numerals = :digits,
-  inset: Numerals = :digits,
-  plate: Numerals = :digits,
-}
-
-pub fn Style.options(self) -> Options {
-  within: Parent = if @figure_depth == 0 { :document } else { :section(@figure_depth) }
-  counters: List<Counter> = [
-    Counter("figure", "figures", within, numerals: @figure),
-    Counter("panel", "panels", within: :item("figure"), numerals: @panel),
-    Counter("inset", "insets", within: :item("panel"), numerals: @inset),
-    Counter("plate", "plates", numerals: @plate),
-  ]
-
-  Options { counters, contents_depth: @contents_depth, anchor_prefix: @anchor_prefix?.text else "" }
-}
 
 // A number such as "2.1a", which is the first that's counted under "2.1".
 pub data Number { parent: Text = "", count: Int = 0, text: Text = "" }
@@ -91,7 +24,7 @@ pub data Expected {
   number: Number,
   depth: Int = 0,
   sort: Sort = :ordinary,
-  mentions: List<Mention>,
+  mentions: List<Fragment>,
 }
 
 // A heading that the text is still under, or the whole document, with what's been counted in it.
@@ -274,16 +207,12 @@ pub fn Model.apply(edit self, step: Step) -> Bool {
   true
 }
 
-pub fn listed(mention: Mention?) -> List<Mention> {
-  if mention is some(one) { [one] } else { [] }
-}
-
 fn Model.add(
   edit self,
   step: Step,
   noun: Str,
   number: Number,
-  mentions: [Mention],
+  mentions: [Fragment],
   depth: Int = 0,
   sort: Sort = :ordinary,
 ) {
@@ -355,7 +284,7 @@ pub fn Model.titles_within(self, at: Int) -> List<Int> {
 fn Model.never_ends(self, at: Int) -> Bool { @titles_within(at).size == @blocks.size }
 
 // Leaves out the mentions that have nothing to pick.
-fn Model.phrases(self, mentions: [Mention]) -> List<Phrase> {
+fn Model.phrases(self, mentions: [Fragment]) -> List<Phrase> {
   if mentions.is_empty() { return [] }
 
   choices = @mentionable()
@@ -399,7 +328,7 @@ fn Model.phrases(self, mentions: [Mention]) -> List<Phrase> {
 }
 
 // All that's in a block, from the top down.
-pub fn Expected.all_mentions(self) -> List<Mention> {
+pub fn Expected.all_mentions(self) -> List<Fragment> {
   match @step {
     :item(_, _, :text(mentions)) => @mentions + mentions
     :item(_, _, :grid(rows)) => @mentions + rows.flat_map(row => row.flat_map(listed))
@@ -464,7 +393,7 @@ pub fn Model.early_ranges(self) -> List<(Int, Int)> {
 }
 
 // What a reader sees of some mentions.
-pub fn Model.seen(self, mentions: [Mention]) -> List<Seen> {
+pub fn Model.seen(self, mentions: [Fragment]) -> List<Seen> {
   var seen: List<Seen> = [:words("x")]
   for phrase in @phrases(mentions) {
     seen.extend(match phrase {
@@ -566,7 +495,7 @@ fn lead(noun: Str, count: Int, form: Form) -> Seen {
 
 pub fn with_capital(word: Str) -> Text { word[..1].upper_ascii() + word[1..] }
 
-pub fn Model.words(self, mentions: [Mention], with_marks: Bool = true) -> Text {
+pub fn Model.words(self, mentions: [Fragment], with_marks: Bool = true) -> Text {
   var text = ""
   for part in @seen(mentions) {
     match part {
@@ -647,7 +576,7 @@ fn in_columns(rows: [List<Text>]) -> List<Text> {
 // These labels differ only in their punctuation, so most of them wish for the same anchor.
 pub fn label(at: Int) -> Text { "é{at % 2}{"!".repeat(at)}'\"<&>" }
 
-fn Model.prose(self, mentions: [Mention]) -> Prose {
+fn Model.prose(self, mentions: [Fragment]) -> Prose {
   var spans: List<Span> = [:text("x")]
   for phrase in @phrases(mentions) {
     if phrase is :list(..) | :range(..) { spans.push(:text(",")) }

@@ -3,7 +3,8 @@
 import html
 import markup
 import numbered
-import ./model { Mention, Model, Seen, Shape, Step, Style, build, listed, with_capital }
+import ./model { Model, Seen, build, with_capital }
+import ./model/steps { Shape, Step, Style, listed }
 
 test "in the HTML, ids are unique and each link shows its target's number or title" (
   steps: List<Step>,

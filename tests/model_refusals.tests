@@ -3,7 +3,8 @@
 
 import numbered { Piece, Sort, ref, ref_title }
 import ./helpers { verdict }
-import ./model { Kind, Level, Mention, Model, Step, Style, build, label, lines_of, listed }
+import ./model { Model, build, label, lines_of }
+import ./model/steps { Fragment, Kind, Level, Step, Style, listed }
 
 // Whether the parent is missing or has ended, the message has to be true.
 test "an item is refused just when it has no parent" (steps: List<Step>, kind: Kind, style: Style) {
@@ -98,7 +99,7 @@ test "a title is refused just when its target has none" (steps: List<Step>, pick
 
 // The extra captions make it likelier that titles show each other.
 test "titles are refused just when they go round in a circle" (steps: List<Step>, picks: [u8?; 4]) {
-  plates = picks.map(pick => Step.item(:plate, pick.map(at => Mention.title(at)), :empty))
+  plates = picks.map(pick => Step.item(:plate, pick.map(at => Fragment.title(at)), :empty))
   (model, piece) = build(steps + plates, keeps_circles: true)
   on_circles =
     List.filled_by(model.blocks.size, at => Int(at)).filter(at => model.titles_within(at).has(at))
@@ -113,7 +114,7 @@ test "titles are refused just when they go round in a circle" (steps: List<Step>
 // The extra notes make it likelier that a range's ends are notes.
 test "a range is refused just when it's a note's first mention" (
   steps: List<Step>,
-  notes: [Mention?; 4],
+  notes: [Fragment?; 4],
   style: Style,
 ) {
   (model, piece) =

@@ -1,7 +1,8 @@
 // Compares the plain text of random documents with what the model expects.
 
 import numbered { Numerals, refs }
-import ./model { Level, Step, Style, build, label, lines_of }
+import ./model { build, label, lines_of }
+import ./model/steps { Level, Step, Style }
 
 test "the plain text is what the model expects" (steps: List<Step>, style: Style) {
   (model, piece) = build(steps, style)

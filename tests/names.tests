@@ -1,6 +1,7 @@
 import numbered { Counter, Noun, Options, Piece, Wording, cite }
 import ./helpers { charts_and_photos, verdict }
-import ./model { Step, Style, build }
+import ./model { build }
+import ./model/steps { Step, Style }
 
 fn captions(piece: Piece, options: Options) -> List<Text> {
   text = numbered.to_text(numbered.assemble(piece, options))

@@ -3,15 +3,17 @@
 
 import numbered { Piece, Sort, ref, ref_title }
 import ./helpers { verdict }
-import ./model { Model, build, label, lines_of }
+import ./model { Model, build, lines_of }
+import ./model/counting { Counting }
+import ./model/expected { label }
 import ./model/steps { Fragment, Kind, Level, Step, Style, listed }
 
 // Whether the parent is missing or has ended, the message has to be true.
 test "an item is refused just when it has no parent" (steps: List<Step>, kind: Kind, style: Style) {
-  (built, whole) = build(steps, style)
-  var model = built, piece = whole
+  (_, whole) = build(steps, style)
+  var counted = Counting.after(steps, style), piece = whole
   piece.item(kind.name, "")
-  if model.count(kind) is none {
+  if counted.count(kind) is none {
     parent = if kind is :inset { "panel" } else { "figure" }
     expect lines_of(piece, style) fails :no_parent_item(..)
     expect verdict(piece, style.options())
@@ -28,11 +30,11 @@ test "a heading is refused just when it ends up as an appendix under another" (
   written: Sort,
   included_as: Sort,
 ) {
-  (built, whole) = build(steps)
-  var model = built, piece = whole, inner = Piece.new()
+  (_, whole) = build(steps)
+  var counted = Counting.after(steps), piece = whole, inner = Piece.new()
   inner.heading(1, "Last", sort: written)
   piece.include(inner, level, included_as)
-  if model.apply(:start_piece(level, included_as)) and model.apply(:heading(1, none, written)) {
+  if counted.apply(:start_piece(level, included_as)) and counted.apply(:heading(1, none, written)) {
     expect lines_of(piece) succeeds
   } else {
     expect lines_of(piece) fails :nested_appendix("Last")
@@ -63,7 +65,7 @@ fn check_last_reference(steps: [Step], pick: u8) {
   name = block.label else return
   var piece = whole
   piece.paragraph("{ref(name)}")
-  if block.step is :note(_) {
+  if block.is_note() {
     // The reference is a mention, which can change the notes' order, and so make a range too early.
     var after = Model { ..model, notes: [], last_mentions: [at] }
     after.number_notes()

@@ -1,7 +1,8 @@
 // Compares the plain text of random documents with what the model expects.
 
 import numbered { Numerals, refs }
-import ./model { build, label, lines_of }
+import ./model { build, lines_of }
+import ./model/expected { label }
 import ./model/steps { Level, Step, Style }
 
 test "the plain text is what the model expects" (steps: List<Step>, style: Style) {

@@ -3,118 +3,27 @@
 
 import numbered { Body, Form, Piece, Prose, Sort, Span, cite, ref, ref_range, ref_title, refs }
 import ./model/counting { Counting, number_under }
-import ./model/expected { Expected, Number, label }
-import ./model/steps { Fragment, Shape, Step, Style, listed }
-
-// A mention, with the positions that it picked.
-type Phrase = text(Text) | cite(Int) | list(List<Int>, Form) | range(Int, Int, Form) | title(Int)
+import ./model/expected { Expected, Filling, Number, Phrase, label, positions_where }
+import ./model/picking { with_phrases }
+import ./model/steps { Step, Style }
 
 // Part of what a reader sees. A `link` shows the number of the block at that position, and a
 // `title` its title.
 pub type Seen = words(Text) | link(Int) | mark(Int) | title(Int)
 
-pub data Model {
-  style: Style,
-  blocks: List<Expected>,
-  notes: List<Int> = [],
-  // The notes that a test mentions after the closing marks.
-  last_mentions: List<Int> = [],
-  // The ends of the ranges that are written as lists instead.
-  as_lists: List<(Int, Int)> = [],
-  // Whether to write references to titles that never end.
-  keeps_circles: Bool = false,
-}
-
-// The blocks that can be mentioned. An unnumbered heading has no number, so it can't, and nor can a
-// paragraph outside any numbered section.
-fn Model.mentionable(self) -> List<Int> {
-  List.filled_by(@blocks.size, at => Int(at)).filter(at => {
-    @blocks[at].label is not none and (@blocks[at].is_note() or @blocks[at].number.count > 0)
-  })
-}
-
-fn picked(choices: [Int], pick: u8) -> Int { choices[Int(pick) % choices.size] }
-
-// Picks a heading of any sort or an item, if there's one that has a label.
-fn Model.titled(self, pick: u8) -> Int? {
-  choices = List.filled_by(@blocks.size, at => Int(at)).filter(at => {
-    @blocks[at].label is not none and @blocks[at].step is :heading(..) | :item(..)
-  })
-
-  if choices.is_empty() { none } else { picked(choices, pick) }
-}
+// `steps` has those that could be taken, and `notes` the notes' positions in the order of their
+// numbers.
+pub data Model { style: Style, steps: List<Step>, blocks: List<Expected>, notes: List<Int> = [] }
 
 // The title that this one shows, then the title that that one shows, and so on, for as many steps
-// as there are blocks. A title has one mention at most.
+// as there are blocks. A title has one phrase at most.
 pub fn Model.titles_within(self, at: Int) -> List<Int> {
   var path = List<Int>()
-  while path.size < @blocks.size
-      and @blocks[path.last() else at].mentions is [:title(pick)]
-      and @titled(pick) is some(next) {
+  while path.size < @blocks.size and @blocks[path.last() else at].phrases is [:title(next)] {
     path.push(next)
   }
 
   path
-}
-
-fn Model.never_ends(self, at: Int) -> Bool { @titles_within(at).size == @blocks.size }
-
-// Leaves out the mentions that have nothing to pick.
-fn Model.phrases(self, mentions: [Fragment]) -> List<Phrase> {
-  if mentions.is_empty() { return [] }
-
-  choices = @mentionable()
-  var phrases = List<Phrase>()
-  for mention in mentions {
-    if choices.is_empty() and mention is not (:text(_) | :title(_)) { continue }
-    phrases.push(match mention {
-      :text(snippet) => :text(snippet.text)
-      :one(pick, as_mark) => {
-        at = picked(choices, pick)
-        if as_mark and @blocks[at].is_note() { :cite(at) } else { :list([at], :lower) }
-      }
-      :list(picks, form) => {
-        if picks.is_empty() { continue }
-        :list(picks.map(pick => picked(choices, pick)), form)
-      }
-      :row(pick, extra, is_backward) => {
-        first = picked(choices, pick)
-        alike = choices.filter(at => at >= first and @blocks[at].noun == @blocks[first].noun)
-        row = copy alike.first_items(2 + extra)
-        :list(if is_backward { row.reversed() } else { row }, :lower)
-      }
-      :range(from, to, form) => {
-        first = picked(choices, from)
-        last = picked(choices.filter(at => @blocks[at].noun == @blocks[first].noun), to)
-        if @as_lists.has((first, last)) {
-          :list([first, last], form)
-        } else {
-          :range(first, last, form)
-        }
-      }
-      :title(pick) => {
-        at = @titled(pick) else continue
-        if @never_ends(at) and not @keeps_circles { continue }
-        :title(at)
-      }
-    })
-  }
-
-  phrases
-}
-
-// The blocks that one block mentions, as its author wrote them.
-fn Model.targets(self, block: Expected) -> List<Int> {
-  @phrases(block.all_mentions()).flat_map(phrase => phrase.targets())
-}
-
-fn Phrase.targets(self) -> List<Int> {
-  match self {
-    :text(_) => []
-    :cite(at) | :title(at) => [at]
-    :list(positions, _) => positions
-    :range(from, to, _) => [from, to]
-  }
 }
 
 // The document ends by citing each note that no note before it does, so that all can be reached.
@@ -123,46 +32,50 @@ pub fn Model.closing_marks(self) -> List<Int> {
   for at, block in @blocks {
     if not block.is_note() { continue }
     if not cited.has(at) { marks.push(at) }
-    cited.extend(@targets(block))
+    cited.extend(mentions_in(block.phrases))
   }
 
   marks
 }
 
-// Numbers the notes, and keeps them in that order.
-pub fn Model.number_notes(edit self) {
-  in_body = @blocks.filter(block => not block.is_note()).flat_map(block => @targets(block))
-  var read = in_body + @closing_marks() + @last_mentions
+fn mentions_in(phrases: [Phrase]) -> List<Int> { phrases.flat_map(phrase => phrase.mentions()) }
+
+// All that's read before the notes. `added` is what a test has put after the closing marks.
+fn Model.before_notes(self, added: [Phrase]) -> List<Phrase> {
+  in_body = @blocks.filter(block => not block.is_note()).flat_map(block => block.all_phrases())
+  in_body + @closing_marks().map(at => Phrase.cite(at)) + added
+}
+
+// Numbers the notes afresh, and keeps them in that order.
+pub fn Model.number_notes(edit self, added: [Phrase] = []) {
+  @notes.clear()
+  var read = mentions_in(@before_notes(added))
   loop {
     next = read.first_where(at => @blocks[at].is_note() and not @notes.has(at)) else return
     @notes.push(next)
     @blocks[next].number = number_under(Number {}, @notes.size, :digits)
-    read.extend(@targets(@blocks[next]))
+    read.extend(mentions_in(@blocks[next].phrases))
   }
 }
 
 // The ends of each range between two different notes that's the first mention of either one.
-pub fn Model.early_ranges(self) -> List<(Int, Int)> {
-  in_body = @blocks.filter(block => not block.is_note()).flat_map(block => block.all_mentions())
-  read = @phrases(in_body)
-    + (@closing_marks() + @last_mentions).map(at => Phrase.cite(at))
-    + @phrases(@notes.flat_map(at => @blocks[at].mentions))
+pub fn Model.early_ranges(self, added: [Phrase] = []) -> List<(Int, Int)> {
   var early = List<(Int, Int)>(), met = List<Int>()
-  for phrase in read {
+  for phrase in @before_notes(added) + @notes.flat_map(at => @blocks[at].phrases) {
     if phrase is :range(from, to, _) and from != to and @blocks[from].is_note() {
       if not met.has(from) or not met.has(to) { early.push((from, to)) }
     }
 
-    met.extend(phrase.targets())
+    met.extend(phrase.mentions())
   }
 
   early
 }
 
-// What a reader sees of some mentions.
-pub fn Model.seen(self, mentions: [Fragment]) -> List<Seen> {
+// What a reader sees of some phrases.
+pub fn Model.seen(self, phrases: [Phrase]) -> List<Seen> {
   var seen: List<Seen> = [:words("x")]
-  for phrase in @phrases(mentions) {
+  for phrase in phrases {
     seen.extend(match phrase {
       :text(text) => [Seen.words(text)]
       :cite(at) => [Seen.mark(at)]
@@ -199,7 +112,7 @@ fn Model.seen_range(self, from: Int, to: Int, form: Form) -> List<Seen> {
 
 // Every position, as a reader comes to it.
 pub fn Model.reading_order(self) -> List<Int> {
-  List.filled_by(@blocks.size, at => Int(at)).filter(at => not @blocks[at].is_note()) + @notes
+  positions_where(@blocks, block => not block.is_note()) + @notes
 }
 
 // Goes through the document for the numbers of these blocks, which are of one kind, and keeps the
@@ -262,9 +175,9 @@ fn lead(noun: Str, count: Int, form: Form) -> Seen {
 
 pub fn with_capital(word: Str) -> Text { word[..1].upper_ascii() + word[1..] }
 
-pub fn Model.words(self, mentions: [Fragment], with_marks: Bool = true) -> Text {
+pub fn Model.words(self, phrases: [Phrase], with_marks: Bool = true) -> Text {
   var text = ""
-  for part in @seen(mentions) {
+  for part in @seen(phrases) {
     match part {
       :words(words) => text.add(words)
       :link(at) => text.add(@blocks[at].number.text)
@@ -276,7 +189,7 @@ pub fn Model.words(self, mentions: [Fragment], with_marks: Bool = true) -> Text 
   text
 }
 
-pub fn Model.title(self, at: Int) -> Text { @words(@blocks[at].mentions, with_marks: false) }
+pub fn Model.title(self, at: Int) -> Text { @words(@blocks[at].phrases, with_marks: false) }
 
 // The lines of the plain text, apart from blank ones and underlines.
 pub fn Model.lines(self) -> List<Text> {
@@ -287,17 +200,17 @@ pub fn Model.lines(self) -> List<Text> {
 
   for block in @blocks {
     if 1 <= block.depth <= @style.contents_depth {
-      title = @words(block.mentions, with_marks: false)
+      title = @words(block.phrases, with_marks: false)
       lines.push("{"  ".repeat(block.depth - 1)}{block.before_title()}{title}")
     }
   }
 
   for block in @blocks {
     number = block.number.text
-    words = @words(block.mentions)
+    words = @words(block.phrases)
     if block.step is :heading(..) { lines.push("{block.before_title()}{words}") }
-    if block.step is :item(_, _, shape) {
-      lines.extend(@item_lines("{with_capital(block.noun)} {number}: {words}", shape))
+    if block.step is :item(..) {
+      lines.extend(@item_lines("{with_capital(block.noun)} {number}: {words}", block.body))
     }
 
     if block.step is :paragraph(_) { lines.push(words) }
@@ -305,15 +218,15 @@ pub fn Model.lines(self) -> List<Text> {
 
   lines.push("end" + @closing_marks().map(at => "[{@blocks[at].number.text}]").join(""))
   if not @notes.is_empty() { lines.push("Notes") }
-  lines + @notes.map(at => "[{@blocks[at].number.text}] {@words(@blocks[at].mentions)}")
+  lines + @notes.map(at => "[{@blocks[at].number.text}] {@words(@blocks[at].phrases)}")
 }
 
-fn Model.item_lines(self, caption: Text, shape: Shape) -> List<Text> {
-  match shape {
+fn Model.item_lines(self, caption: Text, body: Filling) -> List<Text> {
+  match body {
     :empty => [caption]
-    :text(mentions) => [caption, @words(mentions)]
+    :text(phrases) => [caption, @words(phrases)]
     :verbatim(snippet) => [caption, snippet.text]
-    :grid(rows) => [caption] + in_columns(rows.map(row => row.map(cell => @words(listed(cell)))))
+    :grid(rows) => [caption] + in_columns(rows.map(row => row.map(cell => @words(cell))))
     :picture(snippet) => ["[{snippet.text}: map.png]", caption]
     :custom => ["(a rule)", caption]
   }
@@ -334,9 +247,9 @@ fn in_columns(rows: [List<Text>]) -> List<Text> {
   lines
 }
 
-fn Model.prose(self, mentions: [Fragment]) -> Prose {
+fn Model.prose(self, phrases: [Phrase]) -> Prose {
   var spans: List<Span> = [:text("x")]
-  for phrase in @phrases(mentions) {
+  for phrase in phrases {
     if phrase is :list(..) | :range(..) { spans.push(:text(",")) }
     if phrase is :title(_) { spans.push(:text("§")) }
     spans.push(match phrase {
@@ -352,12 +265,12 @@ fn Model.prose(self, mentions: [Fragment]) -> Prose {
   Prose.of(spans)
 }
 
-fn Model.body(self, shape: Shape) -> Body<Prose> {
-  match shape {
+fn Model.body(self, body: Filling) -> Body<Prose> {
+  match body {
     :empty => :empty
-    :text(mentions) => :text(@prose(mentions))
+    :text(phrases) => :text(@prose(phrases))
     :verbatim(snippet) => :verbatim(snippet.text)
-    :grid(rows) => :grid(rows.map(row => row.map(cell => @prose(listed(cell)))))
+    :grid(rows) => :grid(rows.map(row => row.map(cell => @prose(cell))))
     :picture(snippet) => :picture("map.png", snippet.text)
     :custom => :custom("(a rule)", "<hr>")
   }
@@ -366,35 +279,23 @@ fn Model.body(self, shape: Shape) -> Body<Prose> {
 // Adds the block at this position to a real piece.
 fn Model.write(self, at: Int, edit piece: Piece) {
   block = @blocks[at]
-  prose = @prose(block.mentions)
+  prose = @prose(block.phrases)
   match block.step {
     :heading(level, _, sort) => piece.heading(level, prose, block.label, sort else :ordinary)
-    :item(kind, _, shape) => piece.item(kind.name, prose, @body(shape), block.label)
+    :item(kind, ..) => piece.item(kind.name, prose, @body(block.body), block.label)
     :paragraph(_) => piece.paragraph(prose, block.label)
     :note(_) => piece.note(label(at), prose)
     :drop_label | :start_piece(..) | :end_piece => panic("a block's step adds a block")
   }
 }
 
-// Takes the steps in the model, and then takes those that were possible in real pieces. A range
-// that would be refused is written as a list of its ends, unless `keeps_ranges` is set. A title
-// that never ends isn't referred to, unless `keeps_circles` is.
-pub fn build(
-  steps: [Step],
-  style: Style = Style {},
-  keeps_ranges: Bool = false,
-  keeps_circles: Bool = false,
-) -> (Model, Piece) {
-  counted = Counting.after(steps, style)
-  var model = Model { style, blocks: counted.blocks, keeps_circles }
-  model.number_notes()
-  if not keeps_ranges { model.as_lists = model.early_ranges() }
-
+// Takes the model's steps in real pieces.
+pub fn Model.piece(self) -> Piece {
   var piece = Piece.new(), outer = List<(Piece, Int?, Sort?)>(), at = 0
-  for step in counted.taken {
+  for step in @steps {
     match step {
       :heading(..) | :item(..) | :paragraph(_) | :note(_) => {
-        model.write(at, edit piece)
+        @write(at, edit piece)
         at += 1
       }
       :drop_label => {}
@@ -407,8 +308,45 @@ pub fn build(
     }
   }
 
-  piece.paragraph("end{Prose.of(model.closing_marks().map(note => cite(label(note))))}")
-  (model, piece)
+  piece.paragraph("end{Prose.of(@closing_marks().map(note => cite(label(note))))}")
+  piece
+}
+
+// Returns the model of a document that has no fault, and the real piece.
+pub fn build(steps: [Step], style: Style = Style {}) -> (Model, Piece) {
+  model = without_early_ranges(without_endless_titles(draft(steps, style)))
+  (model, model.piece())
+}
+
+// Returns the model of a document that may have two kinds of fault: a title that never ends, and a
+// range that's the first mention of a note.
+pub fn draft(steps: [Step], style: Style = Style {}) -> Model {
+  counted = Counting.after(steps, style)
+  var model = Model { style, steps: counted.taken, blocks: with_phrases(counted.blocks) }
+  model.number_notes()
+  model
+}
+
+// Leaves out each reference to a title that never ends.
+pub fn without_endless_titles(model: Model) -> Model {
+  rewritten(model, phrase => {
+    if phrase is :title(at) and model.titles_within(at).size == model.blocks.size { return none }
+    phrase
+  })
+}
+
+// Writes each range that would be refused as a list of its ends, which mentions the same notes.
+pub fn without_early_ranges(model: Model) -> Model {
+  early = model.early_ranges()
+  rewritten(model, phrase => {
+    if phrase is :range(from, to, form) and early.has((from, to)) { return :list([from, to], form) }
+    phrase
+  })
+}
+
+fn rewritten(take model: Model, change: pure fn(Phrase) -> Phrase?) -> Model {
+  for edit block in model.blocks { block.rewrite(change) }
+  model
 }
 
 // The lines of the real plain text, apart from blank ones and underlines.

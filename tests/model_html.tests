@@ -4,7 +4,8 @@ import html
 import markup
 import numbered
 import ./model { Model, Seen, build, with_capital }
-import ./model/steps { Shape, Step, Style, listed }
+import ./model/expected { Filling }
+import ./model/steps { Step, Style }
 
 test "in the HTML, ids are unique and each link shows its target's number or title" (
   steps: List<Step>,
@@ -132,7 +133,7 @@ fn expected_transcript(model: Model) -> List<Text> {
   for at, block in model.blocks {
     if not 1 <= block.depth <= model.style.contents_depth { continue }
     if lines.is_empty() { lines.push("h2 Contents") }
-    title = "{block.before_title()}{model.words(block.mentions, with_marks: false)}"
+    title = "{block.before_title()}{model.words(block.phrases, with_marks: false)}"
     lines.push("li{block.depth} {link_to(model, at, title)}")
   }
 
@@ -151,21 +152,22 @@ fn closing(model: Model) -> List<Seen> {
 fn expected_line(model: Model, at: Int) -> Text {
   block = model.blocks.get(at) else return "p {with_links(model, closing(model))}"
   number = block.number.text
-  words = with_links(model, model.seen(block.mentions))
+  words = with_links(model, model.seen(block.phrases))
   match block.step {
     :heading(..) => "h{block.depth + 1} {block.before_title()}{words}"
-    :item(_, _, shape) => {
-      "figure {figure(model, "<figcaption>{with_capital(block.noun)} {number}: {words}", shape)}"
+    :item(..) => {
+      caption = "<figcaption>{with_capital(block.noun)} {number}: {words}"
+      "figure {figure(model, caption, block.body)}"
     }
     :note(_) => "p [{number}] {words}{link_back(model, at)}"
     else => "p {words}"
   }
 }
 
-fn figure(model: Model, caption: Str, shape: Shape) -> Text {
-  match shape {
+fn figure(model: Model, caption: Str, body: Filling) -> Text {
+  match body {
     :empty => caption
-    :text(mentions) => "{caption}<p>{with_links(model, model.seen(mentions))}"
+    :text(phrases) => "{caption}<p>{with_links(model, model.seen(phrases))}"
     :verbatim(snippet) => "{caption}<pre><code>{snippet.text}"
     :grid(rows) => {
       var text = "{caption}<table>"
@@ -173,7 +175,7 @@ fn figure(model: Model, caption: Str, shape: Shape) -> Text {
         text.add("<tr>")
         for cell in row {
           text.add(if at == 0 { "<th>" } else { "<td>" })
-          text.add(with_links(model, model.seen(listed(cell))))
+          text.add(with_links(model, model.seen(cell)))
         }
       }
 
@@ -188,7 +190,7 @@ fn figure(model: Model, caption: Str, shape: Shape) -> Text {
 fn link_back(model: Model, note: Int) -> Text {
   for at in places(model) {
     seen = if at < model.blocks.size {
-      model.seen(model.blocks[at].all_mentions())
+      model.seen(model.blocks[at].all_phrases())
     } else {
       closing(model)
     }

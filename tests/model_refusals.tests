@@ -3,9 +3,9 @@
 
 import numbered { Piece, Sort, ref, ref_title }
 import ./helpers { verdict }
-import ./model { Model, build, lines_of }
+import ./model { build, draft, lines_of, without_early_ranges, without_endless_titles }
 import ./model/counting { Counting }
-import ./model/expected { label }
+import ./model/expected { Phrase, label }
 import ./model/steps { Fragment, Kind, Level, Step, Style, listed }
 
 // Whether the parent is missing or has ended, the message has to be true.
@@ -67,9 +67,10 @@ fn check_last_reference(steps: [Step], pick: u8) {
   piece.paragraph("{ref(name)}")
   if block.is_note() {
     // The reference is a mention, which can change the notes' order, and so make a range too early.
-    var after = Model { ..model, notes: [], last_mentions: [at] }
-    after.number_notes()
-    if after.early_ranges().first() is some((from, to)) {
+    added = [Phrase.list([at], :lower)]
+    var after = copy model
+    after.number_notes(added)
+    if after.early_ranges(added).first() is some((from, to)) {
       expect verdict(piece, model.style.options())
         .starts_with("the range from \"{label(from)}\" to \"{label(to)}\" is the first mention")
     } else {
@@ -102,7 +103,8 @@ test "a title is refused just when its target has none" (steps: List<Step>, pick
 // The extra captions make it likelier that titles show each other.
 test "titles are refused just when they go round in a circle" (steps: List<Step>, picks: [u8?; 4]) {
   plates = picks.map(pick => Step.item(:plate, pick.map(at => Fragment.title(at)), :empty))
-  (model, piece) = build(steps + plates, keeps_circles: true)
+  model = without_early_ranges(draft(steps + plates))
+  piece = model.piece()
   on_circles =
     List.filled_by(model.blocks.size, at => Int(at)).filter(at => model.titles_within(at).has(at))
   if on_circles.is_empty() {
@@ -119,8 +121,8 @@ test "a range is refused just when it's a note's first mention" (
   notes: [Fragment?; 4],
   style: Style,
 ) {
-  (model, piece) =
-    build(steps + notes.map(text => Step.note(listed(text))), style, keeps_ranges: true)
+  model = without_endless_titles(draft(steps + notes.map(text => Step.note(listed(text))), style))
+  piece = model.piece()
   if model.early_ranges().first() is some((from, to)) {
     expect verdict(piece, style.options())
       .starts_with("the range from \"{label(from)}\" to \"{label(to)}\" is the first mention")

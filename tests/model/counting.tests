@@ -3,7 +3,7 @@
 
 import numbered { Numerals, Sort }
 import ./expected { Expected, Number, label }
-import ./steps { Fragment, Kind, Step, Style, listed }
+import ./steps { Kind, Step, Style }
 
 // A heading that the text is still under, or the whole document, with what's been counted in it.
 data Tally {
@@ -54,7 +54,7 @@ pub fn Counting.after(steps: [Step], style: Style = Style {}) -> Counting {
 pub fn Counting.apply(edit self, step: Step) -> Bool {
   top = @frames.size - 1
   match step {
-    :heading(level, mention, written) => {
+    :heading(level, _, written) => {
       depth = @frames[top].depth_above(level) + 1
       sort = @sort_once_included(written, depth)
       if sort is :appendix and depth > 1 { return false }
@@ -69,17 +69,17 @@ pub fn Counting.apply(edit self, step: Step) -> Bool {
         @inset = 0
       }
 
-      @add(step, tally.noun(), tally.number, listed(mention), depth, tally.sort)
+      @add(step, tally.noun(), tally.number, depth, tally.sort)
     }
-    :item(kind, mention, _) => {
+    :item(kind, ..) => {
       number = @count(kind) else return false
-      @add(step, kind.name, number, listed(mention))
+      @add(step, kind.name, number)
     }
-    :paragraph(mentions) => {
+    :paragraph(_) => {
       around = copy @tallies[@nearest(@tallies.size)]
-      @add(step, around.noun(), around.number, mentions)
+      @add(step, around.noun(), around.number)
     }
-    :note(mentions) => @add(step, "note", Number {}, mentions)
+    :note(_) => @add(step, "note", Number {})
     :drop_label => {
       if @blocks.is_empty() or @blocks[@blocks.size - 1].is_note() { return false }
       @blocks[@blocks.size - 1].label = none
@@ -157,11 +157,10 @@ fn Counting.add(
   step: Step,
   noun: Str,
   number: Number,
-  mentions: [Fragment],
   depth: Int = 0,
   sort: Sort = :ordinary,
 ) {
-  @blocks.push(Expected { step, label: label(@blocks.size), noun, number, depth, sort, mentions })
+  @blocks.push(Expected { step, label: label(@blocks.size), noun, number, depth, sort })
 }
 
 // Counts an item, unless it has nothing to be counted under.

@@ -3,9 +3,11 @@
 import html
 import markup
 import numbered
-import ./model { Model, Seen, build, with_capital }
-import ./model/expected { Filling }
+import ./model/build { build }
+import ./model/expected { Filling, Model }
+import ./model/notes { closing_marks }
 import ./model/steps { Step, Style }
+import ./model/wording { Seen, seen_in, title_of, with_capital, words_of }
 
 test "in the HTML, ids are unique and each link shows its target's number or title" (
   steps: List<Step>,
@@ -28,7 +30,7 @@ test "in the HTML, ids are unique and each link shows its target's number or tit
     anchor = document.elements[at].anchor
     if block.label is some(name) { expect document.find(name)?.anchor == anchor }
     if block.step is :paragraph(_) { shown[anchor] = block.number.text }
-    if block.step is :heading(..) | :item(..) { titles[anchor] = model.title(at) }
+    if block.step is :heading(..) | :item(..) { titles[anchor] = title_of(model, at) }
     if block.sort is :unnumbered {
       expect shown.has(anchor) and unnumbered.add(anchor)
     } else {
@@ -123,7 +125,7 @@ fn with_links(model: Model, seen: [Seen]) -> Text {
       :words(words) => copy words
       :link(at) => link_to(model, at, model.blocks[at].number.text)
       :mark(at) => link_to(model, at, "[{model.blocks[at].number.text}]")
-      :title(at) => link_to(model, at, model.title(at))
+      :title(at) => link_to(model, at, title_of(model, at))
     })
     .join("")
 }
@@ -133,7 +135,7 @@ fn expected_transcript(model: Model) -> List<Text> {
   for at, block in model.blocks {
     if not 1 <= block.depth <= model.style.contents_depth { continue }
     if lines.is_empty() { lines.push("h2 Contents") }
-    title = "{block.before_title()}{model.words(block.phrases, with_marks: false)}"
+    title = "{block.before_title()}{words_of(model, block.phrases, with_marks: false)}"
     lines.push("li{block.depth} {link_to(model, at, title)}")
   }
 
@@ -146,13 +148,13 @@ fn expected_transcript(model: Model) -> List<Text> {
 }
 
 fn closing(model: Model) -> List<Seen> {
-  [Seen.words("end")] + model.closing_marks().map(at => Seen.mark(at))
+  [Seen.words("end")] + closing_marks(model).map(at => Seen.mark(at))
 }
 
 fn expected_line(model: Model, at: Int) -> Text {
   block = model.blocks.get(at) else return "p {with_links(model, closing(model))}"
   number = block.number.text
-  words = with_links(model, model.seen(block.phrases))
+  words = with_links(model, seen_in(model, block.phrases))
   match block.step {
     :heading(..) => "h{block.depth + 1} {block.before_title()}{words}"
     :item(..) => {
@@ -167,7 +169,7 @@ fn expected_line(model: Model, at: Int) -> Text {
 fn figure(model: Model, caption: Str, body: Filling) -> Text {
   match body {
     :empty => caption
-    :text(phrases) => "{caption}<p>{with_links(model, model.seen(phrases))}"
+    :text(phrases) => "{caption}<p>{with_links(model, seen_in(model, phrases))}"
     :verbatim(snippet) => "{caption}<pre><code>{snippet.text}"
     :grid(rows) => {
       var text = "{caption}<table>"
@@ -175,7 +177,7 @@ fn figure(model: Model, caption: Str, body: Filling) -> Text {
         text.add("<tr>")
         for cell in row {
           text.add(if at == 0 { "<th>" } else { "<td>" })
-          text.add(with_links(model, model.seen(cell)))
+          text.add(with_links(model, seen_in(model, cell)))
         }
       }
 
@@ -190,7 +192,7 @@ fn figure(model: Model, caption: Str, body: Filling) -> Text {
 fn link_back(model: Model, note: Int) -> Text {
   for at in places(model) {
     seen = if at < model.blocks.size {
-      model.seen(model.blocks[at].all_phrases())
+      seen_in(model, model.blocks[at].all_phrases())
     } else {
       closing(model)
     }

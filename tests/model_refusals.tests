@@ -3,10 +3,14 @@
 
 import numbered { Piece, Sort, ref, ref_title }
 import ./helpers { verdict }
-import ./model { build, draft, lines_of, without_early_ranges, without_endless_titles }
+import ./model/build { build, draft, without_early_ranges, without_endless_titles }
 import ./model/counting { Counting }
 import ./model/expected { Phrase, label }
+import ./model/notes { early_ranges, number_notes }
+import ./model/plain { expected_lines, lines_of }
 import ./model/steps { Fragment, Kind, Level, Step, Style, listed }
+import ./model/wording { title_of }
+import ./model/writing { write_piece }
 
 // Whether the parent is missing or has ended, the message has to be true.
 test "an item is refused just when it has no parent" (steps: List<Step>, kind: Kind, style: Style) {
@@ -69,8 +73,8 @@ fn check_last_reference(steps: [Step], pick: u8) {
     // The reference is a mention, which can change the notes' order, and so make a range too early.
     added = [Phrase.list([at], :lower)]
     var after = copy model
-    after.number_notes(added)
-    if after.early_ranges(added).first() is some((from, to)) {
+    number_notes(edit after, added)
+    if early_ranges(after, added).first() is some((from, to)) {
       expect verdict(piece, model.style.options())
         .starts_with("the range from \"{label(from)}\" to \"{label(to)}\" is the first mention")
     } else {
@@ -94,7 +98,7 @@ test "a title is refused just when its target has none" (steps: List<Step>, pick
   var piece = whole
   piece.paragraph("<<{ref_title(name)}>>")
   if model.blocks[at].step is :heading(..) | :item(..) {
-    expect lines_of(piece).has("<<{model.title(at)}>>")
+    expect lines_of(piece).has("<<{title_of(model, at)}>>")
   } else {
     expect lines_of(piece) fails :no_title(_)
   }
@@ -104,11 +108,11 @@ test "a title is refused just when its target has none" (steps: List<Step>, pick
 test "titles are refused just when they go round in a circle" (steps: List<Step>, picks: [u8?; 4]) {
   plates = picks.map(pick => Step.item(:plate, pick.map(at => Fragment.title(at)), :empty))
   model = without_early_ranges(draft(steps + plates))
-  piece = model.piece()
+  piece = write_piece(model)
   on_circles =
     List.filled_by(model.blocks.size, at => Int(at)).filter(at => model.titles_within(at).has(at))
   if on_circles.is_empty() {
-    expect lines_of(piece) == model.lines()
+    expect lines_of(piece) == expected_lines(model)
   } else {
     problem = verdict(piece, model.style.options())
     expect on_circles.any(at => problem.starts_with("the title of \"{label(at)}\" refers back"))
@@ -122,11 +126,11 @@ test "a range is refused just when it's a note's first mention" (
   style: Style,
 ) {
   model = without_endless_titles(draft(steps + notes.map(text => Step.note(listed(text))), style))
-  piece = model.piece()
-  if model.early_ranges().first() is some((from, to)) {
+  piece = write_piece(model)
+  if early_ranges(model).first() is some((from, to)) {
     expect verdict(piece, style.options())
       .starts_with("the range from \"{label(from)}\" to \"{label(to)}\" is the first mention")
   } else {
-    expect lines_of(piece, style) == model.lines()
+    expect lines_of(piece, style) == expected_lines(model)
   }
 }

@@ -1,13 +1,14 @@
 // Compares the plain text of random documents with what the model expects.
 
 import numbered { Numerals, refs }
-import ./model { build, lines_of }
+import ./model/build { build }
 import ./model/expected { label }
+import ./model/plain { expected_lines, lines_of }
 import ./model/steps { Level, Step, Style }
 
 test "the plain text is what the model expects" (steps: List<Step>, style: Style) {
   (model, piece) = build(steps, style)
-  expect lines_of(piece, style) == model.lines()
+  expect lines_of(piece, style) == expected_lines(model)
 }
 
 test "no two things of one kind show the same number" (steps: List<Step>, style: Style) {
@@ -22,7 +23,7 @@ test "no two things of one kind show the same number" (steps: List<Step>, style:
 test "a long row of items counts as the model does" {
   plate = each(Numerals.all)
   (model, piece) = build(List.filled(1100, Step.item(:plate, none, :empty)), Style { plate })
-  expect lines_of(piece, model.style) == model.lines()
+  expect lines_of(piece, model.style) == expected_lines(model)
 }
 
 test "a list of references names all that was asked for, and nothing else" (

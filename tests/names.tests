@@ -1,6 +1,6 @@
 import numbered { Counter, Noun, Options, Piece, Wording, cite }
 import ./helpers { charts_and_photos, verdict }
-import ./model { build }
+import ./model/build { build }
 import ./model/steps { Step, Style }
 
 fn captions(piece: Piece, options: Options) -> List<Text> {

@@ -1,7 +1,7 @@
 // What the model expects a random document to come out as.
 
 import numbered { Form, Sort }
-import ./steps { Snippet, Step }
+import ./steps { Snippet, Step, Style }
 
 // A number such as "2.1a", which is the first that's counted under "2.1".
 pub data Number { parent: Text = "", count: Int = 0, text: Text = "" }
@@ -72,6 +72,26 @@ pub fn Expected.before_title(self) -> Text {
     :unnumbered => ""
     :appendix => "Appendix {@number.text}: "
   }
+}
+
+// `steps` has those that could be taken, and `notes` the notes' positions in the order of their
+// numbers.
+pub data Model { style: Style, steps: List<Step>, blocks: List<Expected>, notes: List<Int> = [] }
+
+// Every position, as a reader comes to it.
+pub fn Model.reading_order(self) -> List<Int> {
+  positions_where(@blocks, block => not block.is_note()) + @notes
+}
+
+// The title that this one shows, then the title that that one shows, and so on, for as many steps
+// as there are blocks. A title has one phrase at most.
+pub fn Model.titles_within(self, at: Int) -> List<Int> {
+  var path = List<Int>()
+  while path.size < @blocks.size and @blocks[path.last() else at].phrases is [:title(next)] {
+    path.push(next)
+  }
+
+  path
 }
 
 // These labels differ only in their punctuation, so most of them wish for the same anchor.

@@ -1,5 +1,7 @@
-import numbered { Counter, Noun, Options, Parent, Piece, Sort, Wording, cite, ref, refs }
-import ./helpers { contents_of, item_names, reading_of, text_of, verdict }
+import numbered { Counter, Noun, Options, Piece, Sort, Wording, cite, ref, refs }
+import ./helpers {
+  contents_of, figures_and_panels, html_of, item_names, reading_of, text_of, verdict,
+}
 
 // Each appendix's label is its count.
 fn appendices(count: Int) -> Piece {
@@ -16,7 +18,7 @@ test "an appendix shows its name, and the headings below it are sections" {
   expect contents_of(report) == ["Appendix A: Raw counts", "  A.1 By site", "    A.1.1 North"]
   expect text_of(report).starts_with("Appendix A: Raw counts\n======================\n\nA.1 By")
 
-  html = numbered.to_html(numbered.assemble(report)).into_text()
+  html = html_of(report)
   title = "<span class='number'>Appendix A</span>: Raw counts"
   expect html.contains("<a href='#raw-counts'>{title}</a>")
   expect html.contains("<h2 id='raw-counts'>{title}</h2>")
@@ -28,8 +30,7 @@ test "an appendix whose title is only a mark has no colon in the contents list" 
   report.note("n", "")
   expect contents_of(report) == ["Appendix A"]
   expect text_of(report).starts_with("Appendix A: [1]\n")
-  expect numbered.to_html(numbered.assemble(report))
-    .text()
+  expect html_of(report)
     .contains("<a href='#appendix-a'><span class='number'>Appendix A</span></a>")
 }
 
@@ -56,12 +57,6 @@ fn mixed(in_afterword: Str = "figure") -> Piece {
   piece
 }
 
-fn figures(within: Parent) -> Options {
-  Options {
-    counters: [Counter("figure", "figures", within), Counter("panel", "panels", :item("figure"))],
-  }
-}
-
 test "the sections' count goes on after an appendix" {
   expect contents_of(mixed())
     == ["Abstract", "1 Terns", "Afterword", "Appendix A: Counts", "2 Gulls"]
@@ -69,17 +64,24 @@ test "the sections' count goes on after an appendix" {
 
 test "an item is counted in its appendix, unless its counter never restarts" {
   expect item_names(mixed()) == ["Figure 1", "Figure 1.1", "Figure 2", "Figure A.1"]
-  expect item_names(mixed(), figures(:document)) == ["Figure 1", "Figure 2", "Figure 3", "Figure 4"]
+  expect item_names(mixed(), figures_and_panels(:document))
+    == ["Figure 1", "Figure 2", "Figure 3", "Figure 4"]
 }
 
 test "a panel isn't counted under a figure from before an unnumbered heading or an appendix" {
-  expect item_names(mixed("panel"), figures(:section(1))) fails :no_parent_item("panel", "figure")
+  expect item_names(mixed("panel"), figures_and_panels(:section(1))) fails :no_parent_item(
+    "panel",
+    "figure",
+  )
 
   var report = mixed()
   report.item("figure", "")
   report.heading(1, "Forms", sort: :appendix)
   report.item("panel", "")
-  expect item_names(report, figures(:section(1))) fails :no_parent_item("panel", "figure")
+  expect item_names(report, figures_and_panels(:section(1))) fails :no_parent_item(
+    "panel",
+    "figure",
+  )
 }
 
 test "another format can tell the three sorts of heading apart" {

@@ -1,5 +1,5 @@
 import numbered { Body, Piece, Prose, cite, ref }
-import ./helpers { text_of }
+import ./helpers { html_of, text_of }
 
 fn with_body(body: Body<Prose>) -> Piece {
   var piece = Piece.new()
@@ -7,9 +7,9 @@ fn with_body(body: Body<Prose>) -> Piece {
   piece
 }
 
-// Returns what's inside the <figure>.
-fn html_of(body: Body<Prose>) -> Text {
-  html = numbered.to_html(numbered.assemble(with_body(body))).into_text()
+// Returns the HTML that's inside the <figure>, with CAPTION for its caption.
+fn inside_figure(body: Body<Prose>) -> Text {
+  html = html_of(with_body(body))
   inside = html.trim_prefix("<figure id='terns'>").trim_suffix("</figure>\n")
   inside.replace("<figcaption><span class='number'>Figure 1</span>: Terns</figcaption>", "CAPTION")
 }
@@ -17,20 +17,20 @@ fn html_of(body: Body<Prose>) -> Text {
 test "text can hold references" {
   body: Body<Prose> = :text("This is {ref("terns")}.")
   expect text_of(with_body(body)) == "Figure 1: Terns\nThis is figure 1.\n"
-  expect html_of(body) == "CAPTION<p>This is figure <a href='#terns'>1</a>.</p>"
+  expect inside_figure(body) == "CAPTION<p>This is figure <a href='#terns'>1</a>.</p>"
 }
 
 test "verbatim text keeps its spaces" {
   body: Body<Prose> = :verbatim("\n  a < b\n")
   expect text_of(with_body(body)) == "Figure 1: Terns\n\n  a < b\n"
-  expect html_of(body) == "CAPTION<pre><code>\n  a &lt; b\n</code></pre>"
+  expect inside_figure(body) == "CAPTION<pre><code>\n  a &lt; b\n</code></pre>"
 }
 
 test "a picture goes above its caption, and can't run a script" {
   body: Body<Prose> = :picture("tern.png", "A tern")
   expect text_of(with_body(body)) == "[A tern: tern.png]\nFigure 1: Terns\n"
-  expect html_of(body) == "<img src='tern.png' alt='A tern'>CAPTION"
-  expect html_of(:picture("javascript:alert(1)", "")) fails :unusable_address(_)
+  expect inside_figure(body) == "<img src='tern.png' alt='A tern'>CAPTION"
+  expect inside_figure(:picture("javascript:alert(1)", "")) fails :unusable_address(_)
 }
 
 test "a picture that a page can't show stops the HTML, and not the plain text" {
@@ -44,17 +44,17 @@ test "a picture that a page can't show stops the HTML, and not the plain text" {
 
   body: Body<Prose> = :picture(address, "A tern")
   expect text_of(with_body(body)) == "[A tern: {address}]\nFigure 1: Terns\n"
-  expect html_of(body) fails :unusable_address(refused) and refused == address
+  expect inside_figure(body) fails :unusable_address(refused) and refused == address
 }
 
 test "a custom body is shown as it's given" {
   body: Body<Prose> = :custom("-----", "<hr>")
   expect text_of(with_body(body)) == "-----\nFigure 1: Terns\n"
-  expect html_of(body) == "<hr>CAPTION"
+  expect inside_figure(body) == "<hr>CAPTION"
 }
 
 test "a grid has a header row" {
-  expect html_of(:grid([["Isle"], ["May"]]))
+  expect inside_figure(:grid([["Isle"], ["May"]]))
     == "CAPTION<table>\n<tr><th scope='col'>Isle</th></tr>\n<tr><td>May</td></tr>\n</table>"
 }
 

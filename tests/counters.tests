@@ -1,5 +1,5 @@
 import numbered { Counter, Noun, Options, Parent, Piece, ref }
-import ./helpers { item_names, reading_of, verdict }
+import ./helpers { figures_and_panels, item_names, reading_of, verdict }
 
 // In an outline, a number is a heading of that level, and a word is an item of that kind. This
 // returns the items' numbers.
@@ -13,11 +13,11 @@ fn item_numbers(outline: Str, take counters: List<Counter>) -> Text {
   elements.filter(element => element.content is :item(..)).map(item => item.number).join(" ")
 }
 
-fn figures(within: Parent) -> Text {
+fn figure_numbers(within: Parent) -> Text {
   item_numbers("fig 1 fig fig 2 fig 3 fig 2 fig 1 1 fig", [Counter("fig", "figs", within)])
 }
 
-test figures {
+test figure_numbers {
   :document   => "1 2 3 4 5 6 7"
   :section(1) => "1 1.1 1.2 1.3 1.4 1.5 3.1"
   :section(2) => "1 1.1 1.2 1.1.1 1.1.2 1.2.1 3.1"
@@ -44,15 +44,6 @@ test "an item is never counted under a parent that's missing or has ended" {
   expect theorems("theorem corollary 1 case") fails :no_parent_item("case", "corollary")
 }
 
-fn panels(figures_within: Parent) -> Options {
-  Options {
-    counters: [
-      Counter("figure", "figures", figures_within),
-      Counter("panel", "panels", within: :item("figure"), numerals: :letters),
-    ],
-  }
-}
-
 // The figure is in one section of this level, and the panel in the next.
 fn figure_then_panel(level: Int) -> Piece {
   var piece = Piece.new()
@@ -65,14 +56,16 @@ fn figure_then_panel(level: Int) -> Piece {
 }
 
 test "a panel whose figure has ended isn't told that it has none before it" {
-  expect verdict(figure_then_panel(1), panels(:section(1)))
+  expect verdict(figure_then_panel(1), figures_and_panels(:section(1), :letters))
     == `an item of the kind "panel" has no "figure" to be counted under, since none comes before `
       + "it or the last one has ended"
 }
 
 test "a heading only ends a figure if figures restart there" {
-  expect item_names(figure_then_panel(2), panels(:section(1))) == ["Figure 1.1", "Panel 1.1a"]
-  expect item_names(figure_then_panel(1), panels(:document)) == ["Figure 1", "Panel 1a"]
+  expect item_names(figure_then_panel(2), figures_and_panels(:section(1), :letters))
+    == ["Figure 1.1", "Panel 1.1a"]
+  expect item_names(figure_then_panel(1), figures_and_panels(:document, :letters))
+    == ["Figure 1", "Panel 1a"]
 }
 
 test "an item needs a counter" { expect theorems("lemma") fails :unknown_kind("lemma") }

@@ -1,4 +1,4 @@
-import numbered { Counter, Noun, Options, Piece, Prose }
+import numbered { Counter, Noun, Numerals, Options, Parent, Piece, Prose }
 
 // Returns how `text` reads in a paragraph at the end of the piece.
 pub fn reading_of(take piece: Piece, text: Prose, options: Options = Options {}) -> Text {
@@ -11,6 +11,11 @@ pub fn reading_of(take piece: Piece, text: Prose, options: Options = Options {})
 // Returns the piece as plain text, with no contents list.
 pub fn text_of(piece: Piece) -> Text {
   numbered.to_text(numbered.assemble(piece, Options { contents_depth: 0 }))
+}
+
+// Returns the piece as HTML.
+pub fn html_of(piece: Piece, options: Options = Options {}) -> Text {
+  numbered.to_html(numbered.assemble(piece, options)).into_text()
 }
 
 // Returns the lines of the contents list, as the plain text has them.
@@ -38,6 +43,16 @@ pub fn charts_and_photos() -> Options {
     counters: [
       Counter { kind: "chart", noun, within: :section(1) },
       Counter { kind: "photo", noun, within: :section(1) },
+    ],
+  }
+}
+
+// Figures that restart `within` this, and panels that are counted under them.
+pub fn figures_and_panels(within: Parent, panel_numerals: Numerals = :digits) -> Options {
+  Options {
+    counters: [
+      Counter("figure", "figures", within),
+      Counter("panel", "panels", within: :item("figure"), numerals: panel_numerals),
     ],
   }
 }

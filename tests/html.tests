@@ -1,9 +1,6 @@
 import html
 import numbered { Counter, Noun, Options, Piece, Wording, cite, ref, ref_range, refs }
-
-fn html_of(piece: Piece) -> Text {
-  numbered.to_html(numbered.assemble(piece, Options { contents_depth: 0 })).into_text()
-}
+import ./helpers { html_of }
 
 test "a whole document has nested contents, links and notes that lead back" {
   var report = Piece.new()
@@ -14,7 +11,7 @@ test "a whole document has nested contents, links and notes that lead back" {
   report.heading(1, "Seals")
   report.paragraph("Not {ref("tern")}.{cite("who")}")
   report.note("who", "By Ann.")
-  expect numbered.to_html(numbered.assemble(report)).text() == """
+  expect html_of(report) == """
     <nav class='contents' role='doc-toc'>
     <h2 >Contents</h2>
     <ul>
@@ -59,7 +56,8 @@ test "a reference to a paragraph leads to it, and not to its heading" {
   var report = Piece.new()
   report.heading(1, "Birds")
   report.paragraph("{ref("here")}", label: "here")
-  expect html_of(report).contains("<p id='here'>section <a href='#here'>1</a></p>")
+  expect html_of(report, Options { contents_depth: 0 })
+    .contains("<p id='here'>section <a href='#here'>1</a></p>")
 }
 
 test "a note that's only in the middle of a range is still shown" {
@@ -75,13 +73,11 @@ test "text and labels can't become markup" {
   report.heading(1, "{attack}", label: attack)
   report.item("table", "{attack}{ref(attack)}{cite("n")}")
   report.note("n", "{attack}")
-  html = numbered.to_html(numbered.assemble(report, Options { anchor_prefix: attack })).into_text()
+  html = html_of(report, Options { anchor_prefix: attack })
   expect not html.contains("<script") and html.contains("&lt;script&gt;&amp;")
 }
 
-test "an empty document is empty" {
-  expect numbered.to_html(numbered.assemble(Piece.new())).text() == ""
-}
+test "an empty document is empty" { expect html_of(Piece.new()) == "" }
 
 test "an item with no caption has no colon" {
   var report = Piece.new()
@@ -131,7 +127,7 @@ fn tags_with(text: Str, address: Str) -> List<Text> {
   }
 
   var tags = List<Text>()
-  for token in html.tokens(numbered.to_html(numbered.assemble(report, options)).text()) {
+  for token in html.tokens(html_of(report, options)) {
     match token {
       :start(tag) => tags.push("{tag.name} {tag.attributes.map(pair => pair.0)}")
       :end(name) => tags.push("/{name}")

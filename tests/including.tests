@@ -2,7 +2,7 @@
 
 import html
 import numbered { Piece, Prose, Sort, ref, ref_range, refs }
-import ./helpers { contents_of, item_names, reading_of, verdict }
+import ./helpers { contents_of, html_of, item_names, reading_of, verdict }
 
 fn back_matter() -> Piece {
   var piece = Piece.new()
@@ -45,7 +45,7 @@ test "a piece's top headings can be included as appendices" {
 
 test "in HTML, each entry of the contents links to its heading" {
   var links = List<Text>(), headings = List<Text>()
-  for token in html.tokens(numbered.to_html(numbered.assemble(report())).text()) {
+  for token in html.tokens(html_of(report())) {
     :start(tag) = token else continue
     if tag.get("href") is some(href) { links.push(href) }
     if tag.name is "h2" | "h3" and tag.get("id") is some(id) { headings.push("#{id}") }

@@ -2,24 +2,23 @@
 
 import numbered { Piece, Sort, cite, ref_title }
 import unicode
-import ./helpers { contents_of, reading_of, text_of, verdict }
+import ./helpers { contents_of, html_of, reading_of, text_of, verdict }
 
-fn headed(title: Str) -> Piece {
+// It has one heading, whose label is "x".
+fn section_titled(title: Str) -> Piece {
   var piece = Piece.new()
   piece.heading(1, "{title}", label: "x")
   piece
 }
 
-fn html_of(piece: Piece) -> Text { numbered.to_html(numbered.assemble(piece)).into_text() }
-
 test "a title that's only a soft hyphen or a direction mark can't be shown" {
-  var piece = headed(each("\u{AD}", "\u{200E}"))
+  var piece = section_titled(each("\u{AD}", "\u{200E}"))
   piece.paragraph("{ref_title("x")}")
   expect verdict(piece) == `the label "x" has no title to show`
 }
 
 test "a title that has something to see keeps its invisible characters" {
-  expect reading_of(headed("Meth\u{AD}ods"), "{ref_title("x")}") == "Meth\u{AD}ods"
+  expect reading_of(section_titled("Meth\u{AD}ods"), "{ref_title("x")}") == "Meth\u{AD}ods"
 }
 
 test "an appendix or an item with nothing to see has no colon" {
@@ -71,7 +70,7 @@ fn invisible_chars() -> List<Char> {
 fn char_at(code: Int) -> Char { Char.of(u32(code)) else panic("it's no surrogate") }
 
 // It has the title on an appendix, "x", and on a figure, "y".
-fn titled(title: Str) -> Piece {
+fn appendix_and_figure(title: Str) -> Piece {
   var piece = Piece.new()
   piece.heading(1, "{title}", label: "x", sort: :appendix)
   piece.item("figure", "{title}", :text("Terns"), label: "y")
@@ -79,7 +78,7 @@ fn titled(title: Str) -> Piece {
 }
 
 fn check_is_empty(title: Str) {
-  (piece, bare) = (titled(title), titled(""))
+  (piece, bare) = (appendix_and_figure(title), appendix_and_figure(""))
   expect numbered.to_text(numbered.assemble(piece)) == numbered.to_text(numbered.assemble(bare))
   expect html_of(piece) == html_of(bare)
   expect reading_of(piece, "{ref_title("x")}") fails :no_title("x")
@@ -87,7 +86,7 @@ fn check_is_empty(title: Str) {
 }
 
 fn check_is_shown(title: Str, visible: Char) {
-  piece = titled(title)
+  piece = appendix_and_figure(title)
   expect contents_of(piece)[0].starts_with("Appendix A: ")
   expect text_of(piece).starts_with("Appendix A: ")
   expect text_of(piece).contains("\nFigure A.1: {title}\nTerns\n")

@@ -3,6 +3,7 @@
 import html
 import markup
 import numbered
+import ./helpers { html_of }
 import ./model/build { build }
 import ./model/expected { Filling, Model }
 import ./model/notes { closing_marks }
@@ -65,7 +66,7 @@ fn number_after(tokens: [html.Token]) -> Text {
 }
 
 fn tokens_of(piece: numbered.Piece, style: Style) -> List<html.Token> {
-  html.tokens(numbered.to_html(numbered.assemble(piece, style.options())).text())
+  html.tokens(html_of(piece, style.options()))
 }
 
 fn id_in(href: Str) -> Text { href.strip_prefix("#")?.percent_decode() else "" }

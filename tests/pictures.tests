@@ -2,12 +2,13 @@
 
 import html
 import numbered { Piece }
+import ./helpers { html_of }
 
 // Returns the address that a browser would load the picture from.
 fn loaded_from(address: Str) -> Text {
   var piece = Piece.new()
   piece.item("figure", "", :picture(address, ""))
-  for token in html.tokens(numbered.to_html(numbered.assemble(piece)).text()) {
+  for token in html.tokens(html_of(piece)) {
     if token is :start(tag) and tag.get("src") is some(source) { return source }
   }
 

@@ -3,7 +3,8 @@
 import numbered { Block, Piece, Sort }
 import ./helpers { contents_of }
 
-fn headed(titles: Str) -> Piece {
+// It has a top heading for each word.
+fn with_headings(titles: Str) -> Piece {
   var piece = Piece.new()
   for title in titles.words() { piece.heading(1, "{title}") }
   piece
@@ -11,25 +12,25 @@ fn headed(titles: Str) -> Piece {
 
 test "a level on one include doesn't put the next ones under it" {
   var report = Piece.new()
-  report.include(headed("Abstract"), level: each(some(1), none), sort: :unnumbered)
-  report.include(headed("Methods"))
-  report.include(headed("Results"))
+  report.include(with_headings("Abstract"), level: each(some(1), none), sort: :unnumbered)
+  report.include(with_headings("Methods"))
+  report.include(with_headings("Results"))
   expect contents_of(report) == ["Abstract", "1 Methods", "2 Results"]
 }
 
 test "a piece that follows the appendices is at the top, and can be one more" {
   (sort, glossary) = each((Sort.ordinary, "2 Glossary"), (Sort.appendix, "Appendix C: Glossary"))
 
-  var report = headed("Intro")
-  report.include(headed("Raw Forms"), level: 1, sort: :appendix)
-  report.include(headed("Glossary"), sort: sort)
+  var report = with_headings("Intro")
+  report.include(with_headings("Raw Forms"), level: 1, sort: :appendix)
+  report.include(with_headings("Glossary"), sort: sort)
   expect contents_of(report) == ["1 Intro", "Appendix A: Raw", "Appendix B: Forms", glossary]
 }
 
 // Returns the headings that follow "1 Methods" and "1.1 Boats".
 fn after_boats(piece: Piece, level: Int?) -> List<Text> {
-  var report = headed("Methods")
-  report.include(headed("Boats"), level: 2)
+  var report = with_headings("Methods")
+  report.include(with_headings("Boats"), level: 2)
   report.include(piece, level)
   report.heading(3, "Foot")
   lines = contents_of(report).map(line => copy line.trim())
@@ -38,11 +39,11 @@ fn after_boats(piece: Piece, level: Int?) -> List<Text> {
 }
 
 test "a piece with no level ends the sections that it doesn't go under" {
-  expect after_boats(headed("Air"), none) == ["1.2 Air", "1.3 Foot"]
+  expect after_boats(with_headings("Air"), none) == ["1.2 Air", "1.3 Foot"]
 }
 
 test "a deeper level goes under a piece that was given one" {
-  expect after_boats(headed("Air"), 3) == ["1.1.1 Air", "1.1.2 Foot"]
+  expect after_boats(with_headings("Air"), 3) == ["1.1.1 Air", "1.1.2 Foot"]
 }
 
 test "a piece with no headings ends nothing" {
@@ -52,12 +53,12 @@ test "a piece with no headings ends nothing" {
 }
 
 test "a deeper level doesn't go under a piece that was given none" {
-  var air = headed("Air"), report = headed("Methods")
+  var air = with_headings("Air"), report = with_headings("Methods")
   air.heading(2, "Drones")
-  report.include(headed("Boats"), level: 2)
+  report.include(with_headings("Boats"), level: 2)
   report.include(air)
   report.heading(4, "Foot")
-  report.include(headed("Nets"), level: 5)
+  report.include(with_headings("Nets"), level: 5)
   expect contents_of(report).map(line => copy line.trim())
     == ["1 Methods", "1.1 Boats", "1.2 Air", "1.2.1 Drones", "1.3 Foot", "1.3.1 Nets"]
 }

@@ -1,6 +1,6 @@
 import html
 import numbered { Piece, Prose, cite, ref, ref_range, ref_title }
-import ./helpers { contents_of, reading_of, text_of, verdict }
+import ./helpers { contents_of, html_of, reading_of, text_of, verdict }
 
 fn survey(title: Prose) -> Piece {
   var piece = Piece.new()
@@ -20,8 +20,6 @@ fn report(boats: Prose = "Boats", in_abstract: Prose = "", in_methods: Prose = "
   piece.heading(1, "Raw counts", label: "raw", sort: :appendix)
   piece
 }
-
-fn html_of(piece: Piece) -> Text { numbered.to_html(numbered.assemble(piece)).into_text() }
 
 test "a reference shows the title of any sort of heading, earlier or later, and links to it" {
   see: Prose = "See {ref_title("abs")}, {ref_title("boats")} and {ref_title("raw")}."

@@ -1,5 +1,7 @@
-import numbered { Counter, Options, Parent, Piece, Sort, cite, ref, ref_range, refs }
-import ./helpers { contents_of, item_names, reading_of, text_of, verdict }
+import numbered { Piece, Sort, cite, ref, ref_range, refs }
+import ./helpers {
+  contents_of, figures_and_panels, html_of, item_names, reading_of, text_of, verdict,
+}
 
 fn results() -> Piece {
   var piece = Piece.new()
@@ -16,12 +18,6 @@ fn results() -> Piece {
   piece
 }
 
-fn figures(within: Parent) -> Options {
-  Options {
-    counters: [Counter("figure", "figures", within), Counter("panel", "panels", :item("figure"))],
-  }
-}
-
 test "an unnumbered heading takes no count, and nor does one under it" {
   expect contents_of(results())
     == ["1 Results", "  1.1 Seals", "  Aside", "    Detail", "  1.2 Birds"]
@@ -34,7 +30,7 @@ test "an unnumbered heading shows its title alone" {
   report.heading(1, "Terns")
   expect text_of(report) == "Abstract\n========\n\nIn brief\n--------\n\n1 Terns\n=======\n"
 
-  html = numbered.to_html(numbered.assemble(report)).into_text()
+  html = html_of(report)
   expect html.contains(
     "<li><a href='#abstract'>Abstract</a><ul>\n<li><a href='#in-brief'>In brief<"
   )
@@ -96,7 +92,7 @@ test "a paragraph takes its section's place in a list or a range" {
 }
 
 test "an item under an unnumbered heading goes on with the count of the section around it" {
-  expect item_names(results(), figures(:section(2)))
+  expect item_names(results(), figures_and_panels(:section(2)))
     == ["Figure 1.1", "Figure 1.1.1", "Figure 1.2", "Figure 1.2.1"]
 }
 
@@ -117,6 +113,9 @@ test "an unnumbered heading ends an item just where an ordinary one would" {
   report.item("figure", "")
   report.heading(2, "Aside", sort: :unnumbered)
   report.item("panel", "")
-  expect item_names(report, figures(:section(1))) == ["Figure 1.1", "Panel 1.1.1"]
-  expect item_names(report, figures(:section(2))) fails :no_parent_item("panel", "figure")
+  expect item_names(report, figures_and_panels(:section(1))) == ["Figure 1.1", "Panel 1.1.1"]
+  expect item_names(report, figures_and_panels(:section(2))) fails :no_parent_item(
+    "panel",
+    "figure",
+  )
 }

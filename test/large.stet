@@ -3,11 +3,10 @@
 // Then it adds a long chain of notes that only a circle leads to.
 
 import numbered { Options, Piece, cite, ref, refs }
+import ./support/checks { Missing, need }
 
 const chapters = 100_000
 const deepest = 1_000
-
-data Missing { text: Text }
 
 fn large() -> Piece {
   var report = Piece.new()
@@ -32,10 +31,6 @@ fn with_stray_notes() -> Piece {
   for at in 1..chapters { report.note("stray {at}", "{cite("stray {at - 1}")}") }
   report.note("circle", "{cite("stray {chapters - 1}")}{cite("circle")}")
   report
-}
-
-fn need(whole: Str, text: Str) {
-  if not whole.contains(text) { fail Missing { text } }
 }
 
 fn main() {

@@ -2,12 +2,11 @@
 // Its paragraphs and figures end up far below the heading whose number they take.
 
 import numbered { Options, Piece, ref, refs }
+import ./support/checks { need }
 
 const appendices = 50_000
 const deepest = 1_000
 const asides = 100_000
-
-data Missing { text: Text }
 
 fn large() -> Piece {
   var back_matter = Piece.new()
@@ -31,10 +30,6 @@ fn large() -> Piece {
   report.heading(1, "Results")
   report.include(deep, sort: :unnumbered)
   report
-}
-
-fn need(whole: Str, text: Str) {
-  if not whole.contains(text) { fail Missing { text } }
 }
 
 fn main() {

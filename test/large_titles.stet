@@ -3,10 +3,9 @@
 // others, and a title that many show. Then it closes a chain into a circle.
 
 import numbered { Piece, Prose, cite, ref_title }
+import ./support/checks { Missing, need }
 
 const links = 100_000
-
-data Missing { text: Text }
 
 // Each heading has the next one's title, and each figure the caption of the one before.
 fn large(last_title: Prose) -> Piece {
@@ -27,10 +26,6 @@ fn large(last_title: Prose) -> Piece {
 
   report.heading(1, last_title, label: "heading {links}")
   report
-}
-
-fn need(whole: Str, text: Str) {
-  if not whole.contains(text) { fail Missing { text } }
 }
 
 fn main() {

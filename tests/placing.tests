@@ -1,7 +1,83 @@
-// Where an included piece's headings go, among the including piece's own and other pieces'.
+// Where headings go: a piece's own, and those of the pieces that it includes.
 
 import numbered { Block, Piece, Sort }
 import ./helpers { contents_of }
+
+// It has a heading of each of these levels, and a paragraph after each.
+fn with_levels(levels: [Int]) -> Piece {
+  var piece = Piece.new()
+  for level in levels {
+    piece.heading(level, "Title")
+    piece.paragraph("Text")
+  }
+
+  piece
+}
+
+fn depths_in(piece: Piece) -> List<Int> {
+  piece.blocks.filter(block => block.content is :heading(..)).map(depth_of)
+}
+
+fn depth_of(block: Block) -> Int {
+  :heading(depth, ..) = block.content else panic("it's a heading")
+  depth
+}
+
+test "only the order of a piece's levels matters" {
+  expect depths_in(with_levels([1, 2, 3, 2, 1])) == [1, 2, 3, 2, 1]
+  expect depths_in(with_levels([4, 6, 6, 4])) == [1, 2, 2, 1]
+  expect depths_in(with_levels([1, 3, 2, 3])) == [1, 2, 2, 3]
+  expect depths_in(with_levels([3, 2, 0, -1])) == [1, 1, 1, 1]
+}
+
+test "included pieces go side by side under the latest heading" {
+  var report = with_levels([1, 2])
+  report.include(with_levels([1, 2]))
+  report.include(with_levels([5]))
+  report.heading(2, "Back in the report")
+  expect depths_in(report) == [1, 2, 3, 4, 3, 2]
+}
+
+test "pieces go at the top where there's no heading yet" {
+  var report = Piece.new()
+  report.include(with_levels([2, 3]))
+  report.include(with_levels([3]))
+  expect depths_in(report) == [1, 2, 1]
+}
+
+test "a piece that's included at a level stands for headings of that level" {
+  var report = with_levels([1, 2])
+  report.include(with_levels([3, 4]), level: 1)
+  report.heading(2, "Under the included heading")
+  expect depths_in(report) == [1, 2, 1, 2, 2]
+}
+
+test "a piece with no headings ends no section, even if it has a level" {
+  var report = with_levels([1, 2])
+  report.include(Piece.new(), level: 1)
+  report.heading(3, "Still under level 2")
+  expect depths_in(report) == [1, 2, 3]
+}
+
+fn chapter() -> Piece {
+  var piece = Piece.new()
+  piece.heading(3, "Birds")
+  piece.heading(5, "Gulls")
+  piece.heading(5, "Terns")
+  piece
+}
+
+fn numbers_in(piece: Piece) -> List<Text> {
+  numbered.assemble(piece).elements.map(element => element.number)
+}
+
+test "one piece gets different numbers in different places" {
+  var report = Piece.new()
+  report.include(chapter())
+  report.heading(1, "Last year")
+  report.include(chapter())
+  expect numbers_in(report) == ["1", "1.1", "1.2", "2", "2.1", "2.1.1", "2.1.2"]
+}
 
 // It has a top heading for each word.
 fn with_headings(titles: Str) -> Piece {
@@ -10,7 +86,7 @@ fn with_headings(titles: Str) -> Piece {
   piece
 }
 
-test "a level on one include doesn't put the next ones under it" {
+test "a piece with no level goes beside an earlier one, whether or not that had a level" {
   var report = Piece.new()
   report.include(with_headings("Abstract"), level: each(some(1), none), sort: :unnumbered)
   report.include(with_headings("Methods"))
@@ -67,11 +143,6 @@ type Level = Int where 1 <= it <= 4
 
 // A `piece` has a heading for each of its `levels`.
 type Step = heading(Level) | piece(levels: List<Level>, at: Level?)
-
-fn depth_of(block: Block) -> Int {
-  :heading(depth, ..) = block.content else panic("every block here is a heading")
-  depth
-}
 
 // The positions of the headings whose sections the next block would be in, outermost first.
 fn still_open(blocks: [Block]) -> List<Int> {

@@ -1,7 +1,35 @@
-// Draws an author's text, and looks for it in the plain text.
+// How plain text is laid out, and that it keeps an author's text.
 
 import numbered { Piece, Prose }
 import ./helpers { text_of }
+
+test "plain text underlines each heading, on one line" {
+  var report = Piece.new()
+  report.heading(1, "海鳥")
+  report.paragraph("They nest\non cliffs.")
+  report.heading(2, "Little\nterns")
+  expect text_of(report) == """
+    1 海鳥
+    ======
+
+    They nest
+    on cliffs.
+
+    1.1 Little terns
+    ----------------
+
+    """
+}
+
+test "only a top heading is underlined with =" {
+  var report = Piece.new()
+  for level in 1..=3 { report.heading(level, "") }
+  expect text_of(report) == "1\n=\n\n1.1\n---\n\n1.1.1\n-----\n"
+}
+
+test "an empty piece is an empty document" {
+  expect numbered.to_text(numbered.assemble(Piece.new())) == ""
+}
 
 table Place   | is_one_line: Bool {
   title       | true

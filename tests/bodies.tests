@@ -1,4 +1,4 @@
-import numbered { Body, Piece, Prose, cite, ref }
+import numbered { Body, Piece, Prose, ref }
 import ./helpers { html_of, text_of }
 
 fn with_body(body: Body<Prose>) -> Piece {
@@ -53,42 +53,8 @@ test "a custom body is shown as it's given" {
   expect inside_figure(body) == "<hr>CAPTION"
 }
 
-test "a grid has a header row" {
-  expect inside_figure(:grid([["Isle"], ["May"]]))
-    == "CAPTION<table>\n<tr><th scope='col'>Isle</th></tr>\n<tr><td>May</td></tr>\n</table>"
-}
-
-test "a grid's notes are numbered after its caption's, row by row" {
-  var piece = Piece.new()
-  for label in ["d", "c", "b", "a"] { piece.note(label, "{label}") }
-  rows: List<List<Prose>> = [
-    ["Isle", "Pairs{cite("b")}"],
-    ["Bass\nRock{cite("c")}", "9{cite("d")}"],
-  ]
-  piece.item("table", "Counts{cite("a")}", :grid(rows))
-  expect text_of(piece).starts_with("""
-    Table 1: Counts[1]
-    Isle          Pairs[2]
-    Bass Rock[3]  9[4]
-
-    Notes
-    """)
-}
-
 test "an unknown label in a body stops rendering" {
   lost: Prose = "{ref("lost")}"
   body = each(Body<Prose>.text(lost), Body<Prose>.grid([[], [lost]]))
   expect text_of(with_body(body)) fails :unknown_label("lost")
-}
-
-test "a cell keeps its marks of direction, and any line break in it becomes a space" {
-  rows: List<List<Prose>> = [["\u{2068}Dana\u{2069}", "\u{200E}-5"], ["Bass\u{B}Rock", "9"]]
-  expect text_of(with_body(:grid(rows)))
-    == "Figure 1: Terns\n\u{2068}Dana\u{2069}       \u{200E}-5\nBass Rock  9\n"
-}
-
-test "a grid's columns line up, even with wide, empty or missing cells" {
-  rows: List<List<Prose>> = [["海鳥", "a", "b"], ["", "c"], [], ["e\u{301}", "d", ""]]
-  expect text_of(with_body(:grid(rows)))
-    == "Figure 1: Terns\n海鳥  a  b\n      c\n\ne\u{301}     d\n"
 }

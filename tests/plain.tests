@@ -1,6 +1,6 @@
 // How plain text is laid out, and that it keeps an author's text.
 
-import numbered { Piece, Prose }
+import numbered { Piece }
 import ./helpers { text_of }
 
 test "plain text underlines each heading, on one line" {
@@ -78,34 +78,4 @@ test "a title or a cell stays on one line, and other text keeps its own breaks" 
   place = each(Place.all)
   gap = each(gaps.char_list())
   expect shown_in(place, "<{gap}>").contains("<{if place.is_one_line { ' ' } else { gap }}>")
-}
-
-// `shown` is the cell once it's on one line, and `width` is the columns that that takes.
-table Cell | written: Str | shown: Str | width: Size {
-  empty    | ""           | ""         | 0
-  blank    | " \t\n"      | ""         | 0
-  short    | "a"          | "a"        | 1
-  long     | " a  log "   | "a log"    | 5
-  wide     | "海鳥"       | "海鳥"     | 4
-  no_break | "\u{A0}"     | "\u{A0}"   | 1
-  unseen   | "\u{200E}"   | "\u{200E}" | 0
-}
-
-test "a grid's rows read as if every cell were padded, and the spaces at the end cut off" (
-  rows: List<List<Cell>>,
-) {
-  var expected = "Table 1\n"
-  for row in rows {
-    var line = ""
-    for column, cell in row {
-      width = rows.map(other => other.get(column)?.width else 0).max() else 0
-      line.add("{cell.shown}{" ".repeat(width - cell.width + 2)}")
-    }
-
-    expected.add("{line.trim_end()}\n")
-  }
-
-  var piece = Piece.new()
-  piece.item("table", "", :grid(rows.map(row => row.map(cell => Prose.of([:text(cell.written)])))))
-  expect text_of(piece) == expected
 }

@@ -55,7 +55,7 @@ fn figure_then_panel(level: Int) -> Piece {
   piece
 }
 
-test "a panel whose figure has ended isn't told that it has none before it" {
+test "the message for a panel with no figure says that the last one may have ended" {
   expect verdict(figure_then_panel(1), figures_and_panels(:section(1), :letters))
     == `an item of the kind "panel" has no "figure" to be counted under, since none comes before `
       + "it or the last one has ended"

@@ -193,7 +193,7 @@ test "a range that has only one note, or that no reader reaches, has another pro
   expect text_of(unread) fails :unmentioned_note("n")
 }
 
-test "a new mention can make a range in a note come too early" {
+test "one more mention can make a range in a note come too early" {
   var report = Piece.new()
   report.paragraph("{cite("a")}")
   report.note("a", "{cite("b")}")

@@ -128,7 +128,7 @@ test "a note has no title, whether or not it's cited" {
   expect reading_of(piece, "{ref_title("n")}") fails :no_title("n")
 }
 
-test "asking for a note's title isn't blamed on a range that a mention there would upset" {
+test "asking for a note's title is no mention of it, so it can't make a range too early" {
   var piece = report(in_abstract: "{cite("a")}")
   piece.note("a", "{cite("b")}")
   piece.note("b", "{cite("c")}{cite("d")}")
@@ -154,7 +154,7 @@ test "if a title shows one that's missing, the problem names that one" {
   expect numbered.assemble(piece) fails :no_title("bare")
 }
 
-test "an unknown label, and the number of an unnumbered heading, fail as they always did" {
+test "a title needs a declared label, and gives an unnumbered heading no number to refer to" {
   expect reading_of(report(), "{ref_title("Abs")}") fails :unknown_label("Abs")
   expect reading_of(report(), "{ref_title("abs")}{ref("abs")}") fails :unnumbered_heading("abs")
 }

@@ -1,5 +1,6 @@
 #!/bin/sh
-# Adds the package to a new program, with only the grant that README.md asks for.
+# Adds the package to a new program, with only the grant that README.md asks for, and runs the
+# README's example there.
 set -eu
 
 package=$PWD
@@ -25,3 +26,12 @@ END
 
 stet run src/main.stet > page.html
 grep -q "<h2 id='terns'>" page.html
+
+# Prints README.md's block of code in this language.
+block() {
+  sed -n "/^\`\`\`$1\$/,/^\`\`\`\$/p" "$package/README.md" | sed '1d;$d'
+}
+
+block stet > src/main.stet
+stet run src/main.stet > printed.txt
+block text | diff - printed.txt

@@ -10,7 +10,8 @@ pub fn check(elements: [Element], numbers: [Number?]) fails Problem {
   claim succeeds == are_distinct(elements)
   claim succeeds or fails :duplicate_name(..)
 
-  var owners = Map<(Str, Str), Series>()
+  // The position of the element that has each name.
+  var owners = Map<(Str, Str), Size>()
   for at, element in elements {
     invariant every name, _ in owners {
       any other in elements[..at] {
@@ -21,11 +22,15 @@ pub fn check(elements: [Element], numbers: [Number?]) fails Problem {
     // A paragraph only borrows its section's name, and an unnumbered heading has none.
     if element.content is :paragraph(_) | :heading(_, _, :unnumbered) { continue }
 
-    series = numbers[at]?.scope.series else panic("whatever has a name was counted")
-    if owners.put((element.noun, element.number), series) is some(first) {
-      fail :duplicate_name("{element.noun} {element.number}", first, series)
+    if owners.put((element.noun, element.number), at) is some(first) {
+      name = "{element.noun} {element.number}"
+      fail :duplicate_name(name, counted_in(numbers[first]), counted_in(numbers[at]))
     }
   }
+}
+
+fn counted_in(number: Number?) -> Series {
+  number?.scope.series else panic("whatever has a name was counted")
 }
 
 // No two elements show both the same noun and the same number, unless one has no name.

@@ -55,10 +55,15 @@ fn make_elements(targets: Targets, chosen_anchors: [Text]) -> List<Element> fail
       counting.is_number_of(number, targets.blocks, at, targets.options)
     }
 
+  // Keep these two apart, and likewise the invariants. A program that imports the package has to
+  // prove the first again, and its `stet prove` fails if that drags in the second.
   claim if succeeds {
-    result.size == targets.blocks.size and every at, element in result {
-      element.anchor == chosen_anchors[at] and is_made_from(element, at, targets)
-    }
+    result.size == targets.blocks.size
+      and every at, element in result { element.anchor == chosen_anchors[at] }
+  }
+
+  claim if succeeds {
+    every at, element in result { is_made_from(element, at, targets) }
   }
 
   claim succeeds
@@ -70,9 +75,9 @@ fn make_elements(targets: Targets, chosen_anchors: [Text]) -> List<Element> fail
 
   var elements = List<Element>()
   for at, block in targets.blocks {
-    invariant elements.size == at and every before, element in elements {
-      element.anchor == chosen_anchors[before] and is_made_from(element, before, targets)
-    }
+    invariant elements.size == at
+    invariant every before, element in elements { element.anchor == chosen_anchors[before] }
+    invariant every before, element in elements { is_made_from(element, before, targets) }
 
     number = targets.numbers[at]
     noun = number.map(found => capitalized(targets.noun(found.scope.series).one))

@@ -76,7 +76,11 @@ fn make_elements(targets: Targets, chosen_anchors: [Text]) -> List<Element> fail
   var elements = List<Element>()
   for at, block in targets.blocks {
     invariant elements.size == at
+
+    // Each element so far has the anchor that was chosen for it.
     invariant every before, element in elements { element.anchor == chosen_anchors[before] }
+
+    // And it has its own block's number, words and sort.
     invariant every before, element in elements { is_made_from(element, before, targets) }
 
     number = targets.numbers[at]
